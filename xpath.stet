@@ -1,0 +1,3 @@
+// Builds XPath 1.0 expressions from typed steps and tests.
+
+pub module
