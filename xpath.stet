@@ -1,3 +1,19 @@
 // Builds XPath 1.0 expressions from typed steps and tests.
 
 pub module
+
+part api/node_tests, api/nodes
+
+import ./core/names { checked_name }
+import ./core/problem
+import ./core/tree { Route, Step }
+import ./core/writer
+
+// Why a call was refused.
+pub type Problem = problem.Problem
+
+// What `build` returns.
+pub type Query = writer.Query
+
+// The direction of a step. These are XPath's thirteen axes.
+pub type Axis = tree.Axis

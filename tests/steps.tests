@@ -1,0 +1,42 @@
+import xpath { any_name, any_node, attribute, child, descendant, here, root }
+
+test "a path starts at the root or at the current node" {
+  expect root().build().expression == "/"
+  expect here().build().expression == "."
+  expect root().child("a").child("b").build().expression == "/a/b"
+  expect child("a").child("b").build().expression == "a/b"
+}
+
+test "steps are abbreviated" {
+  expect root().descendant("a").descendant("b").build().expression == "//a//b"
+  expect descendant("a").attribute("id").build().expression == ".//a/@id"
+  expect attribute(any_name()).parent().build().expression == "@*/.."
+  expect child("a").step(:self, any_node()).build().expression == "a/."
+}
+
+test "the other axes are spelled out" {
+  axis = each(xpath.Axis.all.filter(axis => axis is not :child | :descendant | :attribute))
+  expect here().step(axis, "a").build().expression == "{axis.name.replace("_", "-")}::a"
+}
+
+test "each kind of node has a test" {
+  expect child(any_node()).build().expression == "node()"
+  expect child(xpath.text_node()).build().expression == "text()"
+  expect child(xpath.comment()).build().expression == "comment()"
+  expect child(xpath.processing_instruction()).build().expression == "processing-instruction()"
+  expect child(xpath.processing_instruction("php")).build().expression
+    == "processing-instruction('php')"
+}
+
+test "XPath can't be passed as a name" {
+  text = each("*", "a/b", "a[1]", "text()", "@id", "..", "a | b", "x:a", "a')")
+  expect child(text) fails :invalid_name(_)
+  expect child("{text}b c") fails :invalid_name(_)
+  expect xpath.processing_instruction(text) fails :invalid_name(_)
+}
+
+test "a path can be continued in two ways" {
+  books = root().descendant("book")
+  expect books.child("title").build().expression == "//book/title"
+  expect books.attribute("id").build().expression == "//book/@id"
+}
