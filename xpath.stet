@@ -5,6 +5,7 @@ pub module
 part api/node_tests, api/nodes
 
 import ./core/names { checked_name }
+import ./core/namespaces
 import ./core/problem
 import ./core/tree { Route, Step }
 import ./core/writer

@@ -32,3 +32,22 @@ pub fn comment() -> NodeTest { NodeTest { wanted: :comment } }
 pub fn processing_instruction(target: Str? = none) -> NodeTest fails Problem {
   NodeTest { wanted: :processing_instruction(target.map(checked_name)) }
 }
+
+// Matches this name in every namespace, and in none.
+pub fn in_any_namespace(name: Str) -> NodeTest fails Problem {
+  NodeTest { wanted: :named_in_any_namespace(checked_name(name)) }
+}
+
+pub type Namespace { checked: namespaces.Namespace }
+
+// The prefix needn't be the document's. It's only a preference, and is given a number if another
+// namespace in the same expression has it already.
+pub fn Namespace.new(uri: Str, prefix: Str = "ns") -> Namespace fails Problem {
+  Namespace { checked: namespaces.Namespace(uri, prefix) }
+}
+
+pub fn Namespace.name(self, name: Str) -> NodeTest fails Problem {
+  NodeTest { wanted: :named_in(@checked, checked_name(name)) }
+}
+
+pub fn Namespace.any_name(self) -> NodeTest { NodeTest { wanted: :any_name_in(@checked) } }

@@ -1,6 +1,7 @@
 // An expression before it's written as text.
 
 import ./names { Name }
+import ./namespaces { Namespace }
 
 pub table Axis       | spelling: Str {
   child              | "child"
@@ -20,6 +21,9 @@ pub table Axis       | spelling: Str {
 
 pub type NodeTest =
   | named(Name)
+  | named_in(Namespace, Name)
+  | named_in_any_namespace(Name)
+  | any_name_in(Namespace)
   | any_name
   | any_node
   | text

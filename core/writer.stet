@@ -1,17 +1,21 @@
 // Writes a tree in XPath 1.0's abbreviated syntax.
 
+import ./namespaces { Bindings }
 import ./quoting { quote }
 import ./tree { NodeTest, Route, Step }
 
-pub data Query { expression: Text }
+pub data Query {
+  expression: Text,
+  namespaces: Map<Text, Text>,  // The URI for each prefix in the expression.
+}
 
 pub fn write(route: Route) -> Query {
   var writer = Writer {}
   writer.write_route(route)
-  Query { expression: take writer.out }
+  Query { expression: take writer.out, namespaces: writer.bindings.uri_by_prefix }
 }
 
-type Writer { out: Text = "" }
+type Writer { out: Text = "", bindings: Bindings = Bindings.new() }
 
 fn Writer.write_route(edit self, route: Route) {
   match route {
@@ -53,6 +57,9 @@ fn is_double_slash(step: Step) -> Bool { step.axis is :descendant }
 fn Writer.write_node_test(edit self, node_test: NodeTest) {
   match node_test {
     :named(name) => @out.add(name)
+    :named_in(namespace, name) => @out.add("{@bindings.bind(namespace)}:{name}")
+    :named_in_any_namespace(name) => @out.add("*[local-name() = {quote(name)}]")
+    :any_name_in(namespace) => @out.add("{@bindings.bind(namespace)}:*")
     :any_name => @out.add("*")
     :any_node => @out.add("node()")
     :text => @out.add("text()")

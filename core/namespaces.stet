@@ -1,0 +1,51 @@
+// Namespaces, and the prefixes that stand for them in one expression.
+
+import ./names { Name, checked_name }
+import ./problem { Problem }
+
+// XML reserves the prefix "xml" for this namespace, and allows it no other.
+const xml_uri = "http://www.w3.org/XML/1998/namespace"
+
+pub type Namespace { pub readonly uri: Text, pub readonly preferred_prefix: Name }
+
+pub fn Namespace.new(uri: Str, preferred_prefix: Str) -> Namespace fails Problem {
+  prefix = checked_name(preferred_prefix)
+  if uri.is_empty() { fail :empty_namespace }
+  if uri == xml_uri { return Namespace { uri, preferred_prefix: "xml" } }
+  if prefix == "xml" or prefix == "xmlns" { fail :reserved_prefix(prefix) }
+  Namespace { uri, preferred_prefix: prefix }
+}
+
+pub type Bindings { pub readonly uri_by_prefix: Map<Text, Text>, prefix_by_uri: Map<Text, Text> }
+  claim every uri, prefix in @prefix_by_uri { @uri_by_prefix.get(prefix) == uri }
+
+pub fn Bindings.new() -> Bindings { Bindings { uri_by_prefix: Map(), prefix_by_uri: Map() } }
+
+// Returns the prefix that stands for a namespace, and binds one if there's none yet.
+pub fn Bindings.bind(edit self, namespace: Namespace) -> Text {
+  claim @uri_by_prefix.get(result) == namespace.uri
+
+  // A prefix that's already been written keeps its meaning, and nothing else is bound.
+  claim every prefix, uri in old @uri_by_prefix { @uri_by_prefix.get(prefix) == uri }
+  claim every prefix, _ in @uri_by_prefix { prefix == result or (old @uri_by_prefix).has(prefix) }
+
+  if @prefix_by_uri.get(namespace.uri) is some(bound) { return bound }
+
+  prefix = @unused_prefix(namespace.preferred_prefix)
+  @uri_by_prefix[prefix] = namespace.uri
+  @prefix_by_uri[namespace.uri] = prefix
+  prefix
+}
+
+fn Bindings.unused_prefix(self, preferred: Str) -> Text {
+  if not @uri_by_prefix.has(preferred) { return preferred }
+
+  // Starting from the count, and not from 2, means that the first try is nearly always free.
+  count = @uri_by_prefix.size
+  for number in count + 1..=2 * count {
+    prefix = "{preferred}{number}"
+    if not @uri_by_prefix.has(prefix) { return prefix }
+  }
+
+  panic("more prefixes are taken than were bound")
+}

@@ -1,0 +1,69 @@
+import xpath { Namespace, attribute, child, here, root }
+
+test "a query has the bindings that it uses, and no others" {
+  atom = Namespace("http://www.w3.org/2005/Atom", "atom")
+  query = root().child(atom.name("feed")).child(atom.any_name()).attribute("id").build()
+  expect query.expression == "/atom:feed/atom:*/@id"
+  expect query.namespaces == Map.of_pairs([("atom", "http://www.w3.org/2005/Atom")])
+  expect child("feed").build().namespaces.is_empty()
+}
+
+test "two namespaces never share a prefix" {
+  query = child(Namespace("urn:a").name("x")).child(Namespace("urn:b").name("x")).build()
+  expect query.expression == "ns:x/ns2:x"
+  expect query.namespaces == Map.of_pairs([("ns", "urn:a"), ("ns2", "urn:b")])
+}
+
+test "a numbered prefix avoids one that the caller chose" {
+  query = child(Namespace("urn:a", "p").name("x"))
+    .child(Namespace("urn:b", "p3").name("x"))
+    .child(Namespace("urn:c", "p").name("x"))
+    .build()
+
+  expect query.expression == "p:x/p3:x/p4:x"
+}
+
+test "one namespace has one prefix" {
+  query = child(Namespace("urn:a", "p").name("x")).child(Namespace("urn:a", "q").name("y")).build()
+  expect query.expression == "p:x/p:y"
+  expect query.namespaces.size == 1
+}
+
+test "XML's own namespace is always xml" {
+  uri = "http://www.w3.org/XML/1998/namespace"
+  query = attribute(Namespace(uri, each("xml", "ns")).name("lang")).build()
+  expect query.expression == "@xml:lang"
+  expect query.namespaces == Map.of_pairs([("xml", uri)])
+}
+
+test "a binding that XML forbids is refused" {
+  expect Namespace("urn:a", each("xml", "xmlns")) fails :reserved_prefix(_)
+  expect Namespace("urn:a", each("", "a:b", "a b")) fails :invalid_name(_)
+  expect Namespace("") fails :empty_namespace
+  expect Namespace("urn:a").name("a/b") fails :invalid_name(_)
+}
+
+test "a name can be matched whatever its namespace" {
+  query = root().descendant(xpath.in_any_namespace("svg")).build()
+  expect query.expression == "//*[local-name() = 'svg']"
+  expect query.namespaces.is_empty()
+  expect xpath.in_any_namespace("svg:g") fails :invalid_name(_)
+}
+
+// With so few, they often clash with each other and with the numbered prefixes.
+type Prefix = p | p2 | p3 | p4 | p23
+type Uri = Int where 0 <= it < 6
+
+test "each step's prefix is bound to that step's namespace" (steps: List<(Prefix, Uri)>) {
+  var path = here().child("top")
+  for (prefix, uri) in steps {
+    path = path.child(Namespace("urn:{uri}", prefix.name).name("x"))
+  }
+
+  query = path.build()
+  prefixes = query.expression.split('/').list()[1..].map(step => step.cut(':').0)
+  expect prefixes.map(prefix => "{query.namespaces.get(prefix) else "unbound"}")
+    == steps.map(((_, uri)) => "urn:{uri}")
+
+  expect query.namespaces.size == Set.of(steps.map(((_, uri)) => uri)).size
+}
