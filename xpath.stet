@@ -2,12 +2,12 @@
 
 pub module
 
-part api/node_tests, api/nodes
+part api/node_tests, api/nodes, api/strings, api/booleans
 
 import ./core/names { checked_name }
 import ./core/namespaces
 import ./core/problem
-import ./core/tree { Route, Step }
+import ./core/tree { Condition, Expr, Route, Step, operation }
 import ./core/writer
 
 // Why a call was refused.
@@ -15,6 +15,9 @@ pub type Problem = problem.Problem
 
 // What `build` returns.
 pub type Query = writer.Query
+
+// What a query yields, which some engines have to be told.
+pub type ResultType = writer.ResultType
 
 // The direction of a step. These are XPath's thirteen axes.
 pub type Axis = tree.Axis

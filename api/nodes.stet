@@ -34,4 +34,42 @@ pub fn Nodes.attribute(take self, wanted: any NameOrTest) -> Nodes fails Problem
 
 pub fn Nodes.parent(take self) -> Nodes fails Problem { @step(:parent, any_node()) }
 
-pub fn Nodes.build(self) -> Query { writer.write(@route) }
+// Keeps the nodes that meet a condition. Inside it, `here()` is the node that's being tested.
+pub fn Nodes.filter(take self, take condition: Boolean) -> Nodes {
+  Nodes { route: @route.with_condition(Condition { check: condition.as_condition() }) }
+}
+
+pub fn Nodes.exists(take self) -> Boolean { Boolean { expr: :call(:boolean, [:nodes(@route)]) } }
+
+// What nodes can be compared with: a string, a number or other nodes.
+pub trait Comparable { to_operand(self) -> Operand }
+
+pub type Operand { expr: Expr }
+
+pub Nodes is Comparable {
+  fn to_operand(self) -> Operand { Operand { expr: :nodes(@route) } }
+}
+
+// True if any of the nodes has this value.
+pub fn Nodes.equals(take self, value: any Comparable) -> Boolean {
+  Boolean { expr: operation(:nodes(@route), :equal, value.to_operand().expr) }
+}
+
+// True if any of the nodes has another value. With no nodes it's false, unlike `equals(…).not()`.
+pub fn Nodes.differs_from(take self, value: any Comparable) -> Boolean {
+  Boolean { expr: operation(:nodes(@route), :unequal, value.to_operand().expr) }
+}
+
+// These four describe the first of the nodes in document order, and are "" if there are none.
+pub fn Nodes.string(take self) -> String { String { expr: :call(:string, [:nodes(@route)]) } }
+pub fn Nodes.name(take self) -> String { String { expr: :call(:name, [:nodes(@route)]) } }
+
+pub fn Nodes.local_name(take self) -> String {
+  String { expr: :call(:local_name, [:nodes(@route)]) }
+}
+
+pub fn Nodes.namespace_uri(take self) -> String {
+  String { expr: :call(:namespace_uri, [:nodes(@route)]) }
+}
+
+pub fn Nodes.build(take self) -> Query { writer.write(:nodes(@route), :nodes) }

@@ -30,13 +30,72 @@ pub type NodeTest =
   | comment
   | processing_instruction(Name?)
 
-pub data Step { axis: Axis, node_test: NodeTest }
+// A higher precedence binds more tightly.
+pub table Operator | spelling: Str | precedence: Int {
+  either           | "or"          | 1
+  both             | "and"         | 2
+  equal            | "="           | 3
+  unequal          | "!="          | 3
+}
 
-pub type Route = root | context | walk(Route, List<Step>)
+// XPath spells these with hyphens in place of underscores.
+pub type Function =
+  | name
+  | local_name
+  | namespace_uri
+  | string
+  | concat
+  | contains
+  | starts_with
+  | substring_before
+  | substring_after
+  | normalize_space
+  | translate
+  | boolean
+  | not
+  | true
+  | false
+  | lang
+
+pub type Expr =
+  | nodes(Route)
+  | string(Text)
+  | call(Function, List<Expr>)
+  | operation(Operator, List<Expr>)  // It has two or more operands, and applies from the left.
+
+pub data Condition { check: Expr }
+
+pub data Step { axis: Axis, node_test: NodeTest, conditions: List<Condition> = [] }
+
+pub type Route =
+  | root
+  | context
+  | walk(Route, List<Step>)        // It has at least one step.
+  | group(Route, List<Condition>)  // The conditions see the route's nodes as one list.
+
+// A run of one operator is kept flat, so that a long one doesn't make a deep tree.
+pub fn operation(take left: Expr, operator: Operator, take right: Expr) -> Expr {
+  match take left {
+    :operation(earlier, operands) if earlier == operator => :operation(operator, operands + [right])
+    other => :operation(operator, [other, right])
+  }
+}
 
 pub fn Route.with_step(take self, take step: Step) -> Route {
   match take self {
     :walk(start, steps) => :walk(start, steps + [step])
     start => :walk(start, [step])
   }
+}
+
+// Puts a condition after all those that the route ends with.
+pub fn Route.with_condition(take self, take condition: Condition) -> Route {
+  var route = take self
+  match edit route {
+    :walk(_, steps) => steps[steps.size - 1].conditions.push(condition)
+    :group(_, conditions) => conditions.push(condition)
+    :root | :context => return :group(route, [condition])
+  }
+
+  route
 }

@@ -2,32 +2,86 @@
 
 import ./namespaces { Bindings }
 import ./quoting { quote }
-import ./tree { NodeTest, Route, Step }
+import ./tree { Condition, Expr, Function, NodeTest, Operator, Route, Step }
+
+pub type ResultType = nodes | string | number | boolean
 
 pub data Query {
   expression: Text,
   namespaces: Map<Text, Text>,  // The URI for each prefix in the expression.
+  result_type: ResultType,
 }
 
-pub fn write(route: Route) -> Query {
+pub fn write(expr: Expr, result_type: ResultType) -> Query {
   var writer = Writer {}
-  writer.write_route(route)
-  Query { expression: take writer.out, namespaces: writer.bindings.uri_by_prefix }
+  writer.write_expr(expr)
+  Query { expression: take writer.out, namespaces: writer.bindings.uri_by_prefix, result_type }
 }
 
 type Writer { out: Text = "", bindings: Bindings = Bindings.new() }
+
+fn Writer.write_expr(edit self, expr: Expr) {
+  match expr {
+    :nodes(route) => @write_route(route)
+    :string(text) => @out.add(quote(text))
+    :call(function, arguments) => @write_call(function, arguments)
+    :operation(operator, operands) => @write_operation(operator, operands)
+  }
+}
+
+fn Writer.write_call(edit self, function: Function, arguments: [Expr]) {
+  @out.add("{function.name.replace("_", "-")}(")
+  for index, argument in arguments {
+    if index > 0 { @out.add(", ") }
+    @write_expr(argument)
+  }
+
+  @out.add(")")
+}
+
+fn Writer.write_operation(edit self, operator: Operator, operands: [Expr]) {
+  for index, operand in operands {
+    if index > 0 { @out.add(" {operator.spelling} ") }
+    is_wrapped = match operand {
+      :operation(inner, _) => inner.precedence < operator.precedence
+        or (inner.precedence == operator.precedence and index > 0)
+
+      // XPath would read the "and" of "/ and x" as the name of an element.
+      :nodes(:root) => true
+      else => false
+    }
+
+    if is_wrapped { @out.add("(") }
+    @write_expr(operand)
+    if is_wrapped { @out.add(")") }
+  }
+}
 
 fn Writer.write_route(edit self, route: Route) {
   match route {
     :root => @out.add("/")
     :context => @out.add(".")
     :walk(start, steps) => @write_walk(start, steps)
+    :group(inner, conditions) => @write_group(inner, conditions)
   }
 }
 
+fn Writer.write_group(edit self, inner: Route, conditions: [Condition]) {
+  if inner is :context {
+    @out.add("self::node()")  // XPath 1.0 allows no condition after ".".
+  } else {
+    @out.add("(")
+    @write_route(inner)
+    @out.add(")")
+  }
+
+  @write_conditions(conditions)
+}
+
 fn Writer.write_walk(edit self, start: Route, steps: [Step]) {
+  if start is not :root | :context { @write_route(start) }
   for index, step in steps {
-    if index > 0 or start is :root {
+    if index > 0 or start is not :context {
       @out.add("/")
     } else if is_double_slash(step) {
       @out.add("./")
@@ -38,7 +92,8 @@ fn Writer.write_walk(edit self, start: Route, steps: [Step]) {
 }
 
 fn Writer.write_step(edit self, step: Step) {
-  if step.node_test is :any_node and step.axis is :self | :parent {
+  // XPath 1.0 allows no condition after "." or "..".
+  if step.axis is :self | :parent and step.node_test is :any_node and step.conditions.is_empty() {
     return @out.add(if step.axis is :self { "." } else { ".." })
   }
 
@@ -50,6 +105,7 @@ fn Writer.write_step(edit self, step: Step) {
   }
 
   @write_node_test(step.node_test)
+  @write_conditions(step.conditions)
 }
 
 fn is_double_slash(step: Step) -> Bool { step.axis is :descendant }
@@ -66,5 +122,13 @@ fn Writer.write_node_test(edit self, node_test: NodeTest) {
     :comment => @out.add("comment()")
     :processing_instruction(none) => @out.add("processing-instruction()")
     :processing_instruction(some(target)) => @out.add("processing-instruction({quote(target)})")
+  }
+}
+
+fn Writer.write_conditions(edit self, conditions: [Condition]) {
+  for condition in conditions {
+    @out.add("[")
+    @write_expr(condition.check)
+    @out.add("]")
   }
 }

@@ -1,0 +1,84 @@
+// Expressions that yield text.
+
+part of xpath
+
+pub type String { expr: Expr }
+
+// A String, or a Stet string, which is always taken literally.
+pub trait Textual { to_string(self) -> String }
+
+pub String is Textual, Comparable {
+  fn to_string(self) -> String { self }
+  fn to_operand(self) -> Operand { Operand { expr: @expr } }
+}
+
+pub Str is Textual, Comparable {
+  fn to_string(self) -> String { string(self) }
+  fn to_operand(self) -> Operand { Operand { expr: :string(self) } }
+}
+
+pub Text is Textual, Comparable {
+  fn to_string(self) -> String { string(self) }
+  fn to_operand(self) -> Operand { Operand { expr: :string(self) } }
+}
+
+pub fn string(text: Str) -> String { String { expr: :string(text) } }
+
+pub fn String.equals(take self, other: any Textual) -> Boolean {
+  Boolean { expr: operation(@expr, :equal, other.to_string().expr) }
+}
+
+pub fn String.differs_from(take self, other: any Textual) -> Boolean {
+  Boolean { expr: operation(@expr, :unequal, other.to_string().expr) }
+}
+
+pub fn String.contains(take self, part: any Textual) -> Boolean {
+  Boolean { expr: call_on_strings(:contains, [self, part.to_string()]) }
+}
+
+pub fn String.starts_with(take self, prefix: any Textual) -> Boolean {
+  Boolean { expr: call_on_strings(:starts_with, [self, prefix.to_string()]) }
+}
+
+pub fn String.concat(take self, other: any Textual) -> String {
+  last = other.to_string().as_argument()
+  match @as_argument() {
+    :call(:concat, parts) => String { expr: :call(:concat, parts + [last]) }
+    first => String { expr: :call(:concat, [first, last]) }
+  }
+}
+
+// These two give "" if the separator isn't found.
+pub fn String.before(take self, separator: any Textual) -> String {
+  String { expr: call_on_strings(:substring_before, [self, separator.to_string()]) }
+}
+
+pub fn String.after(take self, separator: any Textual) -> String {
+  String { expr: call_on_strings(:substring_after, [self, separator.to_string()]) }
+}
+
+// Trims the text, and turns each run of whitespace into one space.
+pub fn String.normalize_space(take self) -> String {
+  String { expr: call_on_strings(:normalize_space, [self]) }
+}
+
+// Swaps each character of `from` for the one at the same place in `to`, or drops it if there's
+// none.
+pub fn String.translate(take self, from: any Textual, to: any Textual) -> String {
+  String { expr: call_on_strings(:translate, [self, from.to_string(), to.to_string()]) }
+}
+
+pub fn String.build(self) -> Query { writer.write(@expr, :string) }
+
+fn call_on_strings(function: tree.Function, take arguments: List<String>) -> Expr {
+  :call(function, arguments.map(argument => argument.as_argument()))
+}
+
+// A function that takes a string converts nodes itself, so it needs no string() around them. An
+// operator does, since it would otherwise look at all of the nodes.
+fn String.as_argument(take self) -> Expr {
+  match take @expr {
+    :call(:string, [:nodes(route)]) => :nodes(route)
+    other => other
+  }
+}
