@@ -26,6 +26,9 @@ pub fn Boolean.not(take self) -> Boolean { Boolean { expr: :call(:not, [@as_cond
 // "true" or "false".
 pub fn Boolean.string(take self) -> String { String { expr: :call(:string, [@expr]) } }
 
+// 1 or 0.
+pub fn Boolean.number(take self) -> Number { Number { expr: :call(:number, [@expr]) } }
+
 pub fn Boolean.build(self) -> Query { writer.write(@expr, :boolean) }
 
 // Where XPath expects a truth value, nodes need no boolean() around them.

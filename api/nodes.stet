@@ -72,4 +72,10 @@ pub fn Nodes.namespace_uri(take self) -> String {
   String { expr: :call(:namespace_uri, [:nodes(@route)]) }
 }
 
+// The first node's text as a number. It's NaN if that isn't a number, or if there are no nodes.
+pub fn Nodes.number(take self) -> Number { Number { expr: :call(:number, [:nodes(@route)]) } }
+
+pub fn Nodes.count(take self) -> Number { Number { expr: :call(:count, [:nodes(@route)]) } }
+pub fn Nodes.sum(take self) -> Number { Number { expr: :call(:sum, [:nodes(@route)]) } }
+
 pub fn Nodes.build(take self) -> Query { writer.write(:nodes(@route), :nodes) }

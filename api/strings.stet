@@ -68,6 +68,25 @@ pub fn String.translate(take self, from: any Textual, to: any Textual) -> String
   String { expr: call_on_strings(:translate, [self, from.to_string(), to.to_string()]) }
 }
 
+// The characters from `start` to the end. The first character is number 1.
+pub fn String.substring_from(take self, start: any Numeric) -> String {
+  String { expr: :call(:substring, [@as_argument(), start.to_number().expr]) }
+}
+
+// At most `length` characters from `start`. The first character is number 1.
+pub fn String.substring(take self, start: any Numeric, length: any Numeric) -> String {
+  arguments: List<Expr> = [@as_argument(), start.to_number().expr, length.to_number().expr]
+  String { expr: :call(:substring, arguments) }
+}
+
+// The number of characters.
+pub fn String.length(take self) -> Number {
+  Number { expr: call_on_strings(:string_length, [self]) }
+}
+
+// It's NaN if the text isn't a number.
+pub fn String.number(take self) -> Number { Number { expr: call_on_strings(:number, [self]) } }
+
 pub fn String.build(self) -> Query { writer.write(@expr, :string) }
 
 fn call_on_strings(function: tree.Function, take arguments: List<String>) -> Expr {

@@ -36,6 +36,15 @@ pub table Operator | spelling: Str | precedence: Int {
   both             | "and"         | 2
   equal            | "="           | 3
   unequal          | "!="          | 3
+  less             | "<"           | 4
+  at_most          | "<="          | 4
+  greater          | ">"           | 4
+  at_least         | ">="          | 4
+  add              | "+"           | 5
+  subtract         | "-"           | 5
+  multiply         | "*"           | 6
+  divide           | "div"         | 6
+  remainder        | "mod"         | 6
 }
 
 // XPath spells these with hyphens in place of underscores.
@@ -49,6 +58,8 @@ pub type Function =
   | starts_with
   | substring_before
   | substring_after
+  | substring
+  | string_length
   | normalize_space
   | translate
   | boolean
@@ -56,10 +67,17 @@ pub type Function =
   | true
   | false
   | lang
+  | number
+  | count
+  | sum
+  | floor
+  | ceiling
+  | round
 
 pub type Expr =
   | nodes(Route)
   | string(Text)
+  | number(Text)  // Its digits, with a sign if it's negative.
   | call(Function, List<Expr>)
   | operation(Operator, List<Expr>)  // It has two or more operands, and applies from the left.
 

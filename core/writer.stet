@@ -24,6 +24,7 @@ fn Writer.write_expr(edit self, expr: Expr) {
   match expr {
     :nodes(route) => @write_route(route)
     :string(text) => @out.add(quote(text))
+    :number(digits) => @out.add(digits)
     :call(function, arguments) => @write_call(function, arguments)
     :operation(operator, operands) => @write_operation(operator, operands)
   }
