@@ -2,11 +2,12 @@
 
 pub module
 
-part api/node_tests, api/nodes, api/strings, api/numbers, api/booleans
+part api/node_tests, api/nodes, api/positions, api/strings, api/numbers, api/booleans
 
 import ./core/names { checked_name }
 import ./core/namespaces
 import ./core/problem
+import ./core/scopes
 import ./core/tree { Condition, Expr, Operator, Route, Step, operation }
 import ./core/writer
 

@@ -35,7 +35,8 @@ pub fn Nodes.attribute(take self, wanted: any NameOrTest) -> Nodes fails Problem
 pub fn Nodes.parent(take self) -> Nodes fails Problem { @step(:parent, any_node()) }
 
 // Keeps the nodes that meet a condition. Inside it, `here()` is the node that's being tested.
-pub fn Nodes.filter(take self, take condition: Boolean) -> Nodes {
+pub fn Nodes.filter(take self, take condition: Boolean) -> Nodes fails Problem {
+  if scopes.uses_position(condition.expr) { fail :position_without_scope }
   Nodes { route: @route.with_condition(Condition { check: condition.as_condition() }) }
 }
 

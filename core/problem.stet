@@ -1,6 +1,14 @@
 // The reasons why a call is refused.
 
-pub type Problem = invalid_name(Text) | reserved_prefix(Text) | empty_namespace
+import ./tree { Scope }
+
+pub type Problem =
+  | invalid_name(Text)
+  | reserved_prefix(Text)
+  | empty_namespace
+  | position_below_one(Int)
+  | position_without_scope
+  | inexpressible(Scope)
 
 Problem is Shown {
   fn text(self) -> LogLine {
@@ -8,6 +16,9 @@ Problem is Shown {
       :invalid_name(name) => "{name} isn't an XML name without a colon"
       :reserved_prefix(prefix) => "XML reserves the prefix {prefix}"
       :empty_namespace => "a namespace's URI can't be empty; a plain name is in no namespace"
+      :position_below_one(index) => "there's no position {index}, since the first is 1"
+      :position_without_scope => "a condition that uses a position needs a scope; use filter_within"
+      :inexpressible(scope) => "XPath 1.0 can't count positions here with the scope {scope}"
     }
   }
 }

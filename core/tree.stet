@@ -68,6 +68,8 @@ pub type Function =
   | false
   | lang
   | number
+  | position
+  | last
   | count
   | sum
   | floor
@@ -81,7 +83,24 @@ pub type Expr =
   | call(Function, List<Expr>)
   | operation(Operator, List<Expr>)  // It has two or more operands, and applies from the left.
 
-pub data Condition { check: Expr }
+pub type Scope = overall | per_parent | along_axis
+
+// It has a scope exactly if its check uses a position.
+pub data Condition { check: Expr, scope: Scope? = none }
+
+// If the condition picks one position, as `position() = 2` does, this returns that number.
+pub fn Condition.picked_position(self) -> read Expr? {
+  if @check is :operation(:equal, [:call(:position, _), picked]) and is_fixed(picked) {
+    return picked
+  }
+
+  none
+}
+
+// Whether a number is plainly the same for all the nodes that are counted.
+fn is_fixed(number: Expr) -> Bool {
+  number is :number(_) | :call(:last, _) | :operation(:subtract, [:call(:last, _), :number(_)])
+}
 
 pub data Step { axis: Axis, node_test: NodeTest, conditions: List<Condition> = [] }
 

@@ -109,7 +109,10 @@ fn Writer.write_step(edit self, step: Step) {
   @write_conditions(step.conditions)
 }
 
-fn is_double_slash(step: Step) -> Bool { step.axis is :descendant }
+// `//a` finds the same nodes as `descendant::a`, but it counts positions under each parent.
+fn is_double_slash(step: Step) -> Bool {
+  step.axis is :descendant and step.conditions.all(condition => condition.scope != :along_axis)
+}
 
 fn Writer.write_node_test(edit self, node_test: NodeTest) {
   match node_test {
@@ -129,7 +132,7 @@ fn Writer.write_node_test(edit self, node_test: NodeTest) {
 fn Writer.write_conditions(edit self, conditions: [Condition]) {
   for condition in conditions {
     @out.add("[")
-    @write_expr(condition.check)
+    @write_expr(condition.picked_position() else condition.check)
     @out.add("]")
   }
 }

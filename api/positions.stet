@@ -1,0 +1,35 @@
+// Picking nodes by position. There's no default scope, since that's what `//a[1]` gets wrong.
+
+part of xpath
+
+// Which nodes a position counts among. It only counts those that passed the earlier conditions.
+// - :overall counts all of them, in document order.
+// - :per_parent counts those that share a parent, in document order.
+// - :along_axis counts those that the last step reached from one node, nearest first. That's
+//   backwards through the document for ancestors and preceding nodes.
+pub type Scope = tree.Scope
+
+pub fn Nodes.first(take self, scope: Scope) -> Nodes fails Problem { @nth(1, scope) }
+
+// The first node is number 1.
+pub fn Nodes.nth(take self, index: Int, scope: Scope) -> Nodes fails Problem {
+  if index < 1 { fail :position_below_one(index) }
+  @filter_within(scope, position().equals(index))
+}
+
+pub fn Nodes.last(take self, scope: Scope) -> Nodes fails Problem {
+  @filter_within(scope, position().equals(last_position()))
+}
+
+// Like `filter`, for a condition that uses `position()` or `last_position()`.
+pub fn Nodes.filter_within(take self, scope: Scope, take condition: Boolean) -> Nodes
+    fails Problem {
+  if not scopes.uses_position(condition.expr) { return @filter(condition) }
+  Nodes { route: scopes.with_position(@route, scope, condition.as_condition()) }
+}
+
+// The position of the node that's being tested, from 1.
+pub fn position() -> Number { Number { expr: :call(:position, []) } }
+
+// How many nodes it's counted among.
+pub fn last_position() -> Number { Number { expr: :call(:last, []) } }
