@@ -4,6 +4,7 @@ pub module
 
 part api/node_tests, api/nodes, api/positions, api/strings, api/numbers, api/booleans
 
+import ./core/joining
 import ./core/names { checked_name }
 import ./core/namespaces
 import ./core/problem

@@ -34,6 +34,17 @@ pub fn Nodes.attribute(take self, wanted: any NameOrTest) -> Nodes fails Problem
 
 pub fn Nodes.parent(take self) -> Nodes fails Problem { @step(:parent, any_node()) }
 
+// The nodes that are in either.
+pub fn Nodes.union(take self, take other: Nodes) -> Nodes {
+  Nodes { route: @route.with_union(other.route) }
+}
+
+// Follows a path that starts at `here()`, from each of these nodes. If that path has an :overall
+// position, it counts the nodes that were found from one of them.
+pub fn Nodes.then(take self, path: Nodes) -> Nodes fails Problem {
+  Nodes { route: joining.join(@route, path.route) }
+}
+
 // Keeps the nodes that meet a condition. Inside it, `here()` is the node that's being tested.
 pub fn Nodes.filter(take self, take condition: Boolean) -> Nodes fails Problem {
   if scopes.uses_position(condition.expr) { fail :position_without_scope }

@@ -9,6 +9,7 @@ pub type Problem =
   | position_below_one(Int)
   | position_without_scope
   | inexpressible(Scope)
+  | not_relative
 
 Problem is Shown {
   fn text(self) -> LogLine {
@@ -19,6 +20,7 @@ Problem is Shown {
       :position_below_one(index) => "there's no position {index}, since the first is 1"
       :position_without_scope => "a condition that uses a position needs a scope; use filter_within"
       :inexpressible(scope) => "XPath 1.0 can't count positions here with the scope {scope}"
+      :not_relative => "a path that starts at the root can't continue another"
     }
   }
 }

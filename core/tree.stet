@@ -107,6 +107,7 @@ pub data Step { axis: Axis, node_test: NodeTest, conditions: List<Condition> = [
 pub type Route =
   | root
   | context
+  | union(List<Route>)             // It has two or more branches, and none is a union.
   | walk(Route, List<Step>)        // It has at least one step.
   | group(Route, List<Condition>)  // The conditions see the route's nodes as one list.
 
@@ -131,8 +132,19 @@ pub fn Route.with_condition(take self, take condition: Condition) -> Route {
   match edit route {
     :walk(_, steps) => steps[steps.size - 1].conditions.push(condition)
     :group(_, conditions) => conditions.push(condition)
-    :root | :context => return :group(route, [condition])
+    :root | :context | :union(_) => return :group(route, [condition])
   }
 
   route
+}
+
+pub fn Route.with_union(take self, take other: Route) -> Route {
+  :union(@branches() + other.branches())
+}
+
+fn Route.branches(take self) -> List<Route> {
+  match take self {
+    :union(branches) => branches
+    single => [single]
+  }
 }

@@ -47,8 +47,9 @@ fn Writer.write_operation(edit self, operator: Operator, operands: [Expr]) {
       :operation(inner, _) => inner.precedence < operator.precedence
         or (inner.precedence == operator.precedence and index > 0)
 
-      // XPath would read the "and" of "/ and x" as the name of an element.
-      :nodes(:root) => true
+      // XPath would read the "and" of "/ and x" as the name of an element, and a union may end in
+      // "/".
+      :nodes(:root | :union(_)) => true
       else => false
     }
 
@@ -62,25 +63,42 @@ fn Writer.write_route(edit self, route: Route) {
   match route {
     :root => @out.add("/")
     :context => @out.add(".")
+    :union(branches) => @write_union(branches)
     :walk(start, steps) => @write_walk(start, steps)
     :group(inner, conditions) => @write_group(inner, conditions)
   }
+}
+
+fn Writer.write_union(edit self, branches: [Route]) {
+  for index, branch in branches {
+    if index > 0 { @out.add(" | ") }
+    @write_route(branch)
+  }
+}
+
+fn Writer.write_in_parentheses(edit self, route: Route) {
+  @out.add("(")
+  @write_route(route)
+  @out.add(")")
 }
 
 fn Writer.write_group(edit self, inner: Route, conditions: [Condition]) {
   if inner is :context {
     @out.add("self::node()")  // XPath 1.0 allows no condition after ".".
   } else {
-    @out.add("(")
-    @write_route(inner)
-    @out.add(")")
+    @write_in_parentheses(inner)
   }
 
   @write_conditions(conditions)
 }
 
 fn Writer.write_walk(edit self, start: Route, steps: [Step]) {
-  if start is not :root | :context { @write_route(start) }
+  match start {
+    :root | :context => {}
+    :union(_) => @write_in_parentheses(start)
+    :walk(_, _) | :group(_, _) => @write_route(start)
+  }
+
   for index, step in steps {
     if index > 0 or start is not :context {
       @out.add("/")

@@ -1,0 +1,50 @@
+// Continues one path with another. XPath 1.0 allows only a step after a slash, so `a/(b | c)` and
+// `a/(b)[1]` have to be said in another way.
+
+import ./problem { Problem }
+import ./scopes { with_position }
+import ./tree { Condition, Route }
+
+pub fn join(take base: Route, route: Route) -> Route fails Problem {
+  match route {
+    :root => fail :not_relative
+    :context => base
+    :union(branches) => {
+      var joined = join(base, branches[0])
+      for branch in branches[1..] { joined = joined.with_union(join(base, branch)) }
+      joined
+    }
+    :walk(start, steps) => {
+      var joined = join(base, start)
+      for step in steps { joined = joined.with_step(step) }
+      joined
+    }
+    :group(inner, conditions) => join_group(base, inner, conditions)
+  }
+}
+
+// The group's positions have to start again from each of the base's nodes. Parentheses around the
+// joined path would count across all of them, which is only the same if there's just one.
+fn join_group(take base: Route, inner: Route, conditions: [Condition]) -> Route fails Problem {
+  has_one_start = is_at_most_one_node(base)
+  var joined = join(base, inner)
+  for condition in conditions {
+    joined = if condition.scope is none {
+      joined.with_condition(condition)
+    } else if has_one_start {
+      with_position(joined, :overall, condition.check)
+    } else {
+      fail :inexpressible(:overall)
+    }
+  }
+
+  joined
+}
+
+fn is_at_most_one_node(route: Route) -> Bool {
+  match route {
+    :root | :context => true
+    :group(_, conditions) => conditions.any(condition => condition.picked_position() is not none)
+    :union(_) | :walk(_, _) => false
+  }
+}
