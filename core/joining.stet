@@ -2,7 +2,7 @@
 // `a/(b)[1]` have to be said in another way.
 
 import ./problem { Problem }
-import ./scopes { with_position }
+import ./scopes { counts_in_document_order, with_position }
 import ./tree { Condition, Route }
 
 pub fn join(take base: Route, route: Route) -> Route fails Problem {
@@ -25,6 +25,7 @@ pub fn join(take base: Route, route: Route) -> Route fails Problem {
 
 // The group's positions have to start again from each of the base's nodes. Parentheses around the
 // joined path would count across all of them, which is only the same if there's just one.
+// Otherwise the group has to be a single step, which can do the counting itself.
 fn join_group(take base: Route, inner: Route, conditions: [Condition]) -> Route fails Problem {
   has_one_start = is_at_most_one_node(base)
   var joined = join(base, inner)
@@ -33,6 +34,8 @@ fn join_group(take base: Route, inner: Route, conditions: [Condition]) -> Route 
       joined.with_condition(condition)
     } else if has_one_start {
       with_position(joined, :overall, condition.check)
+    } else if counts_in_document_order(inner) {
+      with_position(joined, :along_axis, condition.check)
     } else {
       fail :inexpressible(:overall)
     }

@@ -3,7 +3,7 @@
 // A condition on a step counts along that step's axis, and one on a group counts the whole group.
 
 import ./problem { Problem }
-import ./tree { Condition, Expr, Route, Scope, Step }
+import ./tree { Condition, Expr, NodeTest, Route, Scope, Step, operation }
 
 // Whether an expression depends on position() or last(). Those in a path's own conditions don't
 // count, since they're about that path's nodes.
@@ -22,11 +22,18 @@ pub fn with_position(take route: Route, scope: Scope, take check: Expr) -> Route
     return :group(route, [condition])
   }
 
-  if route is not :walk(_, steps) or not can_count(steps[steps.size - 1], scope) {
-    fail :inexpressible(scope)
-  }
+  var ending = as_ending(route) else fail :inexpressible(scope)
+  if not can_count(ending.step, scope) { fail :inexpressible(scope) }
+  ending.step.conditions.push(condition)
+  ending.before.with_step(ending.step)
+}
 
-  route.with_condition(condition)
+// Whether a route is one step from the current node, along which XPath counts in document order.
+pub fn counts_in_document_order(route: Route) -> Bool {
+  ending = as_ending(route) else return false
+  ending.before is :context
+    and ending.step.axis is not :ancestor | :ancestor_or_self | :preceding | :preceding_sibling
+    and can_count(ending.step, :along_axis)
 }
 
 // A descendant step is written as `//a` to count under each parent, and as `descendant::a` to count
@@ -37,4 +44,60 @@ fn can_count(step: Step, scope: Scope) -> Bool {
     :descendant => step.conditions.all(earlier => earlier.scope is none or earlier.scope == scope)
     else => scope is :along_axis
   }
+}
+
+type Ending { before: Route, step: Step }
+
+// Restates a route as one that ends in a step, if that leaves the positions in it as they were.
+fn as_ending(take route: Route) -> Ending? {
+  match take route {
+    :root | :context => none
+    :walk(start, steps) => {
+      var earlier = take steps
+      step = earlier.pop() else panic("a walk has a step")
+      Ending { before: if earlier.is_empty() { start } else { :walk(start, earlier) }, step }
+    }
+    :group(inner, conditions) => {
+      if has_position(conditions) { return none }
+      var ending = try as_ending(inner)
+      ending.step.conditions.append(conditions)
+      ending
+    }
+    :union(branches) => merge(branches)
+  }
+}
+
+// `a/b[1] | a/c[1]` finds two nodes under a parent, so to count a union's nodes together, its
+// branches become one step, as in `a/*[self::b or self::c]`. They can differ only in that step's
+// test and conditions.
+fn merge(branches: [Route]) -> Ending? {
+  var endings = List<Ending>()
+  for branch in branches { endings.push(try as_ending(branch)) }
+
+  first = endings[0]
+  if not endings.all(ending => can_merge(ending, first)) { return none }
+
+  var is_wanted = as_check(first.step)
+  for ending in endings[1..] {
+    is_wanted = operation(is_wanted, :either, as_check(ending.step))
+  }
+
+  are_elements = endings.all(ending => ending.step.node_test.is_by_name())
+  node_test: NodeTest = if are_elements { :any_name } else { :any_node }
+  step = Step { axis: first.step.axis, node_test, conditions: [Condition { check: is_wanted }] }
+  Ending { before: first.before, step }
+}
+
+fn can_merge(ending: Ending, first: Ending) -> Bool {
+  ending.before == first.before
+    and ending.step.axis == first.step.axis
+    and ending.step.axis is not :attribute | :namespace  // `self::a` only matches an element.
+    and not has_position(ending.step.conditions)         // `self::a[2]` would count just one node.
+}
+
+// A check that the current node passes a step's test and conditions.
+fn as_check(step: Step) -> Expr { :nodes(:walk(:context, [Step { ..step, axis: :self }])) }
+
+fn has_position(conditions: [Condition]) -> Bool {
+  conditions.any(condition => condition.scope is not none)
 }

@@ -30,6 +30,14 @@ pub type NodeTest =
   | comment
   | processing_instruction(Name?)
 
+// A test by name matches only elements, except on the attribute and namespace axes.
+pub fn NodeTest.is_by_name(self) -> Bool {
+  match self {
+    :named(_) | :named_in(_, _) | :named_in_any_namespace(_) | :any_name_in(_) | :any_name => true
+    :any_node | :text | :comment | :processing_instruction(_) => false
+  }
+}
+
 // A higher precedence binds more tightly.
 pub table Operator | spelling: Str | precedence: Int {
   either           | "or"          | 1

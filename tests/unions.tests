@@ -56,3 +56,33 @@ test "an overall position can follow one node, but isn't stretched over several"
   expect tables.then(first_cell) fails :inexpressible(:overall)
   expect tables.first(:per_parent).then(first_cell) fails :inexpressible(:overall)
 }
+
+test "a position counts the branches of a union together" {
+  headings = root().descendant("h1").union(root().descendant("h2"))
+  expect headings.first(:per_parent).build().expression == "//*[self::h1 or self::h2][1]"
+  expect headings.filter(attribute("id").exists()).last(:per_parent).build().expression
+    == "//*[self::h1 or self::h2][@id][last()]"
+
+  content = child(xpath.text_node()).union(child("b").filter(attribute("id").exists()))
+  expect child("p").then(content).first(:per_parent).build().expression
+    == "p/node()[self::text() or self::b[@id]][1]"
+
+  lists = here().step(:ancestor, "ol").union(here().step(:ancestor, "ul"))
+  expect lists.first(:along_axis).build().expression == "ancestor::*[self::ol or self::ul][1]"
+}
+
+test "branches that can't be counted together are refused" {
+  other = each(descendant("b"), child("b").child("c"), child("b").first(:per_parent), here())
+  expect child("a").union(other).first(:per_parent) fails :inexpressible(:per_parent)
+  expect attribute("a").union(attribute("b")).first(:per_parent) fails :inexpressible(:per_parent)
+}
+
+test "an overall position in one step starts again from each node" {
+  rows = root().descendant("tr")
+  expect rows.then(descendant("a").first(:overall)).build().expression == "//tr/descendant::a[1]"
+  expect rows.then(child("th").union(child("td")).first(:overall)).build().expression
+    == "//tr/*[self::th or self::td][1]"
+
+  expect rows.then(here().step(:ancestor, "a").first(:overall)) fails :inexpressible(:overall)
+  expect rows.then(descendant("a").last(:per_parent).first(:overall)) fails :inexpressible(:overall)
+}
