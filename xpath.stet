@@ -5,6 +5,7 @@ pub module
 part api/node_tests, api/nodes, api/positions, api/strings, api/numbers, api/booleans
 
 import ./core/joining
+import ./core/leaves
 import ./core/names { checked_name }
 import ./core/namespaces
 import ./core/problem
@@ -14,6 +15,9 @@ import ./core/writer
 
 // Why a call was refused.
 pub type Problem = problem.Problem
+
+// A kind of node that has no children and no attributes.
+pub type Leaf = tree.Leaf
 
 // What `build` returns.
 pub type Query = writer.Query

@@ -2,7 +2,10 @@
 
 part of xpath
 
-pub type Nodes { route: Route }
+pub type Nodes {
+  route: Route,
+  leaf: Leaf? = none,  // Set if the path, or any branch of it, is known to end on leaves.
+}
 
 // The document itself, which is the parent of its top element.
 pub fn root() -> Nodes { Nodes { route: :root } }
@@ -17,7 +20,9 @@ pub fn attribute(wanted: any NameOrTest) -> Nodes fails Problem { here().attribu
 
 // Goes along an axis from each of these nodes.
 pub fn Nodes.step(take self, axis: Axis, wanted: any NameOrTest) -> Nodes fails Problem {
-  Nodes { route: @route.with_step(Step { axis, node_test: wanted.to_node_test().wanted }) }
+  step = Step { axis, node_test: wanted.to_node_test().wanted }
+  leaf = leaves.after_step(@leaf, step)
+  Nodes { route: @route.with_step(step), leaf }
 }
 
 pub fn Nodes.child(take self, wanted: any NameOrTest) -> Nodes fails Problem {
@@ -36,19 +41,24 @@ pub fn Nodes.parent(take self) -> Nodes fails Problem { @step(:parent, any_node(
 
 // The nodes that are in either.
 pub fn Nodes.union(take self, take other: Nodes) -> Nodes {
-  Nodes { route: @route.with_union(other.route) }
+  Nodes { route: @route.with_union(other.route), leaf: @leaf else other.leaf }
 }
 
 // Follows a path that starts at `here()`, from each of these nodes. If that path has an :overall
 // position, it counts the nodes that were found from one of them.
 pub fn Nodes.then(take self, path: Nodes) -> Nodes fails Problem {
-  Nodes { route: joining.join(@route, path.route) }
+  stays_on_leaf = @leaf is some(leaf) and leaves.ends_on(leaf, path.route)
+  Nodes {
+    route: joining.join(@route, path.route),
+    leaf: if stays_on_leaf { @leaf } else { path.leaf },
+  }
 }
 
 // Keeps the nodes that meet a condition. Inside it, `here()` is the node that's being tested.
 pub fn Nodes.filter(take self, take condition: Boolean) -> Nodes fails Problem {
   if scopes.uses_position(condition.expr) { fail :position_without_scope }
-  Nodes { route: @route.with_condition(Condition { check: condition.as_condition() }) }
+  if @leaf is some(leaf) { leaves.check_on(leaf, condition.expr) }
+  Nodes { route: @route.with_condition(Condition { check: condition.as_condition() }), leaf: @leaf }
 }
 
 pub fn Nodes.exists(take self) -> Boolean { Boolean { expr: :call(:boolean, [:nodes(@route)]) } }

@@ -25,7 +25,8 @@ pub fn Nodes.last(take self, scope: Scope) -> Nodes fails Problem {
 pub fn Nodes.filter_within(take self, scope: Scope, take condition: Boolean) -> Nodes
     fails Problem {
   if not scopes.uses_position(condition.expr) { return @filter(condition) }
-  Nodes { route: scopes.with_position(@route, scope, condition.as_condition()) }
+  if @leaf is some(leaf) { leaves.check_on(leaf, condition.expr) }
+  Nodes { route: scopes.with_position(@route, scope, condition.as_condition()), leaf: @leaf }
 }
 
 // The position of the node that's being tested, from 1.

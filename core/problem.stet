@@ -1,6 +1,6 @@
 // The reasons why a call is refused.
 
-import ./tree { Scope }
+import ./tree { Leaf, Scope }
 
 pub type Problem =
   | invalid_name(Text)
@@ -10,6 +10,7 @@ pub type Problem =
   | position_without_scope
   | inexpressible(Scope)
   | not_relative
+  | impossible(Leaf)
 
 Problem is Shown {
   fn text(self) -> LogLine {
@@ -21,6 +22,7 @@ Problem is Shown {
       :position_without_scope => "a condition that uses a position needs a scope; use filter_within"
       :inexpressible(scope) => "XPath 1.0 can't count positions here with the scope {scope}"
       :not_relative => "a path that starts at the root can't continue another"
+      :impossible(leaf) => "the path is impossible: {leaf} nodes have no children or attributes"
     }
   }
 }

@@ -19,6 +19,9 @@ pub table Axis       | spelling: Str {
   self               | "self"
 }
 
+// The kinds of node that have no children and no attributes.
+pub type Leaf = attribute | namespace | text | comment | processing_instruction
+
 pub type NodeTest =
   | named(Name)
   | named_in(Namespace, Name)
