@@ -69,10 +69,16 @@ pub fn Document.leads(self, axis: Axis, from: Int, to: Int) -> Bool {
     :ancestor_or_self => to == from or @is_inside(from, to)
     :following_sibling => to > from and are_siblings
     :preceding_sibling => to < from and are_siblings
-    :following => to > from and is_content and not @is_inside(to, from)
+    :following => to > from and is_content and not @is_inside(to, @skipped_by_following(from))
     :preceding => to < from and is_content and not @is_inside(from, to)
     :namespace => panic("these documents have no namespace nodes")
   }
+}
+
+// In XPath 1.0, an element's content follows its attributes. libxml2 departs from that and skips
+// it, even for a bare `following::*`, so the model has to as well.
+fn Document.skipped_by_following(self, from: Int) -> Int {
+  if @nodes[from] is Node { kind: :attribute, parent: some(element), .. } { element } else { from }
 }
 
 fn Document.is_inside(self, inner: Int, outer: Int) -> Bool {
