@@ -32,9 +32,4 @@ pub fn Boolean.number(take self) -> Number { Number { expr: :call(:number, [@exp
 pub fn Boolean.build(self) -> Query { writer.write(@expr, :boolean) }
 
 // Where XPath expects a truth value, nodes need no boolean() around them.
-fn Boolean.as_condition(take self) -> Expr {
-  match take @expr {
-    :call(:boolean, [:nodes(route)]) => :nodes(route)
-    other => other
-  }
-}
+fn Boolean.as_condition(take self) -> Expr { @expr.without_conversion(:boolean) }

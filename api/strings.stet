@@ -90,14 +90,11 @@ pub fn String.number(take self) -> Number { Number { expr: call_on_strings(:numb
 pub fn String.build(self) -> Query { writer.write(@expr, :string) }
 
 fn call_on_strings(function: tree.Function, take arguments: List<String>) -> Expr {
-  :call(function, arguments.map(argument => argument.as_argument()))
+  var exprs = List<Expr>()
+  for argument in take arguments { exprs.push(argument.as_argument()) }
+  :call(function, exprs)
 }
 
 // A function that takes a string converts nodes itself, so it needs no string() around them. An
 // operator does, since it would otherwise look at all of the nodes.
-fn String.as_argument(take self) -> Expr {
-  match take @expr {
-    :call(:string, [:nodes(route)]) => :nodes(route)
-    other => other
-  }
-}
+fn String.as_argument(take self) -> Expr { @expr.without_conversion(:string) }

@@ -10,8 +10,8 @@ pub fn join(take base: Route, route: Route) -> Route fails Problem {
     :root => fail :not_relative
     :context => base
     :union(branches) => {
-      var joined = join(base, branches[0])
-      for branch in branches[1..] { joined = joined.with_union(join(base, branch)) }
+      var joined = join(copy base, branches[0])
+      for branch in branches[1..] { joined = joined.with_union(join(copy base, branch)) }
       joined
     }
     :walk(start, steps) => {

@@ -130,6 +130,18 @@ pub fn operation(take left: Expr, operator: Operator, take right: Expr) -> Expr 
   }
 }
 
+// If this just applies `conversion` to some nodes, this returns the nodes.
+pub fn Expr.without_conversion(take self, conversion: Function) -> Expr {
+  var expr = take self
+  if edit expr is :call(function, arguments)
+      and function == conversion
+      and arguments is [:nodes(_)] {
+    return arguments.remove(0)
+  }
+
+  expr
+}
+
 pub fn Route.with_step(take self, take step: Step) -> Route {
   match take self {
     :walk(start, steps) => :walk(start, steps + [step])
