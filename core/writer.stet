@@ -20,7 +20,10 @@ pub fn write(expr: Expr, result_type: ResultType) -> Query {
 
 type Writer { out: Text = "", bindings: Bindings = Bindings.new() }
 
+// allow(deep-input): it goes only as deep as the caller nested its own calls.
 fn Writer.write_expr(edit self, expr: Expr) {
+  claim terminates
+
   match expr {
     :nodes(route) => @write_route(route)
     :string(text) => @out.add(quote(text))

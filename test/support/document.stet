@@ -23,6 +23,7 @@ pub fn random_document(edit rng: Rng) -> Document {
   document
 }
 
+// allow(may-not-terminate): it stops at a depth of 3.
 fn Document.add_element(edit self, edit rng: Rng, parent: Int, depth: Int) {
   index = @nodes.size
   (name, uri) = (pick(edit rng, names), pick(edit rng, uris))
@@ -81,6 +82,7 @@ fn Document.skipped_by_following(self, from: Int) -> Int {
   if @nodes[from] is Node { kind: :attribute, parent: some(element), .. } { element } else { from }
 }
 
+// allow(may-not-terminate): a parent always has a smaller index.
 fn Document.is_inside(self, inner: Int, outer: Int) -> Bool {
   @nodes[inner].parent is some(parent) and (parent == outer or @is_inside(parent, outer))
 }

@@ -5,6 +5,7 @@ import xpath { Axis, Scope }
 import ./document { names, pick, uris, values }
 import ./recipe { Amount, Check, Selector, Wanted }
 
+// allow(may-not-terminate): nearly every call lowers the depth, and none recurses for long at 0.
 pub fn random_selector(edit rng: Rng, depth: Int) -> Selector {
   start: Selector = pick(edit rng, [:root, :here, :step(:root, :descendant, :any_name)])
   extend(edit rng, start, depth)
