@@ -4,7 +4,9 @@ part of xpath
 
 pub type Nodes {
   route: Route,
-  leaf: Leaf? = none,  // Set if the path, or any branch of it, is known to end on leaves.
+
+  // The kind of leaf that the path, or one of its branches, is known to end on.
+  pub readonly leaf: Leaf? = none,
 }
 
 // The document itself, which is the parent of its top element.
