@@ -22,6 +22,8 @@ pub fn attribute(wanted: any NameOrTest) -> Nodes fails Problem { here().attribu
 
 // Goes along an axis from each of these nodes.
 pub fn Nodes.step(take self, axis: Axis, wanted: any NameOrTest) -> Nodes fails Problem {
+  claim if succeeds { result.route.applied() == (old self).route.applied() }
+
   step = Step { axis, node_test: wanted.to_node_test().wanted }
   leaf = leaves.after_step(@leaf, step)
   Nodes { route: @route.with_step(step), leaf }
@@ -58,6 +60,11 @@ pub fn Nodes.then(take self, path: Nodes) -> Nodes fails Problem {
 
 // Keeps the nodes that meet a condition. Inside it, `here()` is the node that's being tested.
 pub fn Nodes.filter(take self, take condition: Boolean) -> Nodes fails Problem {
+  claim if succeeds {
+    result.route.applied()
+      == (old self).route.applied() + [Condition { check: (old condition).as_condition() }]
+  }
+
   if scopes.uses_position(condition.expr) { fail :position_without_scope }
   if @leaf is some(leaf) { leaves.check_on(leaf, condition.expr) }
   Nodes { route: @route.with_condition(Condition { check: condition.as_condition() }), leaf: @leaf }

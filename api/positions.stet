@@ -24,6 +24,12 @@ pub fn Nodes.last(take self, scope: Scope) -> Nodes fails Problem {
 // Like `filter`, for a condition that uses `position()` or `last_position()`.
 pub fn Nodes.filter_within(take self, scope: Scope, take condition: Boolean) -> Nodes
     fails Problem {
+  claim if succeeds {
+    spec counted_in = if scopes.uses_position((old condition).expr) { some(scope) } else { none }
+    spec added = Condition { check: (old condition).as_condition(), scope: counted_in }
+    scopes.ends_with(result.route.applied(), (old self).route.applied() + [added])
+  }
+
   if not scopes.uses_position(condition.expr) { return @filter(condition) }
   if @leaf is some(leaf) { leaves.check_on(leaf, condition.expr) }
   Nodes { route: scopes.with_position(@route, scope, condition.as_condition()), leaf: @leaf }

@@ -16,6 +16,10 @@ pub fn uses_position(expr: Expr) -> Bool {
 }
 
 pub fn with_position(take route: Route, scope: Scope, take check: Expr) -> Route fails Problem {
+  claim if succeeds {
+    ends_with(result.applied(), (old route).applied() + [Condition { check: old check, scope }])
+  }
+
   condition = Condition { check, scope }
   if scope is :overall {
     if route is :group(_, _) { return route.with_condition(condition) }
@@ -50,6 +54,10 @@ type Ending { before: Route, step: Step }
 
 // Restates a route as one that ends in a step, if that leaves the positions in it as they were.
 fn as_ending(take route: Route) -> Ending? {
+  claim if result is some(ending) {
+    ends_with(ending.before.applied() + ending.step.conditions, (old route).applied())
+  }
+
   match take route {
     :root | :context => none
     :walk(start, steps) => {
@@ -100,4 +108,9 @@ fn as_check(step: Step) -> Expr { :nodes(:walk(:context, [Step { ..step, axis: :
 
 fn has_position(conditions: [Condition]) -> Bool {
   conditions.any(condition => condition.scope is not none)
+}
+
+// Merging a union puts conditions in front of the others, so this is as much as stays the same.
+pub spec fn ends_with(all: [Condition], last: [Condition]) -> Bool {
+  last.size <= all.size and all[all.size - last.size..] == last
 }

@@ -143,6 +143,8 @@ pub fn Expr.without_conversion(take self, conversion: Function) -> Expr {
 }
 
 pub fn Route.with_step(take self, take step: Step) -> Route {
+  claim result.applied() == (old self).applied() + (old step).conditions
+
   match take self {
     :walk(start, steps) => :walk(start, steps + [step])
     start => :walk(start, [step])
@@ -151,6 +153,8 @@ pub fn Route.with_step(take self, take step: Step) -> Route {
 
 // Puts a condition after all those that the route ends with.
 pub fn Route.with_condition(take self, take condition: Condition) -> Route {
+  claim result.applied() == (old self).applied() + [old condition]
+
   var route = take self
   match edit route {
     :walk(_, steps) => steps[steps.size - 1].conditions.push(condition)
@@ -169,5 +173,15 @@ fn Route.branches(take self) -> List<Route> {
   match take self {
     :union(branches) => branches
     single => [single]
+  }
+}
+
+// The conditions along a route, in the order that XPath applies them. Those inside the branches of
+// a union are left out, since they have no order among themselves.
+pub spec fn Route.applied(self) -> [Condition] {
+  match self {
+    :root | :context | :union(_) => []
+    :walk(start, steps) => start.applied() + steps.flat_map(step => step.conditions)
+    :group(inner, conditions) => inner.applied() + conditions
   }
 }
