@@ -1,4 +1,7 @@
 // Builds XPath 1.0 expressions from typed steps and tests.
+//
+// A method that returns its own type takes `self`, so that a long chain copies nothing. One that
+// returns another type only reads it, so that a caller can use a value twice without a warning.
 
 pub module
 

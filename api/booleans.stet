@@ -24,10 +24,10 @@ pub fn Boolean.or(take self, take other: Boolean) -> Boolean {
 pub fn Boolean.not(take self) -> Boolean { Boolean { expr: :call(:not, [@as_condition()]) } }
 
 // "true" or "false".
-pub fn Boolean.string(take self) -> String { String { expr: :call(:string, [@expr]) } }
+pub fn Boolean.string(self) -> String { String { expr: :call(:string, [@expr]) } }
 
 // 1 or 0.
-pub fn Boolean.number(take self) -> Number { Number { expr: :call(:number, [@expr]) } }
+pub fn Boolean.number(self) -> Number { Number { expr: :call(:number, [@expr]) } }
 
 pub fn Boolean.build(self) -> Query { writer.write(@expr, :boolean) }
 

@@ -70,7 +70,7 @@ pub fn Nodes.filter(take self, take condition: Boolean) -> Nodes fails Problem {
   Nodes { route: @route.with_condition(Condition { check: condition.as_condition() }), leaf: @leaf }
 }
 
-pub fn Nodes.exists(take self) -> Boolean { Boolean { expr: :call(:boolean, [:nodes(@route)]) } }
+pub fn Nodes.exists(self) -> Boolean { Boolean { expr: :call(:boolean, [:nodes(@route)]) } }
 
 // What nodes can be compared with: a string, a number or other nodes.
 pub trait Comparable { to_operand(self) -> Operand }
@@ -82,31 +82,29 @@ pub Nodes is Comparable {
 }
 
 // True if any of the nodes has this value.
-pub fn Nodes.equals(take self, value: any Comparable) -> Boolean {
+pub fn Nodes.equals(self, value: any Comparable) -> Boolean {
   Boolean { expr: operation(:nodes(@route), :equal, value.to_operand().expr) }
 }
 
 // True if any of the nodes has another value. With no nodes it's false, unlike `equals(…).not()`.
-pub fn Nodes.differs_from(take self, value: any Comparable) -> Boolean {
+pub fn Nodes.differs_from(self, value: any Comparable) -> Boolean {
   Boolean { expr: operation(:nodes(@route), :unequal, value.to_operand().expr) }
 }
 
 // These four describe the first of the nodes in document order, and are "" if there are none.
-pub fn Nodes.string(take self) -> String { String { expr: :call(:string, [:nodes(@route)]) } }
-pub fn Nodes.name(take self) -> String { String { expr: :call(:name, [:nodes(@route)]) } }
+pub fn Nodes.string(self) -> String { String { expr: :call(:string, [:nodes(@route)]) } }
+pub fn Nodes.name(self) -> String { String { expr: :call(:name, [:nodes(@route)]) } }
 
-pub fn Nodes.local_name(take self) -> String {
-  String { expr: :call(:local_name, [:nodes(@route)]) }
-}
+pub fn Nodes.local_name(self) -> String { String { expr: :call(:local_name, [:nodes(@route)]) } }
 
-pub fn Nodes.namespace_uri(take self) -> String {
+pub fn Nodes.namespace_uri(self) -> String {
   String { expr: :call(:namespace_uri, [:nodes(@route)]) }
 }
 
 // The first node's text as a number. It's NaN if that isn't a number, or if there are no nodes.
-pub fn Nodes.number(take self) -> Number { Number { expr: :call(:number, [:nodes(@route)]) } }
+pub fn Nodes.number(self) -> Number { Number { expr: :call(:number, [:nodes(@route)]) } }
 
-pub fn Nodes.count(take self) -> Number { Number { expr: :call(:count, [:nodes(@route)]) } }
-pub fn Nodes.sum(take self) -> Number { Number { expr: :call(:sum, [:nodes(@route)]) } }
+pub fn Nodes.count(self) -> Number { Number { expr: :call(:count, [:nodes(@route)]) } }
+pub fn Nodes.sum(self) -> Number { Number { expr: :call(:sum, [:nodes(@route)]) } }
 
-pub fn Nodes.build(take self) -> Query { writer.write(:nodes(@route), :nodes) }
+pub fn Nodes.build(self) -> Query { writer.write(:nodes(@route), :nodes) }

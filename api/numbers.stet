@@ -33,12 +33,12 @@ fn float_expr(value: F64) -> Expr {
   :number("{sign}{value.abs().without_exponent()}")
 }
 
-pub fn Number.equals(take self, other: any Numeric) -> Boolean { @compare(:equal, other) }
-pub fn Number.differs_from(take self, other: any Numeric) -> Boolean { @compare(:unequal, other) }
-pub fn Number.less_than(take self, other: any Numeric) -> Boolean { @compare(:less, other) }
-pub fn Number.at_most(take self, other: any Numeric) -> Boolean { @compare(:at_most, other) }
-pub fn Number.greater_than(take self, other: any Numeric) -> Boolean { @compare(:greater, other) }
-pub fn Number.at_least(take self, other: any Numeric) -> Boolean { @compare(:at_least, other) }
+pub fn Number.equals(self, other: any Numeric) -> Boolean { @compare(:equal, other) }
+pub fn Number.differs_from(self, other: any Numeric) -> Boolean { @compare(:unequal, other) }
+pub fn Number.less_than(self, other: any Numeric) -> Boolean { @compare(:less, other) }
+pub fn Number.at_most(self, other: any Numeric) -> Boolean { @compare(:at_most, other) }
+pub fn Number.greater_than(self, other: any Numeric) -> Boolean { @compare(:greater, other) }
+pub fn Number.at_least(self, other: any Numeric) -> Boolean { @compare(:at_least, other) }
 
 pub fn Number.plus(take self, other: any Numeric) -> Number { @calculate(:add, other) }
 pub fn Number.minus(take self, other: any Numeric) -> Number { @calculate(:subtract, other) }
@@ -54,11 +54,11 @@ pub fn Number.ceiling(take self) -> Number { Number { expr: :call(:ceiling, [@ex
 // A half goes up, so -2.5 gives -2.
 pub fn Number.round(take self) -> Number { Number { expr: :call(:round, [@expr]) } }
 
-pub fn Number.string(take self) -> String { String { expr: :call(:string, [@expr]) } }
+pub fn Number.string(self) -> String { String { expr: :call(:string, [@expr]) } }
 
 pub fn Number.build(self) -> Query { writer.write(@expr, :number) }
 
-fn Number.compare(take self, operator: Operator, other: any Numeric) -> Boolean {
+fn Number.compare(self, operator: Operator, other: any Numeric) -> Boolean {
   Boolean { expr: operation(@expr, operator, other.to_number().expr) }
 }
 

@@ -24,19 +24,19 @@ pub Text is Textual, Comparable {
 
 pub fn string(text: Str) -> String { String { expr: :string(text) } }
 
-pub fn String.equals(take self, other: any Textual) -> Boolean {
+pub fn String.equals(self, other: any Textual) -> Boolean {
   Boolean { expr: operation(@expr, :equal, other.to_string().expr) }
 }
 
-pub fn String.differs_from(take self, other: any Textual) -> Boolean {
+pub fn String.differs_from(self, other: any Textual) -> Boolean {
   Boolean { expr: operation(@expr, :unequal, other.to_string().expr) }
 }
 
-pub fn String.contains(take self, part: any Textual) -> Boolean {
+pub fn String.contains(self, part: any Textual) -> Boolean {
   Boolean { expr: call_on_strings(:contains, [self, part.to_string()]) }
 }
 
-pub fn String.starts_with(take self, prefix: any Textual) -> Boolean {
+pub fn String.starts_with(self, prefix: any Textual) -> Boolean {
   Boolean { expr: call_on_strings(:starts_with, [self, prefix.to_string()]) }
 }
 
@@ -80,12 +80,10 @@ pub fn String.substring(take self, start: any Numeric, length: any Numeric) -> S
 }
 
 // The number of characters.
-pub fn String.length(take self) -> Number {
-  Number { expr: call_on_strings(:string_length, [self]) }
-}
+pub fn String.length(self) -> Number { Number { expr: call_on_strings(:string_length, [self]) } }
 
 // It's NaN if the text isn't a number.
-pub fn String.number(take self) -> Number { Number { expr: call_on_strings(:number, [self]) } }
+pub fn String.number(self) -> Number { Number { expr: call_on_strings(:number, [self]) } }
 
 pub fn String.build(self) -> Query { writer.write(@expr, :string) }
 
