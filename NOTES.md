@@ -13,3 +13,13 @@
 5. Every prefix in the expression comes with a binding to the namespace that I meant, and there are no other bindings.
 6. A path that asks for an attribute's children is refused.
 7. I can't use text, a number or a truth value where nodes are needed, and a number is never mistaken for a position.
+
+## Other rules that a user would notice
+- A search string may hold characters that XML forbids, such as NUL. They're written as they are, and an engine may reject them.
+- Strings aren't trimmed, normalized or escaped for XML. A caller who puts an expression in an XML attribute has to escape it.
+- An Int is written with all its digits, but an engine rounds one above 2^53, since XPath's numbers are floats.
+- Infinity and NaN are written as `1 div 0` and `0 div 0`.
+- A namespace has one prefix in a query, taken from its first use. With no preference, that's `ns`.
+- XML's own namespace always has the prefix `xml`, and is among the bindings if it's used.
+- Only looking inside a leaf is refused as impossible. Other paths that can't match, such as the root's parent, are built.
+- `filter_within` with a condition that uses no position is just `filter`, in any scope.
