@@ -28,9 +28,6 @@ proof fn literal_reads_back(piece: [u8], after: [u8]) {
   claim literal_size(literal_for(piece) + after) == piece.size + 2
   claim (literal_for(piece) + after)[1..piece.size + 1] == piece
   claim (literal_for(piece) + after)[piece.size + 2..] == after
-
-  source = literal_for(piece) + after
-  find_at(source[1..], byte => byte == source[0], piece.size)
 }
 
 proof fn arguments_read_back(text: [u8]) {
@@ -40,15 +37,10 @@ proof fn arguments_read_back(text: [u8]) {
   decreases text.size
 
   size = first_piece(text)
-  if size == text.size {
-    literal_reads_back(text, ")".bytes)
-  } else {
+  if size < text.size {
     after = ", ".bytes + arguments_for(text[size..])
-    prove arguments_for(text) == literal_for(text[..size]) + after
     literal_reads_back(text[..size], after)
-    prove after[2..] == arguments_for(text[size..])
     arguments_read_back(text[size..])
-    prove text[..size] + text[size..] == text
   }
 }
 
@@ -59,10 +51,5 @@ proof fn quoted_reads_back(text: [u8]) {
     read_string("concat(".bytes + arguments_for(text)) is some(value) and value == text
   }
 
-  if first_piece(text) == text.size {
-    literal_reads_back(text, [])
-  } else {
-    arguments_read_back(text)
-    prove ("concat(".bytes + arguments_for(text))[7..] == arguments_for(text)
-  }
+  if first_piece(text) < text.size { arguments_read_back(text) }
 }
