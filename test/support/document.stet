@@ -13,7 +13,7 @@ pub data Document { nodes: List<Node>, xml: Text }
 // "div" is also an operator.
 pub const names: List<Text> = ["a", "b", "div"]
 pub const uris: List<Text> = ["", "", "", "urn:p", "urn:q"]
-pub const values: List<Text> = ["1", "2", "it's", `"`, `'"`, `é "'] | //*['`]
+pub const values: List<Text> = ["1", "2", " -1.5  ", "it's", `"`, `'"`, `é "'] | //*['`]
 
 pub fn pick<T: Copy>(edit rng: Rng, choices: [T]) -> T { choices[rng.below(choices.size)] }
 

@@ -3,11 +3,14 @@
     document  XML
     query     CONTEXT  EXPRESSION  PREFIX=URI PREFIX=URI ...
 
-For each query, this prints the nodes that it selects. Nodes are numbered in document order.
+For each query, this prints what it yields, as Value.describe does.
+Nodes are numbered in document order.
 """
+import math
 import os
+import struct
 import sys
-from ctypes import CDLL, POINTER, Structure, c_char_p, c_int, c_void_p
+from ctypes import CDLL, POINTER, Structure, c_char_p, c_double, c_int, c_void_p
 
 
 class Node(Structure):
@@ -22,10 +25,17 @@ class NodeSet(Structure):
 
 
 class Result(Structure):
-    _fields_ = [("type", c_int), ("set", POINTER(NodeSet))]
+    _fields_ = [
+        ("type", c_int),
+        ("set", POINTER(NodeSet)),
+        ("boolean", c_int),
+        ("number", c_double),
+        ("string", c_char_p),
+    ]
 
 
 ELEMENT, DOCUMENT = 1, 9
+BOOLEAN, NUMBER, STRING = 2, 3, 4
 try:
     library = CDLL("libxml2.so.2")
 except OSError:
@@ -66,13 +76,23 @@ def answer(nodes, context_index, expression, bindings):
         bind(context, *binding.split(b"=", 1))
     result = evaluate(nodes[int(context_index)], expression, context)
     free_context(context)
-    if not result:
-        return "error"
-    found = result.contents.set
+    return describe(nodes, result.contents) if result else "error"
+
+
+def describe(nodes, result):
+    if result.type == BOOLEAN:
+        return "boolean true" if result.boolean else "boolean false"
+    if result.type == NUMBER:
+        (bits,) = struct.unpack("Q", struct.pack("d", result.number))
+        return "number NaN" if math.isnan(result.number) else f"number {bits}"
+    if result.type == STRING:
+        return "string " + result.string.decode()
+    found = result.set
     addresses = found.contents.nodes[: found.contents.size] if found else []
-    return " ".join(map(str, sorted(map(nodes.index, addresses))))
+    return "nodes " + " ".join(map(str, sorted(map(nodes.index, addresses))))
 
 
+sys.stdout.reconfigure(encoding="utf-8")
 with open(sys.argv[1], "rb") as lines:
     for line in lines:
         kind, *fields = line.rstrip(b"\n").split(b"\t")

@@ -1,16 +1,28 @@
-// Works out what a chain of calls should select, straight from what each call means. It never sees
+// Works out what a chain of calls should yield, straight from what each call means. It never sees
 // an expression, and rewrites nothing.
 
 import xpath { Axis, Scope }
 import ./document { Document }
-import ./recipe { Amount, Check, Selector, Wanted }
+import ./recipe { Amount, Check, Operand, Property, Recipe, Selector, Wanted, Words }
+import ./values { Value, to_number }
 
 // A selected node, and the node that the last step reached it from.
 data Hit { node: Int, from: Int? }
 
 data Focus { node: Int, position: Int, size: Int }
 
+pub fn work_out(document: Document, recipe: Recipe, context: Int) -> Value {
+  focus = Focus { node: context, position: 1, size: 1 }
+  match recipe {
+    :nodes(selector) => :nodes(select(document, selector, context))
+    :string(words) => :string(text(document, words, focus))
+    :number(of) => :number(amount(document, of, focus))
+    :boolean(check) => :boolean(holds(document, check, focus))
+  }
+}
+
 // Returns the selected nodes in document order.
+// allow(may-not-terminate): each call is on a part of the recipe.
 pub fn select(document: Document, selector: Selector, context: Int) -> List<Int> {
   nodes_of(hits(document, selector, context))
 }
@@ -36,6 +48,8 @@ fn hits(document: Document, selector: Selector, context: Int) -> List<Hit> {
     }
     :filter(start, check) => keep(document, hits(document, start, context), :overall, check)
     :within(start, scope, check) => keep(document, hits(document, start, context), scope, check)
+    :pick(start, scope, pick) =>
+      keep(document, hits(document, start, context), scope, pick.as_check())
   }
 }
 
@@ -81,30 +95,119 @@ fn keep(document: Document, found: [Hit], scope: Scope, check: Check) -> List<Hi
 
 fn holds(document: Document, check: Check, focus: Focus) -> Bool {
   match check {
+    :constant(value) => value
     :exists(nodes) => not select(document, nodes, focus.node).is_empty()
-    :any_equals(nodes, text) => values(document, nodes, focus).has(text)
-    :first_equals(nodes, text) => (values(document, nodes, focus).first() else "") == text
-    :first_contains(nodes, text) => (values(document, nodes, focus).first() else "").contains(text)
-    :equal(left, right) => amount(document, left, focus) == amount(document, right, focus)
-    :less(left, right) => amount(document, left, focus) < amount(document, right, focus)
+    :any_equals(nodes, other) => equalities(document, nodes, other, focus).has(true)
+    :any_differs(nodes, other) => equalities(document, nodes, other, focus).has(false)
+    :compare_words(test, left, right) => {
+      (a, b) = (text(document, left, focus), text(document, right, focus))
+      match test {
+        :equals => a == b
+        :differs_from => a != b
+        :contains => a.contains(b)
+        :starts_with => a.starts_with(b)
+      }
+    }
+    :compare(comparison, left, right) => {
+      (a, b) = (amount(document, left, focus), amount(document, right, focus))
+      match comparison {
+        :equals => a == b
+        :differs_from => a != b
+        :less_than => a < b
+        :at_most => a <= b
+        :greater_than => a > b
+        :at_least => a >= b
+      }
+    }
     :opposite(inner) => not holds(document, inner, focus)
     :both(left, right) => holds(document, left, focus) and holds(document, right, focus)
     :either(left, right) => holds(document, left, focus) or holds(document, right, focus)
   }
 }
 
-fn values(document: Document, nodes: Selector, focus: Focus) -> List<Text> {
+// For each of the nodes and each value of the operand, whether they're equal.
+fn equalities(document: Document, nodes: Selector, other: Operand, focus: Focus) -> List<Bool> {
+  found = texts(document, nodes, focus)
+  match other {
+    :nodes(others) => texts(document, others, focus).flat_map(b => found.map(a => a == b))
+    :string(words) => {
+      wanted = text(document, words, focus)
+      found.map(value => value == wanted)
+    }
+    :number(of) => {
+      wanted = amount(document, of, focus)
+      found.map(value => to_number(value) == wanted)
+    }
+  }
+}
+
+fn texts(document: Document, nodes: Selector, focus: Focus) -> List<Text> {
   select(document, nodes, focus.node).map(node => document.string_value(node))
 }
 
-fn amount(document: Document, of: Amount, focus: Focus) -> Int {
+fn text(document: Document, of: Words, focus: Focus) -> Text {
   match of {
     :constant(value) => value
-    :position => focus.position
-    :last => focus.size
-    :count(nodes) => select(document, nodes, focus.node).size
-    :plus(left, right) => amount(document, left, focus) + amount(document, right, focus)
-    :minus(left, right) => amount(document, left, focus) - amount(document, right, focus)
-    :times(left, right) => amount(document, left, focus) * amount(document, right, focus)
+    :of_nodes(property, nodes) => {
+      first = select(document, nodes, focus.node).first() else return ""
+      property_of(document, property, first)
+    }
+    :of_amount(number) => values.to_text(amount(document, number, focus))
+    :of_check(check) => "{holds(document, check, focus)}"
+    :combine(combination, left, right) => {
+      (a, b) = (text(document, left, focus), text(document, right, focus))
+      match combination {
+        :concat => a + b
+        :before => values.before(a, b)
+        :after => values.after(a, b)
+      }
+    }
+    :normalize_space(words) => values.normalize_space(text(document, words, focus))
+    :translate(words, from, to) => {
+      (from_text, to_text) = (text(document, from, focus), text(document, to, focus))
+      values.translate(text(document, words, focus), from_text, to_text)
+    }
+    :substring_from(words, start) =>
+      values.substring(text(document, words, focus), amount(document, start, focus), none)
+    :substring(words, start, length) => {
+      (first, count) = (amount(document, start, focus), amount(document, length, focus))
+      values.substring(text(document, words, focus), first, count)
+    }
+  }
+}
+
+fn property_of(document: Document, property: Property, node: Int) -> Text {
+  match property {
+    :string => document.string_value(node)
+    :name | :local_name => document.nodes[node].name
+    :namespace_uri => document.nodes[node].uri
+  }
+}
+
+fn amount(document: Document, of: Amount, focus: Focus) -> F64 {
+  match of {
+    :constant(value) => F64(value)
+    :float(float) => float.value
+    :position => F64(focus.position)
+    :last => F64(focus.size)
+    :count(nodes) => F64(select(document, nodes, focus.node).size)
+    :sum(nodes) => texts(document, nodes, focus).sum(value => to_number(value))
+    :of_nodes(nodes) => to_number(texts(document, nodes, focus).first() else "")
+    :of_words(words) => to_number(text(document, words, focus))
+    :of_check(check) => if holds(document, check, focus) { 1.0 } else { 0.0 }
+    :length(words) => F64(text(document, words, focus).char_count())
+    :calculate(arithmetic, left, right) => {
+      (a, b) = (amount(document, left, focus), amount(document, right, focus))
+      match arithmetic {
+        :plus => a + b
+        :minus => a - b
+        :times => a * b
+        :divided_by => a / b
+        :remainder => a % b
+      }
+    }
+    :rounded(:floor, inner) => amount(document, inner, focus).floor()
+    :rounded(:ceiling, inner) => amount(document, inner, focus).ceil()
+    :rounded(:round, inner) => values.round(amount(document, inner, focus))
   }
 }

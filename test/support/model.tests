@@ -9,9 +9,7 @@ fn lists() -> Document {
   Document { nodes: [Node { kind: :root, parent: none }] + elements, xml: "" }
 }
 
-fn first(nodes: Selector, scope: Scope) -> Selector {
-  :within(nodes, scope, :equal(:position, :constant(1)))
-}
+fn first(nodes: Selector, scope: Scope) -> Selector { :pick(nodes, scope, :first) }
 
 test "the model tells the scopes apart" {
   items: Selector = :step(:root, :descendant, :named("", "item"))

@@ -3,10 +3,20 @@
 import random { Rng }
 import xpath { Axis, Scope }
 import ./document { names, pick, uris, values }
-import ./recipe { Amount, Check, Selector, Wanted }
+import ./recipe { Amount, Check, Operand, Recipe, Selector, Wanted, Words }
+
+pub fn random_recipe(edit rng: Rng) -> Recipe {
+  depth = rng.between(1, 3)
+  match rng.below(8) {
+    0 => :string(random_words(edit rng, depth, false))
+    1 => :number(random_amount(edit rng, depth, false))
+    2 => :boolean(random_check(edit rng, depth, false))
+    else => :nodes(random_selector(edit rng, depth))
+  }
+}
 
 // allow(may-not-terminate): nearly every call lowers the depth, and none recurses for long at 0.
-pub fn random_selector(edit rng: Rng, depth: Int) -> Selector {
+fn random_selector(edit rng: Rng, depth: Int) -> Selector {
   start: Selector = pick(edit rng, [:root, :here, :step(:root, :descendant, :any_name)])
   extend(edit rng, start, depth)
 }
@@ -21,6 +31,7 @@ fn extend(edit rng: Rng, take start: Selector, depth: Int) -> Selector {
       5 => :then(selector, extend(edit rng, :here, depth - 1))
       6 => :then(selector, :within(fork(edit rng), :overall, random_check(edit rng, 1, true)))
       7 => :filter(selector, random_check(edit rng, depth - 1, false))
+      8 => :pick(selector, pick(edit rng, Scope.all), pick(edit rng, [:first, :nth(2), :last]))
       else => :within(selector, pick(edit rng, Scope.all), random_check(edit rng, depth - 1, true))
     }
   }
@@ -62,22 +73,40 @@ fn random_wanted(edit rng: Rng) -> Wanted {
 }
 
 fn random_check(edit rng: Rng, depth: Int, has_scope: Bool) -> Check {
-  if has_scope and (depth == 0 or rng.chance(0.6)) {
-    picked: Amount =
-      pick(edit rng, [:constant(1), :constant(2), :last, :minus(:last, :constant(1))])
-    return :equal(:position, picked)
+  if has_scope and (depth == 0 or rng.chance(0.5)) {
+    next_to_last: Amount = :calculate(:minus, :last, :constant(1))
+    picked: Amount = pick(edit rng, [:constant(1), :constant(2), :last, next_to_last])
+    return :compare(:equals, :position, picked)
   }
 
   inner = depth - 1
-  match rng.below(if depth == 0 { 4 } else { 9 }) {
-    0 => :exists(operand(edit rng, depth))
-    1 => :any_equals(operand(edit rng, depth), pick(edit rng, values))
-    2 => :first_equals(operand(edit rng, depth), pick(edit rng, values))
-    3 => :first_contains(operand(edit rng, depth), pick(edit rng, values))
-    4 => :equal(random_amount(edit rng, depth, has_scope), random_amount(edit rng, 0, has_scope))
-    5 => :less(random_amount(edit rng, depth, has_scope), random_amount(edit rng, 0, has_scope))
-    6 => :opposite(random_check(edit rng, inner, has_scope))
-    7 => :both(random_check(edit rng, inner, has_scope), random_check(edit rng, inner, has_scope))
+  match rng.below(if depth == 0 { 9 } else { 18 }) {
+    0 | 1 => :exists(operand(edit rng, depth))
+    2 | 3 => :any_equals(operand(edit rng, depth), random_operand(edit rng, depth, has_scope))
+    4 => :any_differs(operand(edit rng, depth), random_operand(edit rng, depth, has_scope))
+    5..=7 => {
+      words: Words = if rng.chance(0.6) {
+        :of_nodes(:string, operand(edit rng, depth))
+      } else {
+        random_words(edit rng, depth, has_scope)
+      }
+
+      :compare_words(pick(edit rng, recipe.WordsTest.all), words, random_words(edit rng, 0, false))
+    }
+    8 => :constant(rng.chance(0.7))
+    9..=12 => {
+      left = random_amount(edit rng, depth, has_scope)
+      right = random_amount(edit rng, rng.below(2), has_scope)
+      comparison = if rng.chance(0.3) { :equals } else { pick(edit rng, recipe.Comparison.all) }
+      if rng.chance(0.5) {
+        :compare(comparison, left, right)
+      } else {
+        :compare(comparison, right, left)
+      }
+    }
+    13 => :opposite(random_check(edit rng, inner, has_scope))
+    14 | 15 =>
+      :both(random_check(edit rng, inner, has_scope), random_check(edit rng, inner, has_scope))
     else => :either(random_check(edit rng, inner, has_scope), random_check(edit rng, inner, false))
   }
 }
@@ -86,17 +115,66 @@ fn operand(edit rng: Rng, depth: Int) -> Selector {
   if rng.chance(0.2) { pick(edit rng, [:root, :here]) } else { extend(edit rng, :here, depth) }
 }
 
+fn random_operand(edit rng: Rng, depth: Int, has_scope: Bool) -> Operand {
+  match rng.below(5) {
+    0 => :nodes(operand(edit rng, 0))
+    1 => :number(random_amount(edit rng, depth, has_scope))
+    2 => :string(random_words(edit rng, depth, has_scope))
+    else => :string(:constant(pick(edit rng, values)))
+  }
+}
+
+fn random_words(edit rng: Rng, depth: Int, has_scope: Bool) -> Words {
+  if depth == 0 or rng.chance(0.2) {
+    if rng.chance(0.4) {
+      return :of_nodes(pick(edit rng, recipe.Property.all), operand(edit rng, 0))
+    }
+
+    return :constant(
+      if rng.chance(0.7) { pick(edit rng, values) } else { pick(edit rng, ["", " ", "a"]) }
+    )
+  }
+
+  inner = depth - 1
+  words = random_words(edit rng, inner, has_scope)
+  other = random_words(edit rng, rng.between(0, inner), has_scope)
+  start = random_amount(edit rng, 0, has_scope)
+  match rng.below(10) {
+    // Engines differ in how they write a very long number, so this one is short.
+    0 => :of_amount(start)
+    1 => :of_check(random_check(edit rng, inner, has_scope))
+    2 => :normalize_space(words)
+    3 => :translate(words, other, random_words(edit rng, 0, has_scope))
+    4 => :substring_from(words, start)
+    5 => :substring(words, start, random_amount(edit rng, inner, has_scope))
+    6 => :combine(:concat, words, other)
+    else => :combine(pick(edit rng, recipe.Combination.all), words, other)
+  }
+}
+
 fn random_amount(edit rng: Rng, depth: Int, has_scope: Bool) -> Amount {
   if depth == 0 or rng.chance(0.2) {
     if has_scope and rng.chance(0.6) { return pick(edit rng, [:position, :last]) }
-    return if rng.chance(0.7) {
-      :constant(rng.between(-1, 3))
-    } else {
-      :count(operand(edit rng, 0))
+    return match rng.below(10) {
+      0 | 1 => :count(operand(edit rng, 0))
+      2 | 3 => :float(pick(edit rng, recipe.Float.all))
+      else => :constant(rng.between(-1, 3))
     }
   }
 
-  left = random_amount(edit rng, depth - 1, has_scope)
-  right = random_amount(edit rng, depth - 1, has_scope)
-  pick(edit rng, [:plus(left, right), :minus(left, right), :times(left, right)])
+  inner = depth - 1
+  match rng.below(14) {
+    0 => :sum(operand(edit rng, inner))
+    1 => :of_nodes(operand(edit rng, inner))
+    2 => :of_words(random_words(edit rng, inner, has_scope))
+    3 => :of_check(random_check(edit rng, inner, has_scope))
+    4 => :length(random_words(edit rng, inner, has_scope))
+    5 | 6 =>
+      :rounded(pick(edit rng, recipe.Rounding.all), random_amount(edit rng, inner, has_scope))
+    else => {
+      left = random_amount(edit rng, inner, has_scope)
+      right = random_amount(edit rng, inner, has_scope)
+      :calculate(pick(edit rng, recipe.Arithmetic.all), left, right)
+    }
+  }
 }

@@ -1,6 +1,8 @@
 // A chain of calls as data, so that it can be both made and worked out by the model.
 
-import xpath { Axis, Boolean, Namespace, NodeTest, Nodes, Number, Scope }
+import xpath { Axis, Boolean, Namespace, NodeTest, Nodes, Number, Query, Scope, String }
+
+pub type Recipe = nodes(Selector) | string(Words) | number(Amount) | boolean(Check)
 
 pub type Wanted = named(Text, Text) | local(Text) | any_name | any_node | text | comment
 
@@ -12,36 +14,100 @@ pub type Selector =
   | then(Selector, Selector)
   | filter(Selector, Check)
   | within(Selector, Scope, Check)
+  | pick(Selector, Scope, Pick)
+
+pub type Pick = first | nth(Int) | last
 
 pub type Check =
+  | constant(Bool)
   | exists(Selector)
-  | any_equals(Selector, Text)
-  | first_equals(Selector, Text)
-  | first_contains(Selector, Text)
-  | equal(Amount, Amount)
-  | less(Amount, Amount)
+  | any_equals(Selector, Operand)
+  | any_differs(Selector, Operand)
+  | compare_words(WordsTest, Words, Words)
+  | compare(Comparison, Amount, Amount)
   | opposite(Check)
   | both(Check, Check)
   | either(Check, Check)
 
+pub type Operand = nodes(Selector) | string(Words) | number(Amount)
+pub type WordsTest = equals | differs_from | contains | starts_with
+pub type Comparison = equals | differs_from | less_than | at_most | greater_than | at_least
+
+pub type Words =
+  | constant(Text)
+  | of_nodes(Property, Selector)
+  | of_amount(Amount)
+  | of_check(Check)
+  | combine(Combination, Words, Words)
+  | normalize_space(Words)
+  | translate(Words, Words, Words)
+  | substring_from(Words, Amount)
+  | substring(Words, Amount, Amount)
+
+pub type Property = string | name | local_name | namespace_uri
+pub type Combination = concat | before | after
+
 pub type Amount =
   | constant(Int)
+  | float(Float)
   | position
   | last
   | count(Selector)
-  | plus(Amount, Amount)
-  | minus(Amount, Amount)
-  | times(Amount, Amount)
+  | sum(Selector)
+  | of_nodes(Selector)
+  | of_words(Words)
+  | of_check(Check)
+  | length(Words)
+  | calculate(Arithmetic, Amount, Amount)
+  | rounded(Rounding, Amount)
+
+pub type Arithmetic = plus | minus | times | divided_by | remainder
+pub type Rounding = floor | ceiling | round
+
+// A recipe names its floats, so that one with a NaN still equals itself.
+pub table Float     | value: F64 {
+  half              | 0.5
+  negative          | -2.5
+  negative_zero     | -0.0
+  infinity          | F64.infinity()
+  negative_infinity | -F64.infinity()
+  nan               | F64.nan()
+}
+
+// The condition that a call of `first`, `nth` or `last` stands for.
+pub fn Pick.as_check(self) -> Check {
+  match self {
+    :first => :compare(:equals, :position, :constant(1))
+    :nth(index) => :compare(:equals, :position, :constant(index))
+    :last => :compare(:equals, :position, :last)
+  }
+}
+
+pub fn Recipe.build(self) -> Query {
+  match self {
+    :nodes(selector) => selector.make().build()
+    :string(words) => words.make().build()
+    :number(amount) => amount.make().build()
+    :boolean(check) => check.make().build()
+  }
+}
 
 pub fn Selector.make(self) -> Nodes {
   match self {
     :root => xpath.root()
     :here => xpath.here()
+    :step(from, :child, wanted) => from.make().child(wanted.make())
+    :step(from, :descendant, wanted) => from.make().descendant(wanted.make())
+    :step(from, :attribute, wanted) => from.make().attribute(wanted.make())
+    :step(from, :parent, :any_node) => from.make().parent()
     :step(from, axis, wanted) => from.make().step(axis, wanted.make())
     :union(left, right) => left.make().union(right.make())
     :then(first, second) => first.make().then(second.make())
     :filter(from, check) => from.make().filter(check.make())
     :within(from, scope, check) => from.make().filter_within(scope, check.make())
+    :pick(from, scope, :first) => from.make().first(scope)
+    :pick(from, scope, :nth(index)) => from.make().nth(index, scope)
+    :pick(from, scope, :last) => from.make().last(scope)
   }
 }
 
@@ -59,26 +125,71 @@ fn Wanted.make(self) -> NodeTest {
 
 fn Check.make(self) -> Boolean {
   match self {
+    :constant(value) => xpath.boolean(value)
     :exists(nodes) => nodes.make().exists()
-    :any_equals(nodes, text) => nodes.make().equals(text)
-    :first_equals(nodes, text) => nodes.make().string().equals(text)
-    :first_contains(nodes, text) => nodes.make().string().contains(text)
-    :equal(left, right) => left.make().equals(right.make())
-    :less(left, right) => left.make().less_than(right.make())
+    :any_equals(nodes, :string(:constant(text))) => nodes.make().equals(text)
+    :any_equals(nodes, :number(:constant(number))) => nodes.make().equals(number)
+    :any_equals(nodes, :number(:float(float))) => nodes.make().equals(float.value)
+    :any_equals(nodes, :nodes(other)) => nodes.make().equals(other.make())
+    :any_equals(nodes, :string(words)) => nodes.make().equals(words.make())
+    :any_equals(nodes, :number(amount)) => nodes.make().equals(amount.make())
+    :any_differs(nodes, :nodes(other)) => nodes.make().differs_from(other.make())
+    :any_differs(nodes, :string(words)) => nodes.make().differs_from(words.make())
+    :any_differs(nodes, :number(amount)) => nodes.make().differs_from(amount.make())
+    :compare_words(:equals, left, right) => left.make().equals(right.make())
+    :compare_words(:differs_from, left, right) => left.make().differs_from(right.make())
+    :compare_words(:contains, left, right) => left.make().contains(right.make())
+    :compare_words(:starts_with, left, right) => left.make().starts_with(right.make())
+    :compare(:equals, left, right) => left.make().equals(right.make())
+    :compare(:differs_from, left, right) => left.make().differs_from(right.make())
+    :compare(:less_than, left, right) => left.make().less_than(right.make())
+    :compare(:at_most, left, right) => left.make().at_most(right.make())
+    :compare(:greater_than, left, right) => left.make().greater_than(right.make())
+    :compare(:at_least, left, right) => left.make().at_least(right.make())
     :opposite(check) => check.make().not()
     :both(left, right) => left.make().and(right.make())
     :either(left, right) => left.make().or(right.make())
   }
 }
 
+fn Words.make(self) -> String {
+  match self {
+    :constant(text) => xpath.string(text)
+    :of_nodes(:string, nodes) => nodes.make().string()
+    :of_nodes(:name, nodes) => nodes.make().name()
+    :of_nodes(:local_name, nodes) => nodes.make().local_name()
+    :of_nodes(:namespace_uri, nodes) => nodes.make().namespace_uri()
+    :of_amount(amount) => amount.make().string()
+    :of_check(check) => check.make().string()
+    :combine(:concat, left, right) => left.make().concat(right.make())
+    :combine(:before, left, right) => left.make().before(right.make())
+    :combine(:after, left, right) => left.make().after(right.make())
+    :normalize_space(words) => words.make().normalize_space()
+    :translate(words, from, to) => words.make().translate(from.make(), to.make())
+    :substring_from(words, start) => words.make().substring_from(start.make())
+    :substring(words, start, length) => words.make().substring(start.make(), length.make())
+  }
+}
+
 fn Amount.make(self) -> Number {
   match self {
     :constant(value) => xpath.number(value)
+    :float(float) => xpath.number(float.value)
     :position => xpath.position()
     :last => xpath.last_position()
     :count(nodes) => nodes.make().count()
-    :plus(left, right) => left.make().plus(right.make())
-    :minus(left, right) => left.make().minus(right.make())
-    :times(left, right) => left.make().times(right.make())
+    :sum(nodes) => nodes.make().sum()
+    :of_nodes(nodes) => nodes.make().number()
+    :of_words(words) => words.make().number()
+    :of_check(check) => check.make().number()
+    :length(words) => words.make().length()
+    :calculate(:plus, left, right) => left.make().plus(right.make())
+    :calculate(:minus, left, right) => left.make().minus(right.make())
+    :calculate(:times, left, right) => left.make().times(right.make())
+    :calculate(:divided_by, left, right) => left.make().divided_by(right.make())
+    :calculate(:remainder, left, right) => left.make().remainder(right.make())
+    :rounded(:floor, amount) => amount.make().floor()
+    :rounded(:ceiling, amount) => amount.make().ceiling()
+    :rounded(:round, amount) => amount.make().round()
   }
 }
