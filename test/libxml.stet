@@ -3,12 +3,12 @@
 import exec
 import io
 import random
-import ./support/document { random_document }
+import ./support/document { pick, random_document }
 import ./support/model
 import ./support/random_recipe { random_recipe }
 
 const document_count = 100
-const queries_per_document = 500
+const queries_per_document = 600
 
 data Case { xml: Text, context: Int, expression: Text, expected: Text }
 
@@ -16,11 +16,15 @@ fn main() -> u8 {
   var rng = random.new(1), cases = List<Case>(), input = ""
   for _ in 0..document_count {
     document = random_document(edit rng)
-    input.add("document\t{document.xml}\n")
+    starts = List
+      .filled_by(document.nodes.size, node => node)
+      .filter(node => document.nodes[node].kind is not :namespace)
+    input.add("document\t{document.xml}\t{starts.map(node => "{node}").join(" ")}\n")
     for _ in 0..queries_per_document {
       recipe = random_recipe(edit rng)
       query = recipe.build() catch _ { continue }
-      context = rng.below(document.nodes.size)
+      if depends_on_engine(query.expression) { continue }
+      context = pick(edit rng, starts)
       bindings = query.namespaces.map((prefix, uri) => "{prefix}={uri}").join(" ")
       input.add("query\t{context}\t{query.expression}\t{bindings}\n")
       expected = model.work_out(document, recipe, context).describe()
@@ -35,11 +39,20 @@ fn main() -> u8 {
   if has_enough(cases) and agrees(cases, output.lines()) { 0 } else { 1 }
 }
 
+// Each engine has its own order for namespace nodes, and libxml2 ignores a prefix on their axis. So
+// it's only given the queries that use no prefix there, and go straight back to the element.
+fn depends_on_engine(expression: Str) -> Bool {
+  expression.split_text("namespace::").list()[1..].any(rest => {
+    (test, after) = rest.cut('/')
+    test.find_in(ascii_set(" []:")) is not none or not (after else "").starts_with("..")
+  })
+}
+
 // A package that refused most calls, or a model that found nothing, would otherwise pass.
 fn has_enough(cases: [Case]) -> Bool {
   tried = document_count * queries_per_document
   with_nodes = cases.count(case => case.expected.starts_with("nodes") and case.expected != "nodes ")
-  Console.print("{tried} queries: {cases.size} were accepted, and {with_nodes} select something")
+  Console.print("{tried} queries: {cases.size} are compared, and {with_nodes} select something")
   cases.size * 2 > tried and with_nodes > 7_500
 }
 

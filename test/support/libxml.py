@@ -1,10 +1,10 @@
 """Evaluates XPath with libxml2. The file that's named has lines of fields between tabs:
 
-    document  XML
+    document  XML  NUMBER NUMBER ...
     query     CONTEXT  EXPRESSION  PREFIX=URI PREFIX=URI ...
 
 For each query, this prints what it yields, as Value.describe does.
-Nodes are numbered in document order.
+The numbers stand for the document's nodes, in order, apart from its namespace nodes.
 """
 import math
 import os
@@ -70,11 +70,11 @@ def in_order(address):
         address = node.next
 
 
-def answer(nodes, context_index, expression, bindings):
+def answer(nodes, context_number, expression, bindings):
     context = new_context(nodes[0])
     for binding in bindings.split():
         bind(context, *binding.split(b"=", 1))
-    result = evaluate(nodes[int(context_index)], expression, context)
+    result = evaluate(nodes[int(context_number)], expression, context)
     free_context(context)
     return describe(nodes, result.contents) if result else "error"
 
@@ -87,9 +87,10 @@ def describe(nodes, result):
         return "number NaN" if math.isnan(result.number) else f"number {bits}"
     if result.type == STRING:
         return "string " + result.string.decode()
+    numbers = {address: number for number, address in nodes.items()}
     found = result.set
     addresses = found.contents.nodes[: found.contents.size] if found else []
-    return "nodes " + " ".join(map(str, sorted(map(nodes.index, addresses))))
+    return "nodes " + " ".join(map(str, sorted(map(numbers.get, addresses))))
 
 
 sys.stdout.reconfigure(encoding="utf-8")
@@ -97,6 +98,6 @@ with open(sys.argv[1], "rb") as lines:
     for line in lines:
         kind, *fields = line.rstrip(b"\n").split(b"\t")
         if kind == b"document":
-            nodes = list(in_order(parse(fields[0])))
+            nodes = dict(zip(map(int, fields[1].split()), in_order(parse(fields[0]))))
         else:
             print(answer(nodes, *fields))

@@ -2,7 +2,7 @@
 // an expression, and rewrites nothing.
 
 import xpath { Axis, Scope }
-import ./document { Document }
+import ./document { Document, named_kind }
 import ./recipe { Amount, Check, Operand, Property, Recipe, Selector, Wanted, Words }
 import ./values { Value, to_number }
 
@@ -56,14 +56,16 @@ fn hits(document: Document, selector: Selector, context: Int) -> List<Hit> {
 fn step(document: Document, from: Int, axis: Axis, wanted: Wanted) -> List<Hit> {
   var found = List<Hit>()
   for index, node in document.nodes {
-    has_name = node.kind == if axis is :attribute { :attribute } else { :element }
+    has_name = node.kind == named_kind(axis)
     is_wanted = match wanted {
       :named(uri, name) => has_name and node.uri == uri and node.name == name
       :local(name) => has_name and node.name == name
+      :any_name_in(uri) => has_name and node.uri == uri
       :any_name => has_name
       :any_node => true
       :text => node.kind is :text
       :comment => node.kind is :comment
+      :instruction(target) => node.kind is :instruction and (target is none or target == node.name)
     }
 
     if is_wanted and document.leads(axis, from, index) { found.push(Hit { node: index, from }) }
@@ -119,6 +121,7 @@ fn holds(document: Document, check: Check, focus: Focus) -> Bool {
         :at_least => a >= b
       }
     }
+    :has_language(words) => document.has_language(focus.node, text(document, words, focus))
     :opposite(inner) => not holds(document, inner, focus)
     :both(left, right) => holds(document, left, focus) and holds(document, right, focus)
     :either(left, right) => holds(document, left, focus) or holds(document, right, focus)
@@ -179,7 +182,8 @@ fn text(document: Document, of: Words, focus: Focus) -> Text {
 fn property_of(document: Document, property: Property, node: Int) -> Text {
   match property {
     :string => document.string_value(node)
-    :name | :local_name => document.nodes[node].name
+    :name => document.nodes[node].full_name()
+    :local_name => document.nodes[node].name
     :namespace_uri => document.nodes[node].uri
   }
 }

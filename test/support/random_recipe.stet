@@ -2,7 +2,7 @@
 
 import random { Rng }
 import xpath { Axis, Scope }
-import ./document { names, pick, uris, values }
+import ./document { languages, names, pick, uris, values, xml_uri }
 import ./recipe { Amount, Check, Operand, Recipe, Selector, Wanted, Words }
 
 pub fn random_recipe(edit rng: Rng) -> Recipe {
@@ -25,6 +25,10 @@ fn extend(edit rng: Rng, take start: Selector, depth: Int) -> Selector {
   var selector = take start
   for _ in 0..rng.between(1, depth + 1) {
     selector = match rng.below(if depth == 0 { 4 } else { 11 }) {
+      0 if rng.chance(0.1) => {
+        namespaces: Selector = :step(selector, :namespace, random_wanted(edit rng))
+        :step(namespaces, :parent, :any_node)
+      }
       0..=2 => :step(selector, random_axis(edit rng), random_wanted(edit rng))
       3 => :then(selector, fork(edit rng))
       4 => :union(selector, random_selector(edit rng, depth - 1))
@@ -59,16 +63,18 @@ fn branch(edit rng: Rng, axis: Axis) -> Selector {
 
 fn random_axis(edit rng: Rng) -> Axis {
   if rng.chance(0.55) { return pick(edit rng, [:child, :descendant]) }
-  pick(edit rng, Axis.all.filter(axis => axis is not :namespace))
+  pick(edit rng, Axis.all)
 }
 
 fn random_wanted(edit rng: Rng) -> Wanted {
-  match rng.below(12) {
+  match rng.below(14) {
     0..=3 => :named(pick(edit rng, uris), pick(edit rng, names))
     4 => :local(pick(edit rng, names))
     5..=8 => :any_name
     9 | 10 => :any_node
-    else => pick(edit rng, [:text, :comment])
+    11 => pick(edit rng, [:text, :comment])
+    12 => pick(edit rng, [:instruction(none), :instruction("a")])
+    else => pick(edit rng, [:any_name_in("urn:p"), :any_name_in("urn:q"), :named(xml_uri, "lang")])
   }
 }
 
@@ -93,7 +99,9 @@ fn random_check(edit rng: Rng, depth: Int, has_scope: Bool) -> Check {
 
       :compare_words(pick(edit rng, recipe.WordsTest.all), words, random_words(edit rng, 0, false))
     }
-    8 => :constant(rng.chance(0.7))
+    8 if rng.chance(0.5) => :constant(rng.chance(0.7))
+    8 if rng.chance(0.7) => :has_language(:constant(pick(edit rng, languages)))
+    8 => :has_language(random_words(edit rng, depth, has_scope))
     9..=12 => {
       left = random_amount(edit rng, depth, has_scope)
       right = random_amount(edit rng, rng.below(2), has_scope)

@@ -4,7 +4,15 @@ import xpath { Axis, Boolean, Namespace, NodeTest, Nodes, Number, Query, Scope, 
 
 pub type Recipe = nodes(Selector) | string(Words) | number(Amount) | boolean(Check)
 
-pub type Wanted = named(Text, Text) | local(Text) | any_name | any_node | text | comment
+pub type Wanted =
+  | named(Text, Text)
+  | local(Text)
+  | any_name_in(Text)
+  | any_name
+  | any_node
+  | text
+  | comment
+  | instruction(Text?)
 
 pub type Selector =
   | root
@@ -25,6 +33,7 @@ pub type Check =
   | any_differs(Selector, Operand)
   | compare_words(WordsTest, Words, Words)
   | compare(Comparison, Amount, Amount)
+  | has_language(Words)
   | opposite(Check)
   | both(Check, Check)
   | either(Check, Check)
@@ -116,10 +125,13 @@ fn Wanted.make(self) -> NodeTest {
     :named("", name) => xpath.NameOrTest.to_node_test(name)
     :named(uri, name) => Namespace(uri).name(name)  // They all ask for the same prefix.
     :local(name) => xpath.in_any_namespace(name)
+    :any_name_in(uri) => Namespace(uri, "ns2").any_name()  // That's also a numbered prefix.
     :any_name => xpath.any_name()
     :any_node => xpath.any_node()
     :text => xpath.text_node()
     :comment => xpath.comment()
+    :instruction(none) => xpath.processing_instruction()
+    :instruction(some(target)) => xpath.processing_instruction(target)
   }
 }
 
@@ -146,6 +158,7 @@ fn Check.make(self) -> Boolean {
     :compare(:at_most, left, right) => left.make().at_most(right.make())
     :compare(:greater_than, left, right) => left.make().greater_than(right.make())
     :compare(:at_least, left, right) => left.make().at_least(right.make())
+    :has_language(words) => xpath.has_language(words.make())
     :opposite(check) => check.make().not()
     :both(left, right) => left.make().and(right.make())
     :either(left, right) => left.make().or(right.make())

@@ -14,6 +14,7 @@ pub fn Value.describe(self) -> Text {
 
 pub fn to_number(text: Str) -> F64 {
   trimmed = text.trim()
+  if trimmed == "-" { return -0.0 }  // It's NaN in the standard, but this is what libxml2 gives.
   digits = trimmed.trim_prefix("-")
   if not digits.bytes.all(byte => byte.is_digit() or byte == '.') { return F64.nan() }
   trimmed.to_float() else F64.nan()
