@@ -228,3 +228,21 @@ fn Reader.conditions(edit self) -> List<Term> fails SyntaxError {
 
   conditions
 }
+
+// allow(deep-input): it goes only as deep as the reader did.
+pub fn Term.prefixes(self) -> List<Text> {
+  claim terminates
+
+  match self {
+    :literal(_) | :number(_) | :root | :context => []
+    :negative(inner) => inner.prefixes()
+    :binary(_, left, right) => left.prefixes() + right.prefixes()
+    :call(_, arguments) => arguments.flat_map(argument => argument.prefixes())
+    :filter(inner, conditions) =>
+      inner.prefixes() + conditions.flat_map(condition => condition.prefixes())
+    :step(from, _, test, conditions) => {
+      own: List<Text> = if test is :name(some(prefix), _) { [prefix] } else { [] }
+      from.prefixes() + own + conditions.flat_map(condition => condition.prefixes())
+    }
+  }
+}
