@@ -8,6 +8,7 @@ import /test/support/engine
 import /test/support/model
 import /test/support/random_recipe { random_recipe }
 import /test/support/reader
+import /test/support/refusals { Reason, reason_for }
 import /test/support/values { Value }
 
 fn type_of(value: Value) -> ResultType {
@@ -25,7 +26,9 @@ test "an expression is XPath 1.0, and yields what its chain of calls describes" 
   document = random_document(edit rng)
   for _ in 0..300 {
     recipe = random_recipe(edit rng)
-    query = recipe.build() catch _ { continue }
+    if not refusals.reasons(recipe).is_empty() { continue }
+
+    query = recipe.build()
     term = reader.read(query.expression)
     context = rng.below(document.nodes.size)
     value = engine.run(document, term, query.namespaces, context)
@@ -34,4 +37,24 @@ test "an expression is XPath 1.0, and yields what its chain of calls describes" 
     expect query.result_type == type_of(value)
     expect Set.of(query.namespaces.keys()) == Set.of(term.prefixes())
   }
+}
+
+test "a chain of calls is refused just when README.md says so, and for that reason" {
+  set_time_limit(120s)
+  var rng = random.new(each(100..110)), given = Set<Reason>(), wrong = List<Text>()
+  for _ in 0..10_000 {
+    recipe = random_recipe(edit rng)
+    reasons = refusals.reasons(recipe)
+    query = recipe.build() catch problem {
+      reason = reason_for(problem) else panic("the names in a recipe are valid")
+      if not reasons.has(reason) { wrong.push("{recipe} was refused: {problem}") }
+      given.add(reason)
+      continue
+    }
+
+    if not reasons.is_empty() { wrong.push("{recipe} was built as {query.expression}") }
+  }
+
+  expect wrong.min_by(report => report.size) == none
+  expect given == Set.of(Reason.all)
 }

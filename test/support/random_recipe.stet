@@ -32,9 +32,11 @@ fn extend(edit rng: Rng, take start: Selector, depth: Int) -> Selector {
       0..=2 => :step(selector, random_axis(edit rng), random_wanted(edit rng))
       3 => :then(selector, fork(edit rng))
       4 => :union(selector, random_selector(edit rng, depth - 1))
+      5 if rng.chance(0.05) => :then(selector, random_selector(edit rng, depth - 1))
       5 => :then(selector, extend(edit rng, :here, depth - 1))
       6 => :then(selector, :within(fork(edit rng), :overall, random_check(edit rng, 1, true)))
-      7 => :filter(selector, random_check(edit rng, depth - 1, false))
+      7 => :filter(selector, random_check(edit rng, depth - 1, rng.chance(0.05)))
+      8 if rng.chance(0.1) => :pick(selector, pick(edit rng, Scope.all), :nth(rng.between(-1, 3)))
       8 => :pick(selector, pick(edit rng, Scope.all), pick(edit rng, [:first, :nth(2), :last]))
       else => :within(selector, pick(edit rng, Scope.all), random_check(edit rng, depth - 1, true))
     }

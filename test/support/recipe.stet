@@ -206,3 +206,54 @@ fn Amount.make(self) -> Number {
     :rounded(:round, amount) => amount.make().round()
   }
 }
+
+// The paths in a recipe, apart from those inside other paths.
+// allow(may-not-terminate): each call is on a part of the recipe.
+pub fn Recipe.selectors(self) -> List<Selector> {
+  if self is :nodes(selector) { [selector] } else { @operands().flat_map(part => part.selectors()) }
+}
+
+// allow(may-not-terminate): each call is on a part of the recipe.
+pub fn Recipe.uses_position(self) -> Bool {
+  self is :number(:position | :last) or @operands().any(part => part.uses_position())
+}
+
+// What the last call was given. A path counts as a whole, and has none.
+fn Recipe.operands(self) -> List<Recipe> {
+  match self {
+    :nodes(_) => []
+    :boolean(check) => match check {
+      :constant(_) => []
+      :exists(nodes) => [:nodes(nodes)]
+      :any_equals(nodes, other) | :any_differs(nodes, other) => match other {
+        :nodes(others) => [:nodes(nodes), :nodes(others)]
+        :string(words) => [:nodes(nodes), :string(words)]
+        :number(amount) => [:nodes(nodes), :number(amount)]
+      }
+      :compare_words(_, left, right) => [:string(left), :string(right)]
+      :compare(_, left, right) => [:number(left), :number(right)]
+      :has_language(words) => [:string(words)]
+      :opposite(inner) => [:boolean(inner)]
+      :both(left, right) | :either(left, right) => [:boolean(left), :boolean(right)]
+    }
+    :string(words) => match words {
+      :constant(_) => []
+      :of_nodes(_, nodes) => [:nodes(nodes)]
+      :of_amount(amount) => [:number(amount)]
+      :of_check(check) => [:boolean(check)]
+      :combine(_, left, right) => [:string(left), :string(right)]
+      :normalize_space(inner) => [:string(inner)]
+      :translate(inner, from, to) => [:string(inner), :string(from), :string(to)]
+      :substring_from(inner, start) => [:string(inner), :number(start)]
+      :substring(inner, start, length) => [:string(inner), :number(start), :number(length)]
+    }
+    :number(amount) => match amount {
+      :constant(_) | :float(_) | :position | :last => []
+      :count(nodes) | :sum(nodes) | :of_nodes(nodes) => [:nodes(nodes)]
+      :of_words(words) | :length(words) => [:string(words)]
+      :of_check(check) => [:boolean(check)]
+      :calculate(_, left, right) => [:number(left), :number(right)]
+      :rounded(_, inner) => [:number(inner)]
+    }
+  }
+}
