@@ -8,7 +8,7 @@ pub module
 part api/node_tests, api/nodes, api/positions, api/strings, api/numbers, api/booleans
 
 import ./core/joining
-import ./core/leaves
+import ./core/leaves { Place }
 import ./core/names { checked_name }
 import ./core/namespaces
 import ./core/problem

@@ -4,16 +4,20 @@ part of xpath
 
 pub type Nodes {
   route: Route,
+  place: Place,
 
   // The kind of leaf that the path, or one of its branches, is known to end on.
-  pub readonly leaf: Leaf? = none,
+  pub readonly leaf: Leaf?,
 }
+  claim @leaf == @place.leaf()
+
+fn nodes_at(take route: Route, place: Place) -> Nodes { Nodes { route, place, leaf: place.leaf() } }
 
 // The document itself, which is the parent of its top element.
-pub fn root() -> Nodes { Nodes { route: :root } }
+pub fn root() -> Nodes { nodes_at(:root, :elsewhere) }
 
 // The node that the expression is run on.
-pub fn here() -> Nodes { Nodes { route: :context } }
+pub fn here() -> Nodes { nodes_at(:context, :elsewhere) }
 
 // These three start from `here()`.
 pub fn child(wanted: any NameOrTest) -> Nodes fails Problem { here().child(wanted) }
@@ -25,8 +29,8 @@ pub fn Nodes.step(take self, axis: Axis, wanted: any NameOrTest) -> Nodes fails 
   claim if succeeds { result.route.applied() == (old self).route.applied() }
 
   step = Step { axis, node_test: wanted.to_node_test().wanted }
-  leaf = leaves.after_step(@leaf, step)
-  Nodes { route: @route.with_step(step), leaf }
+  place = leaves.after_step(@place, step)
+  nodes_at(@route.with_step(step), place)
 }
 
 pub fn Nodes.child(take self, wanted: any NameOrTest) -> Nodes fails Problem {
@@ -45,17 +49,16 @@ pub fn Nodes.parent(take self) -> Nodes fails Problem { @step(:parent, any_node(
 
 // The nodes that are in either.
 pub fn Nodes.union(take self, take other: Nodes) -> Nodes {
-  Nodes { route: @route.with_union(other.route), leaf: @leaf else other.leaf }
+  nodes_at(@route.with_union(other.route), leaves.after_union(@place, other.place))
 }
 
 // Follows a path that starts at `here()`, from each of these nodes. If that path has an :overall
 // position, it counts the nodes that were found from one of them.
 pub fn Nodes.then(take self, path: Nodes) -> Nodes fails Problem {
-  stays_on_leaf = @leaf is some(leaf) and leaves.ends_on(leaf, path.route)
-  Nodes {
-    route: joining.join(@route, path.route),
-    leaf: if stays_on_leaf { @leaf } else { path.leaf },
-  }
+  place = leaves.after_route(@place, path.route)
+
+  // The path may know more than its route shows, if a union in it was merged into one step.
+  nodes_at(joining.join(@route, path.route), if place is :elsewhere { path.place } else { place })
 }
 
 // Keeps the nodes that meet a condition. Inside it, `here()` is the node that's being tested.
@@ -66,8 +69,9 @@ pub fn Nodes.filter(take self, take condition: Boolean) -> Nodes fails Problem {
   }
 
   if scopes.uses_position(condition.expr) { fail :position_without_scope }
-  if @leaf is some(leaf) { leaves.check_on(leaf, condition.expr) }
-  Nodes { route: @route.with_condition(Condition { check: condition.as_condition() }), leaf: @leaf }
+  added = Condition { check: condition.as_condition() }
+  place = leaves.after_condition(@place, added)
+  nodes_at(@route.with_condition(added), place)
 }
 
 pub fn Nodes.exists(self) -> Boolean { Boolean { expr: :call(:boolean, [:nodes(@route)]) } }

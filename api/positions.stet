@@ -31,8 +31,9 @@ pub fn Nodes.filter_within(take self, scope: Scope, take condition: Boolean) -> 
   }
 
   if not scopes.uses_position(condition.expr) { return @filter(condition) }
-  if @leaf is some(leaf) { leaves.check_on(leaf, condition.expr) }
-  Nodes { route: scopes.with_position(@route, scope, condition.as_condition()), leaf: @leaf }
+  counted = Condition { check: condition.as_condition(), scope }
+  place = leaves.after_condition(@place, counted)
+  nodes_at(scopes.with_position(@route, scope, counted.check), place)
 }
 
 // The position of the node that's being tested, from 1.

@@ -3,65 +3,99 @@
 import ./problem { Problem }
 import ./tree { Condition, Expr, Leaf, Route, Step }
 
-// Returns the kind of leaf that a step ends on, if it's known to. `from` is where it starts.
-pub fn after_step(from: Leaf?, step: Step) -> Leaf? fails Problem {
-  if from is some(leaf) and stays_on(leaf, step) { return leaf }
+// What's known about where a path ends.
+pub type Place =
+  | on(Leaf)           // It ends on a leaf, or one of its branches does.
+  | rising_from(Leaf)  // It ends in `ancestor-or-self::node()` from a leaf, with no condition yet.
+  | elsewhere
+
+pub fn Place.leaf(self) -> Leaf? {
+  if self is :on(leaf) { leaf } else { none }
+}
+
+// Checks a step, apart from its conditions.
+pub fn after_step(from: Place, step: Step) -> Place fails Problem {
+  if from is :on(leaf) {
+    match step.axis {
+      :child | :descendant | :attribute | :namespace => fail :impossible(leaf)
+      :descendant_or_self if step.node_test.is_by_name() => fail :impossible(leaf)
+      :descendant_or_self | :self => return from
+      :ancestor_or_self if step.node_test is :any_node => return :rising_from(leaf)
+      :parent | :ancestor | :ancestor_or_self => {}
+      :following_sibling | :preceding_sibling | :following | :preceding => {}
+    }
+  }
 
   match (step.axis, step.node_test) {
-    (:attribute, _) => :attribute
-    (:namespace, _) => :namespace
-    (_, :text) => :text
-    (_, :comment) => :comment
-    (_, :processing_instruction(_)) => :processing_instruction
-    else => none
+    (:attribute, _) => :on(:attribute)
+    (:namespace, _) => :on(:namespace)
+    (_, :text) => :on(:text)
+    (_, :comment) => :on(:comment)
+    (_, :processing_instruction(_)) => :on(:processing_instruction)
+    else => :elsewhere
   }
 }
 
-// Checks an expression that will be run on a leaf. Only its relative paths can look inside that,
-// and the rest of it was checked as it was built.
-pub fn check_on(leaf: Leaf, expr: Expr) fails Problem {
-  match expr {
-    :nodes(route) => _ = ends_on(leaf, route)
-    :call(_, parts) | :operation(_, parts) => for part in parts { check_on(leaf, part) }
-    :string(_) | :number(_) => {}
+pub fn after_condition(from: Place, condition: Condition) -> Place fails Problem {
+  match from {
+    :on(leaf) => {
+      check_on(leaf, condition.check)
+      from
+    }
+    :rising_from(leaf) if drops_ancestors(condition) => :on(leaf)
+    :rising_from(_) | :elsewhere => :elsewhere
   }
 }
 
-// Checks a route that starts on a leaf, and says whether any of its branches is still there at the
-// end.
-pub fn ends_on(leaf: Leaf, route: Route) -> Bool fails Problem {
+// A node is nearer to itself than its ancestors are, and comes after them in the document.
+fn drops_ancestors(condition: Condition) -> Bool {
+  match condition.picked_position() {
+    some(:number("1")) => condition.scope == :along_axis
+    some(:call(:last, _)) => condition.scope == :overall
+    else => false
+  }
+}
+
+pub fn after_union(left: Place, right: Place) -> Place {
+  if (left.leaf() else right.leaf()) is some(leaf) { :on(leaf) } else { :elsewhere }
+}
+
+// Checks a route that was built without knowing where it would start.
+// allow(deep-input): it goes only as deep as the caller nested its own calls.
+pub fn after_route(from: Place, route: Route) -> Place fails Problem {
+  claim terminates
+
   match route {
-    :root => false
-    :context => true
-    :union(branches) => branches.count(branch => ends_on(leaf, branch)) > 0
+    :root => :elsewhere
+    :context => from
+    :union(branches) => {
+      var place: Place = :elsewhere
+      for branch in branches { place = after_union(place, after_route(from, branch)) }
+      place
+    }
     :walk(start, steps) => {
-      if not ends_on(leaf, start) { return false }
+      var place = after_route(from, start)
       for step in steps {
-        if not stays_on(leaf, step) { return false }
-        check_conditions(leaf, step.conditions)
+        place = after_conditions(after_step(place, step), step.conditions)
       }
 
-      true
+      place
     }
-    :group(inner, conditions) => {
-      if not ends_on(leaf, inner) { return false }
-      check_conditions(leaf, conditions)
-      true
-    }
+    :group(inner, conditions) => after_conditions(after_route(from, inner), conditions)
   }
 }
 
-fn check_conditions(leaf: Leaf, conditions: [Condition]) fails Problem {
-  for condition in conditions { check_on(leaf, condition.check) }
+fn after_conditions(from: Place, conditions: [Condition]) -> Place fails Problem {
+  var place = from
+  for condition in conditions { place = after_condition(place, condition) }
+  place
 }
 
-// Checks a step from a leaf, and says whether it can only find that same leaf.
-fn stays_on(leaf: Leaf, step: Step) -> Bool fails Problem {
-  match step.axis {
-    :child | :descendant | :attribute | :namespace => fail :impossible(leaf)
-    :descendant_or_self if step.node_test.is_by_name() => fail :impossible(leaf)
-    :descendant_or_self | :self => true
-    :parent | :ancestor | :ancestor_or_self => false
-    :following_sibling | :preceding_sibling | :following | :preceding => false
+// Checks an expression that will be run on a leaf.
+fn check_on(leaf: Leaf, expr: Expr) fails Problem {
+  match expr {
+    :nodes(route) => _ = after_route(:on(leaf), route)
+    :call(_, parts) | :operation(_, parts) => for part in parts { check_on(leaf, part) }
+    :string(_) | :number(_) => {}
   }
 }

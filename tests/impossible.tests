@@ -45,6 +45,38 @@ test "a condition or a continuation can't look inside an attribute either" {
   expect id.filter_within(:overall, position().equals(inside.count())) fails :impossible(:attribute)
 }
 
+test "picking an attribute back out of its ancestors doesn't hide it" {
+  id = attribute("id")
+  rising = here().step(:ancestor_or_self, any_node())
+  same = each(
+    rising.first(:along_axis),
+    rising.last(:overall),
+    rising.filter_within(:along_axis, position().equals(1.0)),
+  )
+
+  expect id.step(:ancestor_or_self, any_node()).first(:along_axis).child("b") fails :impossible(
+    :attribute
+  )
+  expect id.then(rising).last(:overall).child("b") fails :impossible(:attribute)
+  expect id.first(:overall).then(same).child("b") fails :impossible(:attribute)
+  expect id.then(same.child("b")) fails :impossible(:attribute)
+  expect id.filter(same.child("b").exists()) fails :impossible(:attribute)
+  expect child(xpath.text_node()).filter(same.child("b").exists()) fails :impossible(:text)
+}
+
+test "a position that may pick an ancestor can be followed down" {
+  rising = attribute("id").step(:ancestor_or_self, any_node())
+  picked = each(
+    rising.first(:overall),
+    rising.last(:along_axis),
+    rising.nth(2, :along_axis),
+    rising.filter(child("a").exists()).first(:along_axis),
+    rising.then(here().step(:self, any_node()).last(:overall)),
+  )
+
+  expect picked.child("b") succeeds
+}
+
 test "a path can leave an attribute, and then go down" {
   id = attribute("id")
   expect id.parent().child("b").build().expression == "@id/../b"

@@ -2,7 +2,7 @@
 // Like the model, it looks only at the calls, and uses none of the package's code.
 
 import xpath { Axis, Problem, Scope }
-import ./recipe { Amount, Check, Recipe, Selector, Wanted }
+import ./recipe { Amount, Check, Pick, Recipe, Selector, Wanted }
 
 pub type Reason =
   | impossible
@@ -35,7 +35,7 @@ pub fn reasons(recipe: Recipe) -> Set<Reason> {
 
 type Judge { reasons: Set<Reason> = Set() }
 
-type Spot = elsewhere | on_leaf
+type Spot = elsewhere | on_leaf | on_leaf_and_ancestors
 
 // Follows a path to see whether it looks inside a leaf, and returns where it ends.
 // allow(may-not-terminate): each call is on a part of the recipe.
@@ -51,8 +51,11 @@ fn Judge.follow(edit self, selector: Selector, start: Spot) -> Spot {
     :then(first, second) => @follow(second, @follow(first, start))
     :filter(from, check) | :within(from, _, check) => {
       spot = @follow(from, start)
-      for inner in Recipe.boolean(check).selectors() { _ = @follow(inner, spot) }
-      spot
+      tested: Spot = if spot is :on_leaf { :on_leaf } else { :elsewhere }
+      for inner in Recipe.boolean(check).selectors() { _ = @follow(inner, tested) }
+      picks_leaf = (selector is :within(_, :along_axis, _) and check == Pick.first.as_check())
+        or (selector is :within(_, :overall, _) and check == Pick.last.as_check())
+      if spot is :on_leaf_and_ancestors and picks_leaf { :on_leaf } else { tested }
     }
     :pick(from, scope, pick) => @follow(:within(copy from, scope, pick.as_check()), start)
   }
@@ -62,6 +65,7 @@ fn Judge.take_step(edit self, from: Spot, axis: Axis, wanted: Wanted) -> Spot {
   wants_leaves = wanted is :text | :comment | :instruction(_)
   if from is :on_leaf {
     if axis is :self { return :on_leaf }
+    if axis is :ancestor_or_self and wanted is :any_node { return :on_leaf_and_ancestors }
     if axis is :descendant_or_self and (wants_leaves or wanted is :any_node) { return :on_leaf }
     if axis is :child | :descendant | :descendant_or_self | :attribute | :namespace {
       @reasons.add(:impossible)
@@ -105,7 +109,7 @@ fn Judge.continued(edit self, first: Selector, second: Selector) -> Selector {
       @reasons.add(:not_relative)
       :root
     }
-    :here => first
+    :here => copy first
     :step(from, axis, wanted) => :step(@continued(first, from), axis, wanted)
     :union(left, right) => :union(@continued(first, left), @continued(first, right))
     :filter(from, check) => :filter(@continued(first, from), check)
