@@ -18,7 +18,7 @@ pub fn after_step(from: Place, step: Step) -> Place fails Problem {
   if from is :on(leaf) {
     match step.axis {
       :child | :descendant | :attribute | :namespace => fail :impossible(leaf)
-      :descendant_or_self if step.node_test.is_by_name() => fail :impossible(leaf)
+      :descendant_or_self if step.looks_for_name() => fail :impossible(leaf)
       :descendant_or_self | :self => return from
       :ancestor_or_self if step.node_test is :any_node => return :rising_from(leaf)
       :parent | :ancestor | :ancestor_or_self => {}

@@ -92,7 +92,13 @@ fn merge(branches: [Route]) -> Ending? {
 
   are_elements = endings.all(ending => ending.step.node_test.is_by_name())
   node_test: NodeTest = if are_elements { :any_name } else { :any_node }
-  step = Step { axis: first.step.axis, node_test, conditions: [Condition { check: is_wanted }] }
+  step = Step {
+    axis: first.step.axis,
+    node_test,
+    conditions: [Condition { check: is_wanted }],
+    has_named_branch: endings.any(ending => ending.step.looks_for_name()),
+  }
+
   Ending { before: first.before, step }
 }
 

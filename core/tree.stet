@@ -113,7 +113,14 @@ fn is_fixed(number: Expr) -> Bool {
   number is :number(_) | :call(:last, _) | :operation(:subtract, [:call(:last, _), :number(_)])
 }
 
-pub data Step { axis: Axis, node_test: NodeTest, conditions: List<Condition> = [] }
+pub data Step {
+  axis: Axis,
+  node_test: NodeTest,
+  conditions: List<Condition> = [],
+  has_named_branch: Bool = false,  // A union was merged into it, and a branch tested a name.
+}
+
+pub fn Step.looks_for_name(self) -> Bool { @node_test.is_by_name() or @has_named_branch }
 
 pub type Route =
   | root

@@ -37,6 +37,10 @@ test "a condition or a continuation can't look inside an attribute either" {
     here().step(:self, any_node()).filter(child("b").exists()),
     here().union(child("b")),
     child("b").first(:overall).parent(),
+    here()
+      .step(:descendant_or_self, any_node())
+      .union(here().step(:descendant_or_self, "b"))
+      .first(:along_axis),
   )
 
   id = attribute("id")
