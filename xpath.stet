@@ -13,7 +13,7 @@ import ./core/names { checked_name }
 import ./core/namespaces
 import ./core/problem
 import ./core/scopes
-import ./core/tree { Condition, Expr, Operator, Route, Step, operation }
+import ./core/tree { Condition, Expr, Operator, Route, Stage, Step, operation }
 import ./core/writer
 
 // Why a call was refused.

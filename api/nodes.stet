@@ -26,7 +26,9 @@ pub fn attribute(wanted: any NameOrTest) -> Nodes fails Problem { here().attribu
 
 // Goes along an axis from each of these nodes.
 pub fn Nodes.step(take self, axis: Axis, wanted: any NameOrTest) -> Nodes fails Problem {
-  claim if succeeds { result.route.applied() == (old self).route.applied() }
+  claim if succeeds {
+    result.route.continues((old self).route, [Stage.move(axis, wanted.to_node_test().wanted)])
+  }
 
   step = Step { axis, node_test: wanted.to_node_test().wanted }
   place = leaves.after_step(@place, step)
@@ -55,17 +57,17 @@ pub fn Nodes.union(take self, take other: Nodes) -> Nodes {
 // Follows a path that starts at `here()`, from each of these nodes. If that path has an :overall
 // position, it counts the nodes that were found from one of them.
 pub fn Nodes.then(take self, path: Nodes) -> Nodes fails Problem {
-  place = leaves.after_route(@place, path.route)
-
   // The path may know more than its route shows, if a union in it was merged into one step.
-  nodes_at(joining.join(@route, path.route), if place is :elsewhere { path.place } else { place })
+  followed = leaves.after_route(@place, path.route)
+  place = if followed is :on(_) or path.place is :elsewhere { followed } else { path.place }
+  nodes_at(joining.join(@route, path.route), place)
 }
 
 // Keeps the nodes that meet a condition. Inside it, `here()` is the node that's being tested.
 pub fn Nodes.filter(take self, take condition: Boolean) -> Nodes fails Problem {
   claim if succeeds {
-    result.route.applied()
-      == (old self).route.applied() + [Condition { check: (old condition).as_condition() }]
+    spec added = Condition { check: (old condition).as_condition() }
+    result.route.continues((old self).route, [Stage.keep(added)])
   }
 
   if scopes.uses_position(condition.expr) { fail :position_without_scope }

@@ -9,15 +9,29 @@ part of xpath
 //   backwards through the document for ancestors and preceding nodes.
 pub type Scope = tree.Scope
 
-pub fn Nodes.first(take self, scope: Scope) -> Nodes fails Problem { @nth(1, scope) }
+pub fn Nodes.first(take self, scope: Scope) -> Nodes fails Problem {
+  claim if succeeds {
+    result.route.continues_with((old self).route, picking(:number("1"), scope))
+  }
+
+  @nth(1, scope)
+}
 
 // The first node is number 1.
 pub fn Nodes.nth(take self, index: Int, scope: Scope) -> Nodes fails Problem {
+  claim if succeeds {
+    index >= 1 and result.route.continues_with((old self).route, picking(:number("{index}"), scope))
+  }
+
   if index < 1 { fail :position_below_one(index) }
   @filter_within(scope, position().equals(index))
 }
 
 pub fn Nodes.last(take self, scope: Scope) -> Nodes fails Problem {
+  claim if succeeds {
+    result.route.continues_with((old self).route, picking(:call(:last, []), scope))
+  }
+
   @filter_within(scope, position().equals(last_position()))
 }
 
@@ -27,7 +41,7 @@ pub fn Nodes.filter_within(take self, scope: Scope, take condition: Boolean) -> 
   claim if succeeds {
     spec counted_in = if scopes.uses_position((old condition).expr) { some(scope) } else { none }
     spec added = Condition { check: (old condition).as_condition(), scope: counted_in }
-    scopes.ends_with(result.route.applied(), (old self).route.applied() + [added])
+    result.route.continues_with((old self).route, added)
   }
 
   if not scopes.uses_position(condition.expr) { return @filter(condition) }
@@ -41,3 +55,8 @@ pub fn position() -> Number { Number { expr: :call(:position, []) } }
 
 // How many nodes it's counted among.
 pub fn last_position() -> Number { Number { expr: :call(:last, []) } }
+
+// The condition that the position in a scope is this number.
+spec fn picking(number: Expr, scope: Scope) -> Condition {
+  Condition { check: :operation(:equal, [:call(:position, []), number]), scope }
+}

@@ -3,7 +3,7 @@
 // A condition on a step counts along that step's axis, and one on a group counts the whole group.
 
 import ./problem { Problem }
-import ./tree { Condition, Expr, NodeTest, Route, Scope, Step, operation }
+import ./tree { Condition, Expr, NodeTest, Route, Scope, Step, ends_with, operation }
 
 // Whether an expression depends on position() or last(). Those in a path's own conditions don't
 // count, since they're about that path's nodes.
@@ -17,8 +17,10 @@ pub fn uses_position(expr: Expr) -> Bool {
 
 pub fn with_position(take route: Route, scope: Scope, take check: Expr) -> Route fails Problem {
   claim if succeeds {
-    ends_with(result.applied(), (old route).applied() + [Condition { check: old check, scope }])
+    result.continues_with(old route, Condition { check: old check, scope })
   }
+
+  claim if scope is :overall { succeeds }
 
   condition = Condition { check, scope }
   if scope is :overall {
@@ -55,7 +57,12 @@ type Ending { before: Route, step: Step }
 // Restates a route as one that ends in a step, if that leaves the positions in it as they were.
 fn as_ending(take route: Route) -> Ending? {
   claim if result is some(ending) {
-    ends_with(ending.before.applied() + ending.step.conditions, (old route).applied())
+    spec stages = ending.before.applied() + ending.step.applied()
+    if (old route).ends_in_union() {
+      ends_with(stages, (old route).applied())
+    } else {
+      ending.before.origin() == (old route).origin() and stages == (old route).applied()
+    }
   }
 
   match take route {
@@ -114,9 +121,4 @@ fn as_check(step: Step) -> Expr { :nodes(:walk(:context, [Step { ..step, axis: :
 
 fn has_position(conditions: [Condition]) -> Bool {
   conditions.any(condition => condition.scope is not none)
-}
-
-// Merging a union puts conditions in front of the others, so this is as much as stays the same.
-pub spec fn ends_with(all: [Condition], last: [Condition]) -> Bool {
-  last.size <= all.size and all[all.size - last.size..] == last
 }

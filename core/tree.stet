@@ -1,5 +1,7 @@
 // An expression before it's written as text.
 
+part order
+
 import ./names { Name }
 import ./namespaces { Namespace }
 
@@ -150,7 +152,7 @@ pub fn Expr.without_conversion(take self, conversion: Function) -> Expr {
 }
 
 pub fn Route.with_step(take self, take step: Step) -> Route {
-  claim result.applied() == (old self).applied() + (old step).conditions
+  claim result.continues(old self, (old step).applied())
 
   match take self {
     :walk(start, steps) => :walk(start, steps + [step])
@@ -160,7 +162,7 @@ pub fn Route.with_step(take self, take step: Step) -> Route {
 
 // Puts a condition after all those that the route ends with.
 pub fn Route.with_condition(take self, take condition: Condition) -> Route {
-  claim result.applied() == (old self).applied() + [old condition]
+  claim result.continues(old self, [Stage.keep(old condition)])
 
   var route = take self
   match edit route {
@@ -180,15 +182,5 @@ fn Route.branches(take self) -> List<Route> {
   match take self {
     :union(branches) => branches
     single => [single]
-  }
-}
-
-// The conditions along a route, in the order that XPath applies them. Those inside the branches of
-// a union are left out, since they have no order among themselves.
-pub spec fn Route.applied(self) -> [Condition] {
-  match self {
-    :root | :context | :union(_) => []
-    :walk(start, steps) => start.applied() + steps.flat_map(step => step.conditions)
-    :group(inner, conditions) => inner.applied() + conditions
   }
 }

@@ -1,0 +1,51 @@
+// The terms in which claims say that nothing is reordered. None of this is built.
+
+part of tree
+
+// One thing that a path does to its nodes.
+pub spec type Stage = move(Axis, NodeTest) | keep(Condition)
+
+// What a route starts from, which is the root, the current node or a union.
+pub spec fn Route.origin(self) -> Route {
+  claim result is :root | :context | :union(_)
+
+  if self is :walk(start, _) | :group(start, _) { start.origin() } else { self }
+}
+
+// The steps and conditions after that, in the order that XPath applies them.
+pub spec fn Route.applied(self) -> [Stage] {
+  match self {
+    :root | :context | :union(_) => []
+    :walk(start, steps) => start.applied() + steps.flat_map(step => step.applied())
+    :group(inner, conditions) => inner.applied() + kept(conditions)
+  }
+}
+
+pub spec fn Step.applied(self) -> [Stage] { [Stage.move(@axis, @node_test)] + kept(@conditions) }
+
+pub spec fn kept(conditions: [Condition]) -> [Stage] {
+  conditions.map(condition => Stage.keep(condition))
+}
+
+// Whether this is the earlier route, followed by just these stages.
+pub spec fn Route.continues(self, earlier: Route, added: [Stage]) -> Bool {
+  @origin() == earlier.origin() and @applied() == earlier.applied() + added
+}
+
+// The same for a position. To count in one step, a union at the end has its branches merged, and
+// then it's only the conditions after it that stay as they were.
+pub spec fn Route.continues_with(self, earlier: Route, position: Condition) -> Bool {
+  if earlier.ends_in_union() and position.scope is some(:per_parent | :along_axis) {
+    ends_with(@applied(), earlier.applied() + [Stage.keep(position)])
+  } else {
+    @continues(earlier, [Stage.keep(position)])
+  }
+}
+
+pub spec fn Route.ends_in_union(self) -> Bool {
+  @origin() is :union(_) and every stage in @applied() { stage is :keep(_) }
+}
+
+pub spec fn ends_with(all: [Stage], last: [Stage]) -> Bool {
+  last.size <= all.size and all[all.size - last.size..] == last
+}
