@@ -26,7 +26,7 @@ pub type Leaf = tree.Leaf
 pub type Query = writer.Query
 
 // What a query yields, which some engines have to be told.
-pub type ResultType = writer.ResultType
+pub type ResultType = tree.ResultType
 
 // The direction of a step. These are XPath's thirteen axes.
 pub type Axis = tree.Axis

@@ -3,6 +3,7 @@
 part of xpath
 
 pub type Boolean { expr: Expr }
+  claim @expr.is_sound() and @expr.yields() is :boolean
 
 pub fn boolean(value: Bool) -> Boolean {
   Boolean { expr: if value { :call(:true, []) } else { :call(:false, []) } }

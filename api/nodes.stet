@@ -9,9 +9,14 @@ pub type Nodes {
   // The kind of leaf that the path, or one of its branches, is known to end on.
   pub readonly leaf: Leaf?,
 }
+  claim @route.is_sound()
   claim @leaf == @place.leaf()
 
-fn nodes_at(take route: Route, place: Place) -> Nodes { Nodes { route, place, leaf: place.leaf() } }
+fn nodes_at(take route: Route, place: Place) -> Nodes {
+  proved require route.is_sound()
+
+  Nodes { route, place, leaf: place.leaf() }
+}
 
 // The document itself, which is the parent of its top element.
 pub fn root() -> Nodes { nodes_at(:root, :elsewhere) }
@@ -82,6 +87,7 @@ pub fn Nodes.exists(self) -> Boolean { Boolean { expr: :call(:boolean, [:nodes(@
 pub trait Comparable { to_operand(self) -> Operand }
 
 pub type Operand { expr: Expr }
+  claim @expr.is_sound()
 
 pub Nodes is Comparable {
   fn to_operand(self) -> Operand { Operand { expr: :nodes(@route) } }

@@ -3,6 +3,7 @@
 part of xpath
 
 pub type Number { expr: Expr }
+  claim @expr.is_sound() and @expr.yields() is :number
 
 // A Number, an Int or an F64.
 pub trait Numeric { to_number(self) -> Number }
@@ -59,9 +60,13 @@ pub fn Number.string(self) -> String { String { expr: :call(:string, [@expr]) } 
 pub fn Number.build(self) -> Query { writer.write(@expr, :number) }
 
 fn Number.compare(self, operator: Operator, other: any Numeric) -> Boolean {
+  proved require operator.yields() is :boolean
+
   Boolean { expr: operation(@expr, operator, other.to_number().expr) }
 }
 
 fn Number.calculate(take self, operator: Operator, other: any Numeric) -> Number {
+  proved require operator.yields() is :number
+
   Number { expr: operation(@expr, operator, other.to_number().expr) }
 }

@@ -3,6 +3,7 @@
 part of xpath
 
 pub type String { expr: Expr }
+  claim @expr.is_sound() and @expr.yields() is :string
 
 // A String, or a Stet string, which is always taken literally.
 pub trait Textual { to_string(self) -> String }

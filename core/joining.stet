@@ -6,6 +6,9 @@ import ./scopes { counts_in_document_order, with_position }
 import ./tree { Condition, Route }
 
 pub fn join(take base: Route, route: Route) -> Route fails Problem {
+  proved require base.is_sound() and route.is_sound()
+  claim if succeeds { result.is_sound() }
+
   match route {
     :root => fail :not_relative
     :context => base
@@ -27,6 +30,9 @@ pub fn join(take base: Route, route: Route) -> Route fails Problem {
 // joined path would count across all of them, which is only the same if there's just one.
 // Otherwise the group has to be a single step, which can do the counting itself.
 fn join_group(take base: Route, inner: Route, conditions: [Condition]) -> Route fails Problem {
+  proved require base.is_sound() and Route.group(inner, conditions).is_sound()
+  claim if succeeds { result.is_sound() }
+
   has_one_start = is_at_most_one_node(base)
   var joined = join(base, inner)
   for condition in conditions {

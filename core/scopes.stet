@@ -8,6 +8,8 @@ import ./tree { Condition, Expr, NodeTest, Route, Scope, Step, ends_with, operat
 // Whether an expression depends on position() or last(). Those in a path's own conditions don't
 // count, since they're about that path's nodes.
 pub fn uses_position(expr: Expr) -> Bool {
+  claim result == expr.needs_position()
+
   match expr {
     :call(:position | :last, _) => true
     :call(_, parts) | :operation(_, parts) => parts.any(part => uses_position(part))
@@ -16,6 +18,8 @@ pub fn uses_position(expr: Expr) -> Bool {
 }
 
 pub fn with_position(take route: Route, scope: Scope, take check: Expr) -> Route fails Problem {
+  proved require route.is_sound() and Condition { check, scope }.is_sound()
+  claim if succeeds { result.is_sound() }
   claim if succeeds {
     result.continues_with(old route, Condition { check: old check, scope })
   }
@@ -36,6 +40,8 @@ pub fn with_position(take route: Route, scope: Scope, take check: Expr) -> Route
 
 // Whether a route is one step from the current node, along which XPath counts in document order.
 pub fn counts_in_document_order(route: Route) -> Bool {
+  proved require route.is_sound()
+
   ending = as_ending(route) else return false
   ending.before is :context
     and ending.step.axis is not :ancestor | :ancestor_or_self | :preceding | :preceding_sibling
@@ -54,8 +60,12 @@ fn can_count(step: Step, scope: Scope) -> Bool {
 
 type Ending { before: Route, step: Step }
 
+spec fn Ending.is_sound(self) -> Bool { @before.is_sound() and @step.is_sound() }
+
 // Restates a route as one that ends in a step, if that leaves the positions in it as they were.
 fn as_ending(take route: Route) -> Ending? {
+  proved require route.is_sound()
+  claim if result is some(ending) { ending.is_sound() }
   claim if result is some(ending) {
     spec stages = ending.before.applied() + ending.step.applied()
     if (old route).ends_in_union() {
@@ -86,14 +96,23 @@ fn as_ending(take route: Route) -> Ending? {
 // branches become one step, as in `a/*[self::b or self::c]`. They can differ only in that step's
 // test and conditions.
 fn merge(branches: [Route]) -> Ending? {
+  proved require every branch in branches { branch.is_sound() }
+  claim if result is some(ending) { ending.is_sound() }
+
   var endings = List<Ending>()
-  for branch in branches { endings.push(try as_ending(branch)) }
+  for branch in branches {
+    invariant every ending in endings { ending.is_sound() }
+
+    endings.push(try as_ending(branch))
+  }
 
   first = endings[0]
   if not endings.all(ending => can_merge(ending, first)) { return none }
 
   var is_wanted = as_check(first.step)
   for ending in endings[1..] {
+    invariant Condition { check: is_wanted }.is_sound()
+
     is_wanted = operation(is_wanted, :either, as_check(ending.step))
   }
 
@@ -117,7 +136,11 @@ fn can_merge(ending: Ending, first: Ending) -> Bool {
 }
 
 // A check that the current node passes a step's test and conditions.
-fn as_check(step: Step) -> Expr { :nodes(:walk(:context, [Step { ..step, axis: :self }])) }
+fn as_check(step: Step) -> Expr {
+  claim if step.is_sound() and not has_position(step.conditions) { result.is_sound() }
+
+  :nodes(:walk(:context, [Step { ..step, axis: :self }]))
+}
 
 fn has_position(conditions: [Condition]) -> Bool {
   conditions.any(condition => condition.scope is not none)

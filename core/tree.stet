@@ -1,6 +1,6 @@
 // An expression before it's written as text.
 
-part order
+part order, soundness
 
 import ./names { Name }
 import ./namespaces { Namespace }
@@ -96,6 +96,8 @@ pub type Expr =
   | call(Function, List<Expr>)
   | operation(Operator, List<Expr>)  // It has two or more operands, and applies from the left.
 
+pub type ResultType = nodes | string | number | boolean
+
 pub type Scope = overall | per_parent | along_axis
 
 // It has a scope exactly if its check uses a position.
@@ -133,6 +135,8 @@ pub type Route =
 
 // A run of one operator is kept flat, so that a long one doesn't make a deep tree.
 pub fn operation(take left: Expr, operator: Operator, take right: Expr) -> Expr {
+  claim if (old left).is_sound() and (old right).is_sound() { result.is_sound() }
+
   match take left {
     :operation(earlier, operands) if earlier == operator => :operation(operator, operands + [right])
     other => :operation(operator, [other, right])
@@ -153,6 +157,7 @@ pub fn Expr.without_conversion(take self, conversion: Function) -> Expr {
 
 pub fn Route.with_step(take self, take step: Step) -> Route {
   claim result.continues(old self, (old step).applied())
+  claim if (old self).is_sound() and (old step).is_sound() { result.is_sound() }
 
   match take self {
     :walk(start, steps) => :walk(start, steps + [step])
@@ -163,6 +168,9 @@ pub fn Route.with_step(take self, take step: Step) -> Route {
 // Puts a condition after all those that the route ends with.
 pub fn Route.with_condition(take self, take condition: Condition) -> Route {
   claim result.continues(old self, [Stage.keep(old condition)])
+  claim if (old self).is_sound() and (old condition).is_sound() and (old condition).scope is none {
+    result.is_sound()
+  }
 
   var route = take self
   match edit route {
@@ -175,6 +183,8 @@ pub fn Route.with_condition(take self, take condition: Condition) -> Route {
 }
 
 pub fn Route.with_union(take self, take other: Route) -> Route {
+  claim if (old self).is_sound() and (old other).is_sound() { result.is_sound() }
+
   :union(@branches() + other.branches())
 }
 

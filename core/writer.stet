@@ -2,9 +2,7 @@
 
 import ./namespaces { Bindings }
 import ./quoting { quote }
-import ./tree { Condition, Expr, Function, NodeTest, Operator, Route, Step }
-
-pub type ResultType = nodes | string | number | boolean
+import ./tree { Condition, Expr, Function, NodeTest, Operator, ResultType, Route, Step }
 
 pub data Query {
   expression: Text,
@@ -13,6 +11,8 @@ pub data Query {
 }
 
 pub fn write(expr: Expr, result_type: ResultType) -> Query {
+  proved require expr.is_sound() and expr.yields() == result_type
+
   var writer = Writer {}
   writer.write_expr(expr)
   Query { expression: take writer.out, namespaces: writer.bindings.uri_by_prefix, result_type }
@@ -132,6 +132,8 @@ fn Writer.write_step(edit self, step: Step) {
 
 // `//a` finds the same nodes as `descendant::a`, but it counts positions under each parent.
 fn is_double_slash(step: Step) -> Bool {
+  claim result == (step.axis is :descendant and step.is_abbreviated())
+
   step.axis is :descendant and step.conditions.all(condition => condition.scope != :along_axis)
 }
 
