@@ -62,6 +62,10 @@ pub fn Nodes.union(take self, take other: Nodes) -> Nodes {
 // Follows a path that starts at `here()`, from each of these nodes. If that path has an :overall
 // position, it counts the nodes that were found from one of them.
 pub fn Nodes.then(take self, path: Nodes) -> Nodes fails Problem {
+  claim if succeeds {
+    joining.is_joined(result.route, (old self).route, path.route)
+  }
+
   // The path may know more than its route shows, if a union in it was merged into one step.
   followed = leaves.after_route(@place, path.route)
   place = if followed is :on(_) or path.place is :elsewhere { followed } else { path.place }

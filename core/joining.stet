@@ -1,13 +1,16 @@
 // Continues one path with another. XPath 1.0 allows only a step after a slash, so `a/(b | c)` and
 // `a/(b)[1]` have to be said in another way.
 
+part joining_proof
+
 import ./problem { Problem }
 import ./scopes { counts_in_document_order, with_position }
-import ./tree { Condition, Route }
+import ./tree { Axis, Condition, Route, Stage, Step, ends_with, kept }
 
 pub fn join(take base: Route, route: Route) -> Route fails Problem {
   proved require base.is_sound() and route.is_sound()
   claim if succeeds { result.is_sound() }
+  claim if succeeds { is_joined(result, old base, route) }
 
   match route {
     :root => fail :not_relative
@@ -19,7 +22,20 @@ pub fn join(take base: Route, route: Route) -> Route fails Problem {
     }
     :walk(start, steps) => {
       var joined = join(base, start)
-      for step in steps { joined = joined.with_step(step) }
+      spec earlier = counted_after(old base, start.applied())
+      for at, step in steps {
+        invariant joined.is_sound()
+        invariant follows(
+          joined,
+          old base,
+          start.origin(),
+          earlier + steps[..at].flat_map(done => done.applied()),
+        )
+
+        joined = joined.with_step(step)
+      }
+
+      proof steps_are_not_recounted(old base, steps)
       joined
     }
     :group(inner, conditions) => join_group(base, inner, conditions)
@@ -32,15 +48,40 @@ pub fn join(take base: Route, route: Route) -> Route fails Problem {
 fn join_group(take base: Route, inner: Route, conditions: [Condition]) -> Route fails Problem {
   proved require base.is_sound() and Route.group(inner, conditions).is_sound()
   claim if succeeds { result.is_sound() }
+  claim if succeeds { is_joined(result, old base, :group(inner, conditions)) }
 
   has_one_start = is_at_most_one_node(base)
   var joined = join(base, inner)
-  for condition in conditions {
+  spec earlier = counted_after(old base, inner.applied())
+  for at, condition in conditions {
+    invariant joined.is_sound()
+    invariant follows(
+      joined,
+      old base,
+      inner.origin(),
+      earlier + counted_after(old base, kept(conditions[..at])),
+    )
+    invariant has_one_start
+      or inner.is_one_forward_step()
+      or every done in conditions[..at] { done.scope is none }
+
     joined = if condition.scope is none {
       joined.with_condition(condition)
     } else if has_one_start {
       with_position(joined, :overall, condition.check)
     } else if counts_in_document_order(inner) {
+      prove every axis: Axis {
+        if inner.is_one_step(axis) and inner.origin() is :context {
+          inner.applied().size > 0 and inner.applied()[0] is :move(_, _)
+        }
+      } by {
+        one_step_moves(inner, axis)
+      }
+
+      prove if inner.origin() is :context {
+        joined.applied()[(old base).applied().size] is :move(_, _)
+      }
+
       with_position(joined, :along_axis, condition.check)
     } else {
       fail :inexpressible(:overall)
@@ -51,6 +92,8 @@ fn join_group(take base: Route, inner: Route, conditions: [Condition]) -> Route 
 }
 
 fn is_at_most_one_node(route: Route) -> Bool {
+  claim result == has_one_node(route)
+
   match route {
     :root | :context => true
     :group(_, conditions) => conditions.any(condition => condition.picked_position() is not none)

@@ -49,3 +49,21 @@ pub spec fn Route.ends_in_union(self) -> Bool {
 pub spec fn ends_with(all: [Stage], last: [Stage]) -> Bool {
   last.size <= all.size and all[all.size - last.size..] == last
 }
+
+// Whether each branch is one step from the current node, on this axis.
+pub spec fn Route.is_one_step(self, axis: Axis) -> Bool {
+  match self {
+    :root | :context => false
+    :union(branches) => every branch in branches { branch.is_one_step(axis) }
+    :walk(start, steps) => start is :context and steps is [step] and step.axis == axis
+    :group(inner, _) => inner.is_one_step(axis)
+  }
+}
+
+// Along such a step, the nearest node is also the first in the document.
+pub spec fn Route.is_one_forward_step(self) -> Bool {
+  any axis: Axis {
+    @is_one_step(axis)
+      and axis is not :ancestor | :ancestor_or_self | :preceding | :preceding_sibling
+  }
+}

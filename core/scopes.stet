@@ -41,6 +41,7 @@ pub fn with_position(take route: Route, scope: Scope, take check: Expr) -> Route
 // Whether a route is one step from the current node, along which XPath counts in document order.
 pub fn counts_in_document_order(route: Route) -> Bool {
   proved require route.is_sound()
+  claim if result { route.is_one_forward_step() }
 
   ending = as_ending(route) else return false
   ending.before is :context
@@ -66,6 +67,10 @@ spec fn Ending.is_sound(self) -> Bool { @before.is_sound() and @step.is_sound() 
 fn as_ending(take route: Route) -> Ending? {
   proved require route.is_sound()
   claim if result is some(ending) { ending.is_sound() }
+  claim if result is some(ending) and ending.before is :context {
+    (old route).is_one_step(ending.step.axis)
+  }
+
   claim if result is some(ending) {
     spec stages = ending.before.applied() + ending.step.applied()
     if (old route).ends_in_union() {
@@ -98,10 +103,17 @@ fn as_ending(take route: Route) -> Ending? {
 fn merge(branches: [Route]) -> Ending? {
   proved require every branch in branches { branch.is_sound() }
   claim if result is some(ending) { ending.is_sound() }
+  claim if result is some(ending) and ending.before is :context {
+    every branch in branches { branch.is_one_step(ending.step.axis) }
+  }
 
   var endings = List<Ending>()
-  for branch in branches {
-    invariant every ending in endings { ending.is_sound() }
+  for at, branch in branches {
+    invariant endings.size == at
+    invariant every index, ending in endings {
+      ending.is_sound()
+        and if ending.before is :context { branches[index].is_one_step(ending.step.axis) }
+    }
 
     endings.push(try as_ending(branch))
   }
