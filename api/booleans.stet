@@ -4,6 +4,7 @@ part of xpath
 
 pub type Boolean { expr: Expr }
   claim @expr.is_sound() and @expr.yields() is :boolean
+  claim not @expr.looks_inside(:other)
 
 pub fn boolean(value: Bool) -> Boolean {
   Boolean { expr: if value { :call(:true, []) } else { :call(:false, []) } }

@@ -10,10 +10,13 @@ pub type Nodes {
   pub readonly leaf: Leaf?,
 }
   claim @route.is_sound()
+
+  // No part of it asks for an attribute's children, and `place` knows if it ends on an attribute.
+  claim @route.reach().at_most(@place.reach())
   claim @leaf == @place.leaf()
 
 fn nodes_at(take route: Route, place: Place) -> Nodes {
-  proved require route.is_sound()
+  proved require route.is_sound() and route.reach().at_most(place.reach())
 
   Nodes { route, place, leaf: place.leaf() }
 }
@@ -91,7 +94,7 @@ pub fn Nodes.exists(self) -> Boolean { Boolean { expr: :call(:boolean, [:nodes(@
 pub trait Comparable { to_operand(self) -> Operand }
 
 pub type Operand { expr: Expr }
-  claim @expr.is_sound()
+  claim @expr.is_sound() and not @expr.looks_inside(:other)
 
 pub Nodes is Comparable {
   fn to_operand(self) -> Operand { Operand { expr: :nodes(@route) } }

@@ -4,6 +4,7 @@ part of xpath
 
 pub type Number { expr: Expr }
   claim @expr.is_sound() and @expr.yields() is :number
+  claim not @expr.looks_inside(:other)
 
 // A Number, an Int or an F64.
 pub trait Numeric { to_number(self) -> Number }

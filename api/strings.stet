@@ -4,6 +4,7 @@ part of xpath
 
 pub type String { expr: Expr }
   claim @expr.is_sound() and @expr.yields() is :string
+  claim not @expr.looks_inside(:other)
 
 // A String, or a Stet string, which is always taken literally.
 pub trait Textual { to_string(self) -> String }

@@ -11,13 +11,21 @@ pub fn join(take base: Route, route: Route) -> Route fails Problem {
   proved require base.is_sound() and route.is_sound()
   claim if succeeds { result.is_sound() }
   claim if succeeds { is_joined(result, old base, route) }
+  claim if succeeds { result.reach().at_most((old base).reach().after(route)) }
 
   match route {
     :root => fail :not_relative
     :context => base
     :union(branches) => {
       var joined = join(copy base, branches[0])
-      for branch in branches[1..] { joined = joined.with_union(join(copy base, branch)) }
+      for at, branch in branches[1..] {
+        invariant joined.is_sound()
+        invariant joined.reach().tested().at_most(base.reach().after(route))
+        invariant at == 0 or joined.reach() is not :rising
+
+        joined = joined.with_union(join(copy base, branch))
+      }
+
       joined
     }
     :walk(start, steps) => {
@@ -25,6 +33,7 @@ pub fn join(take base: Route, route: Route) -> Route fails Problem {
       spec earlier = counted_after(old base, start.applied())
       for at, step in steps {
         invariant joined.is_sound()
+        invariant joined.reach().at_most((old base).reach().after(start).after_steps(steps[..at]))
         invariant follows(
           joined,
           old base,
@@ -49,12 +58,17 @@ fn join_group(take base: Route, inner: Route, conditions: [Condition]) -> Route 
   proved require base.is_sound() and Route.group(inner, conditions).is_sound()
   claim if succeeds { result.is_sound() }
   claim if succeeds { is_joined(result, old base, :group(inner, conditions)) }
+  claim if succeeds {
+    result.reach().at_most((old base).reach().after(inner).after_conditions(conditions))
+  }
 
   has_one_start = is_at_most_one_node(base)
   var joined = join(base, inner)
   spec earlier = counted_after(old base, inner.applied())
   for at, condition in conditions {
     invariant joined.is_sound()
+    invariant joined.reach()
+      .at_most((old base).reach().after(inner).after_conditions(conditions[..at]))
     invariant follows(
       joined,
       old base,
@@ -82,6 +96,12 @@ fn join_group(take base: Route, inner: Route, conditions: [Condition]) -> Route 
         joined.applied()[(old base).applied().size] is :move(_, _)
       }
 
+      proof tree.forward_step_does_not_rise((old base).reach(), inner)
+      proof tree.expr_is_monotone(
+        condition.check,
+        joined.reach().tested(),
+        (old base).reach().after(inner).after_conditions(conditions[..at]).tested(),
+      )
       with_position(joined, :along_axis, condition.check)
     } else {
       fail :inexpressible(:overall)

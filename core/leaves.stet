@@ -1,7 +1,7 @@
 // Refuses a path that looks inside a leaf, which is a node with no children and no attributes.
 
 import ./problem { Problem }
-import ./tree { Condition, Expr, Leaf, Route, Step }
+import ./tree { Condition, Expr, Leaf, Reach, Route, Step }
 
 // What's known about where a path ends.
 pub type Place =
@@ -13,8 +13,19 @@ pub fn Place.leaf(self) -> Leaf? {
   if self is :on(leaf) { leaf } else { none }
 }
 
+// The claims are about attributes. To them, any other leaf is just refused more than it need be.
+pub spec fn Place.reach(self) -> Reach {
+  match self {
+    :on(_) => :attribute
+    :rising_from(_) => :rising
+    :elsewhere => :other
+  }
+}
+
 // Checks a step, apart from its conditions.
 pub fn after_step(from: Place, step: Step) -> Place fails Problem {
+  claim if succeeds { from.reach().after_move(step).at_most(result.reach()) }
+
   if from is :on(leaf) {
     match step.axis {
       :child | :descendant | :attribute | :namespace => fail :impossible(leaf)
@@ -37,6 +48,10 @@ pub fn after_step(from: Place, step: Step) -> Place fails Problem {
 }
 
 pub fn after_condition(from: Place, condition: Condition) -> Place fails Problem {
+  claim if succeeds and not condition.check.looks_inside(:other) {
+    from.reach().after_condition(condition).at_most(result.reach())
+  }
+
   match from {
     :on(leaf) => {
       check_on(leaf, condition.check)
@@ -64,35 +79,71 @@ pub fn after_union(left: Place, right: Place) -> Place {
 // allow(deep-input): it goes only as deep as the caller nested its own calls.
 pub fn after_route(from: Place, route: Route) -> Place fails Problem {
   claim terminates
+  claim if succeeds and route.reach() is not :inside {
+    from.reach().after(route).at_most(result.reach())
+  }
 
   match route {
     :root => :elsewhere
     :context => from
     :union(branches) => {
       var place: Place = :elsewhere
-      for branch in branches { place = after_union(place, after_route(from, branch)) }
-      place
-    }
-    :walk(start, steps) => {
-      var place = after_route(from, start)
-      for step in steps {
-        place = after_conditions(after_step(place, step), step.conditions)
+      for at, branch in branches {
+        invariant if route.reach() is not :inside {
+          every done in branches[..at] { from.reach().after(done).tested().at_most(place.reach()) }
+        }
+
+        place = after_union(place, after_route(from, branch))
       }
 
       place
     }
-    :group(inner, conditions) => after_conditions(after_route(from, inner), conditions)
+    :walk(start, steps) => {
+      proof tree.steps_are_possible(start.reach(), steps)
+      after_steps(after_route(from, start), steps)
+    }
+    :group(inner, conditions) => {
+      proof tree.conditions_are_possible(inner.reach(), conditions)
+      after_conditions(after_route(from, inner), conditions)
+    }
   }
 }
 
-fn after_conditions(from: Place, conditions: [Condition]) -> Place fails Problem {
+fn after_steps(from: Place, steps: [Step]) -> Place fails Problem {
+  spec are_possible = every step in steps { tree.are_possible(step.conditions) }
+  claim if succeeds and are_possible { from.reach().after_steps(steps).at_most(result.reach()) }
+
   var place = from
-  for condition in conditions { place = after_condition(place, condition) }
+  for at, step in steps {
+    invariant if are_possible { from.reach().after_steps(steps[..at]).at_most(place.reach()) }
+
+    place = after_conditions(after_step(place, step), step.conditions)
+  }
+
+  place
+}
+
+fn after_conditions(from: Place, conditions: [Condition]) -> Place fails Problem {
+  claim if succeeds and tree.are_possible(conditions) {
+    from.reach().after_conditions(conditions).at_most(result.reach())
+  }
+
+  var place = from
+  for at, condition in conditions {
+    invariant if tree.are_possible(conditions) {
+      from.reach().after_conditions(conditions[..at]).at_most(place.reach())
+    }
+
+    place = after_condition(place, condition)
+  }
+
   place
 }
 
 // Checks an expression that will be run on a leaf.
 fn check_on(leaf: Leaf, expr: Expr) fails Problem {
+  claim if succeeds and not expr.looks_inside(:other) { not expr.looks_inside(:attribute) }
+
   match expr {
     :nodes(route) => _ = after_route(:on(leaf), route)
     :call(_, parts) | :operation(_, parts) => for part in parts { check_on(leaf, part) }

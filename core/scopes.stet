@@ -3,7 +3,7 @@
 // A condition on a step counts along that step's axis, and one on a group counts the whole group.
 
 import ./problem { Problem }
-import ./tree { Condition, Expr, NodeTest, Route, Scope, Step, ends_with, operation }
+import ./tree { Condition, Expr, NodeTest, Reach, Route, Scope, Step, ends_with, operation }
 
 // Whether an expression depends on position() or last(). Those in a path's own conditions don't
 // count, since they're about that path's nodes.
@@ -20,6 +20,11 @@ pub fn uses_position(expr: Expr) -> Bool {
 pub fn with_position(take route: Route, scope: Scope, take check: Expr) -> Route fails Problem {
   proved require route.is_sound() and Condition { check, scope }.is_sound()
   claim if succeeds { result.is_sound() }
+  claim if succeeds {
+    result.reach()
+      .at_most((old route).reach().after_condition(Condition { check: old check, scope }))
+  }
+
   claim if succeeds {
     result.continues_with(old route, Condition { check: old check, scope })
   }
@@ -62,11 +67,15 @@ fn can_count(step: Step, scope: Scope) -> Bool {
 type Ending { before: Route, step: Step }
 
 spec fn Ending.is_sound(self) -> Bool { @before.is_sound() and @step.is_sound() }
+spec fn Ending.reach(self) -> Reach { @before.reach().after_step(@step) }
 
 // Restates a route as one that ends in a step, if that leaves the positions in it as they were.
 fn as_ending(take route: Route) -> Ending? {
   proved require route.is_sound()
-  claim if result is some(ending) { ending.is_sound() }
+  claim if result is some(ending) {
+    ending.is_sound() and ending.reach().at_most((old route).reach())
+  }
+
   claim if result is some(ending) and ending.before is :context {
     (old route).is_one_step(ending.step.axis)
   }
@@ -90,6 +99,11 @@ fn as_ending(take route: Route) -> Ending? {
     :group(inner, conditions) => {
       if has_position(conditions) { return none }
       var ending = try as_ending(inner)
+      proof tree.conditions_are_appended(
+        ending.before.reach().after_move(ending.step),
+        ending.step.conditions,
+        conditions,
+      )
       ending.step.conditions.append(conditions)
       ending
     }
@@ -103,6 +117,7 @@ fn as_ending(take route: Route) -> Ending? {
 fn merge(branches: [Route]) -> Ending? {
   proved require every branch in branches { branch.is_sound() }
   claim if result is some(ending) { ending.is_sound() }
+  claim if result is some(ending) { ending.reach().at_most(Route.union(branches).reach()) }
   claim if result is some(ending) and ending.before is :context {
     every branch in branches { branch.is_one_step(ending.step.axis) }
   }
@@ -112,6 +127,7 @@ fn merge(branches: [Route]) -> Ending? {
     invariant endings.size == at
     invariant every index, ending in endings {
       ending.is_sound()
+        and ending.reach().at_most(branches[index].reach())
         and if ending.before is :context { branches[index].is_one_step(ending.step.axis) }
     }
 
@@ -121,9 +137,23 @@ fn merge(branches: [Route]) -> Ending? {
   first = endings[0]
   if not endings.all(ending => can_merge(ending, first)) { return none }
 
+  spec tested = first.before.reach().after_move(first.step).tested()
+  prove every ending in endings {
+    tested.at_most(ending.before.reach().after_move(ending.step))
+  }
+
+  prove every ending in endings {
+    if tested.after_conditions(ending.step.conditions) is :inside { ending.reach() is :inside }
+  }
+
+  proof tree.conditions_never_leave(
+    first.before.reach().after_move(first.step),
+    first.step.conditions,
+  )
   var is_wanted = as_check(first.step)
   for ending in endings[1..] {
     invariant Condition { check: is_wanted }.is_sound()
+    invariant if is_wanted.looks_inside(tested) { Route.union(branches).reach() is :inside }
 
     is_wanted = operation(is_wanted, :either, as_check(ending.step))
   }
@@ -150,6 +180,9 @@ fn can_merge(ending: Ending, first: Ending) -> Bool {
 // A check that the current node passes a step's test and conditions.
 fn as_check(step: Step) -> Expr {
   claim if step.is_sound() and not has_position(step.conditions) { result.is_sound() }
+  claim every from: Reach {
+    result.looks_inside(from) == (from.tested().after_conditions(step.conditions) is :inside)
+  }
 
   :nodes(:walk(:context, [Step { ..step, axis: :self }]))
 }

@@ -15,7 +15,7 @@ pub spec fn Expr.is_sound(self) -> Bool {
 pub spec fn Route.is_sound(self) -> Bool {
   match self {
     :root | :context => true
-    :union(branches) => every branch in branches { branch.is_sound() }
+    :union(branches) => branches.size >= 2 and every branch in branches { branch.is_sound() }
     :walk(start, steps) => start.is_sound() and every step in steps { step.is_sound() }
 
     // `(//a)[1]` counts all of the nodes in the parentheses.

@@ -1,6 +1,6 @@
 // An expression before it's written as text.
 
-part order, soundness
+part order, soundness, reach, reach_proof
 
 import ./names { Name }
 import ./namespaces { Namespace }
@@ -136,6 +136,9 @@ pub type Route =
 // A run of one operator is kept flat, so that a long one doesn't make a deep tree.
 pub fn operation(take left: Expr, operator: Operator, take right: Expr) -> Expr {
   claim if (old left).is_sound() and (old right).is_sound() { result.is_sound() }
+  claim every from: Reach {
+    result.looks_inside(from) == ((old left).looks_inside(from) or (old right).looks_inside(from))
+  }
 
   match take left {
     :operation(earlier, operands) if earlier == operator => :operation(operator, operands + [right])
@@ -158,6 +161,7 @@ pub fn Expr.without_conversion(take self, conversion: Function) -> Expr {
 pub fn Route.with_step(take self, take step: Step) -> Route {
   claim result.continues(old self, (old step).applied())
   claim if (old self).is_sound() and (old step).is_sound() { result.is_sound() }
+  claim result.reach() == (old self).reach().after_step(old step)
 
   match take self {
     :walk(start, steps) => :walk(start, steps + [step])
@@ -172,6 +176,8 @@ pub fn Route.with_condition(take self, take condition: Condition) -> Route {
     result.is_sound()
   }
 
+  claim result.reach() == (old self).reach().after_condition(old condition)
+
   var route = take self
   match edit route {
     :walk(_, steps) => steps[steps.size - 1].conditions.push(condition)
@@ -184,6 +190,7 @@ pub fn Route.with_condition(take self, take condition: Condition) -> Route {
 
 pub fn Route.with_union(take self, take other: Route) -> Route {
   claim if (old self).is_sound() and (old other).is_sound() { result.is_sound() }
+  claim result.reach() == (old self).reach().either((old other).reach())
 
   :union(@branches() + other.branches())
 }

@@ -12,6 +12,7 @@ pub data Query {
 
 pub fn write(expr: Expr, result_type: ResultType) -> Query {
   proved require expr.is_sound() and expr.yields() == result_type
+  proved require not expr.looks_inside(:other)
 
   var writer = Writer {}
   writer.write_expr(expr)
