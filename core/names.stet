@@ -1,6 +1,7 @@
 // Names can't be quoted in XPath, so each is checked before it can reach an expression.
 
 import ./problem { Problem }
+import ./reading { is_name_byte, is_word }
 
 // An NCName of "Namespaces in XML", which is an XML name that has no colon.
 pub type Name = Text where is_name(it)
@@ -23,4 +24,30 @@ fn can_continue_name(char: Char) -> Bool {
   can_start_name(char)
     or char is '-' | '.' | '0'..='9'
     or Int(char) is 0xb7 | 0x300..=0x36f | 0x203f..=0x2040
+}
+
+// So a name can't change the rest of an expression.
+pub proof fn name_is_word(name: Name) {
+  claim is_word(name.bytes)
+
+  prove every at in 0..name.size { is_name_byte(name.bytes[at]) } by {
+    ascii_byte_is_char(name, at)
+  }
+}
+
+proof fn ascii_byte_is_char(text: Str, at: Int) {
+  require 0 <= at < text.size
+  claim if text.bytes[at] < 128 {
+    any char in text.chars { Int(char) == text.bytes[at] }
+  }
+
+  if text.bytes[at] < 128 {
+    utf8_chars_cut(text.bytes, at)
+    prove utf8_chars(text.bytes[at..])[0] == text.bytes[at]
+    index = utf8_chars(text.bytes[..at]).size
+    prove utf8_chars(text.bytes)[index] == text.bytes[at]
+    prove text.char_list().size > index
+    prove Int(text.char_list()[index]) == text.bytes[at]
+    prove Int(text.chars.remaining()[index]) == text.bytes[at]
+  }
 }

@@ -2,6 +2,7 @@
 
 import ./names { Name, checked_name }
 import ./problem { Problem }
+import ./reading { is_word }
 
 // XML reserves the prefix "xml" for this namespace, and allows it no other.
 const xml_uri = "http://www.w3.org/XML/1998/namespace"
@@ -18,12 +19,14 @@ pub fn Namespace.new(uri: Str, preferred_prefix: Str) -> Namespace fails Problem
 
 pub type Bindings { pub readonly uri_by_prefix: Map<Text, Text>, prefix_by_uri: Map<Text, Text> }
   claim every uri, prefix in @prefix_by_uri { @uri_by_prefix.get(prefix) == uri }
+  claim every _, prefix in @prefix_by_uri { is_word(prefix.bytes) }
 
 pub fn Bindings.new() -> Bindings { Bindings { uri_by_prefix: Map(), prefix_by_uri: Map() } }
 
 // Returns the prefix that stands for a namespace, and binds one if there's none yet.
 pub fn Bindings.bind(edit self, namespace: Namespace) -> Text {
   claim @uri_by_prefix.get(result) == namespace.uri
+  claim is_word(result.bytes)
 
   // A prefix that's already been written keeps its meaning, and nothing else is bound.
   claim every prefix, uri in old @uri_by_prefix { @uri_by_prefix.get(prefix) == uri }
@@ -31,6 +34,7 @@ pub fn Bindings.bind(edit self, namespace: Namespace) -> Text {
 
   if @prefix_by_uri.get(namespace.uri) is some(bound) { return bound }
 
+  proof names.name_is_word(namespace.preferred_prefix)
   prefix = @unused_prefix(namespace.preferred_prefix)
   @uri_by_prefix[prefix] = namespace.uri
   @prefix_by_uri[namespace.uri] = prefix

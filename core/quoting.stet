@@ -3,11 +3,14 @@
 
 part quoting_proof
 
+import ./reading { Reading }
+
 const apostrophe: u8 = '\''
 const quotation_mark: u8 = '"'
 
 pub fn quote(text: Str) -> Text {
   claim read_string(result.bytes) is some(value) and value == text.bytes
+  claim result.bytes == quoted(text.bytes)
 
   proof quoted_reads_back(text.bytes)
   if piece_size(text) == text.size { return literal(text) }
