@@ -11,6 +11,7 @@ import ./core/joining
 import ./core/leaves { Place }
 import ./core/names { checked_name }
 import ./core/namespaces
+import ./core/output
 import ./core/problem
 import ./core/scopes
 import ./core/tree { Condition, Expr, Operator, Route, Stage, Step, operation }
@@ -23,7 +24,7 @@ pub type Problem = problem.Problem
 pub type Leaf = tree.Leaf
 
 // What `build` returns.
-pub type Query = writer.Query
+pub type Query = output.Query
 
 // What a query yields, which some engines have to be told.
 pub type ResultType = tree.ResultType

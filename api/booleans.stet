@@ -31,7 +31,11 @@ pub fn Boolean.string(self) -> String { String { expr: :call(:string, [@expr]) }
 // 1 or 0.
 pub fn Boolean.number(self) -> Number { Number { expr: :call(:number, [@expr]) } }
 
-pub fn Boolean.build(self) -> Query { writer.write(@expr, :boolean) }
+pub fn Boolean.build(self) -> Query {
+  claim output.says(result, @expr.mentions()) and result.result_type is :boolean
+
+  writer.write(@expr, :boolean)
+}
 
 // Where XPath expects a truth value, nodes need no boolean() around them.
 fn Boolean.as_condition(take self) -> Expr { @expr.without_conversion(:boolean) }

@@ -126,4 +126,8 @@ pub fn Nodes.number(self) -> Number { Number { expr: :call(:number, [:nodes(@rou
 pub fn Nodes.count(self) -> Number { Number { expr: :call(:count, [:nodes(@route)]) } }
 pub fn Nodes.sum(self) -> Number { Number { expr: :call(:sum, [:nodes(@route)]) } }
 
-pub fn Nodes.build(self) -> Query { writer.write(:nodes(@route), :nodes) }
+pub fn Nodes.build(self) -> Query {
+  claim output.says(result, @route.mentions()) and result.result_type is :nodes
+
+  writer.write(:nodes(@route), :nodes)
+}

@@ -58,7 +58,11 @@ pub fn Number.round(take self) -> Number { Number { expr: :call(:round, [@expr])
 
 pub fn Number.string(self) -> String { String { expr: :call(:string, [@expr]) } }
 
-pub fn Number.build(self) -> Query { writer.write(@expr, :number) }
+pub fn Number.build(self) -> Query {
+  claim output.says(result, @expr.mentions()) and result.result_type is :number
+
+  writer.write(@expr, :number)
+}
 
 fn Number.compare(self, operator: Operator, other: any Numeric) -> Boolean {
   proved require operator.yields() is :boolean

@@ -87,7 +87,11 @@ pub fn String.length(self) -> Number { Number { expr: call_on_strings(:string_le
 // It's NaN if the text isn't a number.
 pub fn String.number(self) -> Number { Number { expr: call_on_strings(:number, [self]) } }
 
-pub fn String.build(self) -> Query { writer.write(@expr, :string) }
+pub fn String.build(self) -> Query {
+  claim output.says(result, @expr.mentions()) and result.result_type is :string
+
+  writer.write(@expr, :string)
+}
 
 fn call_on_strings(function: tree.Function, take arguments: List<String>) -> Expr {
   var exprs = List<Expr>()

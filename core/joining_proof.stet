@@ -42,7 +42,7 @@ spec fn has_one_node(route: Route) -> Bool {
   match route {
     :root | :context => true
     :group(_, conditions) => any condition in conditions {
-      condition.check is :operation(:equal, [:call(:position, _), picked])
+      condition.check is :operation(:equal, [:call(:position, []), picked])
         and picked is :number(_)
           | :call(:last, _)
           | :operation(:subtract, [:call(:last, _), :number(_)])

@@ -77,6 +77,6 @@ pub spec fn Reach.tested(self) -> Reach {
 
 // On the ancestor-or-self axis, that's the nearest node, or the last in the document.
 pub spec fn Condition.keeps_only_the_start(self) -> Bool {
-  @check is :operation(:equal, [:call(:position, _), picked])
+  @check is :operation(:equal, [:call(:position, []), picked])
     and (@scope, picked) is (some(:along_axis), :number("1")) | (some(:overall), :call(:last, _))
 }

@@ -1,6 +1,6 @@
 // An expression before it's written as text.
 
-part order, soundness, reach, reach_proof
+part order, soundness, reach, reach_proof, mentions
 
 import ./names { Name }
 import ./namespaces { Namespace }
@@ -60,39 +60,42 @@ pub table Operator | spelling: Str | precedence: Int {
   remainder        | "mod"         | 6
 }
 
-// XPath spells these with hyphens in place of underscores.
-pub type Function =
-  | name
-  | local_name
-  | namespace_uri
-  | string
-  | concat
-  | contains
-  | starts_with
-  | substring_before
-  | substring_after
-  | substring
-  | string_length
-  | normalize_space
-  | translate
-  | boolean
-  | not
-  | true
-  | false
-  | lang
-  | number
-  | position
-  | last
-  | count
-  | sum
-  | floor
-  | ceiling
-  | round
+pub table Function | spelling: Str {
+  name             | "name"
+  local_name       | "local-name"
+  namespace_uri    | "namespace-uri"
+  string           | "string"
+  concat           | "concat"
+  contains         | "contains"
+  starts_with      | "starts-with"
+  substring_before | "substring-before"
+  substring_after  | "substring-after"
+  substring        | "substring"
+  string_length    | "string-length"
+  normalize_space  | "normalize-space"
+  translate        | "translate"
+  boolean          | "boolean"
+  not              | "not"
+  true             | "true"
+  false            | "false"
+  lang             | "lang"
+  number           | "number"
+  position         | "position"
+  last             | "last"
+  count            | "count"
+  sum              | "sum"
+  floor            | "floor"
+  ceiling          | "ceiling"
+  round            | "round"
+}
+
+// A number's digits, with a point if it has a fraction and a sign if it's negative.
+pub type Digits = Text where it.bytes.all(byte => byte is '0'..='9' | '.' | '-')
 
 pub type Expr =
   | nodes(Route)
   | string(Text)
-  | number(Text)  // Its digits, with a sign if it's negative.
+  | number(Digits)
   | call(Function, List<Expr>)
   | operation(Operator, List<Expr>)  // It has two or more operands, and applies from the left.
 
@@ -105,7 +108,7 @@ pub data Condition { check: Expr, scope: Scope? = none }
 
 // If the condition picks one position, as `position() = 2` does, this returns that number.
 pub fn Condition.picked_position(self) -> read Expr? {
-  if @check is :operation(:equal, [:call(:position, _), picked]) and is_fixed(picked) {
+  if @check is :operation(:equal, [:call(:position, []), picked]) and is_fixed(picked) {
     return picked
   }
 

@@ -1,33 +1,32 @@
 // Writes a tree in XPath 1.0's abbreviated syntax.
 
-import ./namespaces { Bindings }
-import ./quoting { quote }
-import ./tree { Condition, Expr, Function, NodeTest, Operator, ResultType, Route, Step }
-
-pub data Query {
-  expression: Text,
-  namespaces: Map<Text, Text>,  // The URI for each prefix in the expression.
-  result_type: ResultType,
+import ./names
+import ./output { Output, Query }
+import ./tree {
+  Condition, Expr, Function, NodeTest, Operator, ResultType, Route, Step, mentions_in,
 }
 
 pub fn write(expr: Expr, result_type: ResultType) -> Query {
   proved require expr.is_sound() and expr.yields() == result_type
   proved require not expr.looks_inside(:other)
+  claim output.says(result, expr.mentions()) and result.result_type == result_type
 
   var writer = Writer {}
   writer.write_expr(expr)
-  Query { expression: take writer.out, namespaces: writer.bindings.uri_by_prefix, result_type }
+  writer.out.into_query(result_type)
 }
 
-type Writer { out: Text = "", bindings: Bindings = Bindings.new() }
+type Writer { out: Output = Output.new() }
 
 // allow(deep-input): it goes only as deep as the caller nested its own calls.
 fn Writer.write_expr(edit self, expr: Expr) {
+  proved require @out.is_between_names()
+  claim @out.said == old @out.said + expr.mentions()
   claim terminates
 
   match expr {
     :nodes(route) => @write_route(route)
-    :string(text) => @out.add(quote(text))
+    :string(text) => @out.add_string(text)
     :number(digits) => @out.add(digits)
     :call(function, arguments) => @write_call(function, arguments)
     :operation(operator, operands) => @write_operation(operator, operands)
@@ -35,8 +34,15 @@ fn Writer.write_expr(edit self, expr: Expr) {
 }
 
 fn Writer.write_call(edit self, function: Function, arguments: [Expr]) {
-  @out.add("{function.name.replace("_", "-")}(")
+  proved require @out.is_between_names()
+  claim @out.said == old @out.said + arguments.flat_map(argument => argument.mentions())
+
+  @out.add(function.spelling)
+  @out.add("(")
   for index, argument in arguments {
+    invariant index > 0 or @out.is_between_names()
+    invariant @out.said == old @out.said + arguments[..index].flat_map(done => done.mentions())
+
     if index > 0 { @out.add(", ") }
     @write_expr(argument)
   }
@@ -45,7 +51,13 @@ fn Writer.write_call(edit self, function: Function, arguments: [Expr]) {
 }
 
 fn Writer.write_operation(edit self, operator: Operator, operands: [Expr]) {
+  proved require @out.is_between_names()
+  claim @out.said == old @out.said + operands.flat_map(operand => operand.mentions())
+
   for index, operand in operands {
+    invariant index > 0 or @out.is_between_names()
+    invariant @out.said == old @out.said + operands[..index].flat_map(done => done.mentions())
+
     if index > 0 { @out.add(" {operator.spelling} ") }
     is_wrapped = match operand {
       :operation(inner, _) => inner.precedence < operator.precedence
@@ -64,6 +76,9 @@ fn Writer.write_operation(edit self, operator: Operator, operands: [Expr]) {
 }
 
 fn Writer.write_route(edit self, route: Route) {
+  proved require @out.is_between_names()
+  claim @out.said == old @out.said + route.mentions()
+
   match route {
     :root => @out.add("/")
     :context => @out.add(".")
@@ -74,21 +89,32 @@ fn Writer.write_route(edit self, route: Route) {
 }
 
 fn Writer.write_union(edit self, branches: [Route]) {
+  proved require @out.is_between_names()
+  claim @out.said == old @out.said + branches.flat_map(branch => branch.mentions())
+
   for index, branch in branches {
+    invariant index > 0 or @out.is_between_names()
+    invariant @out.said == old @out.said + branches[..index].flat_map(done => done.mentions())
+
     if index > 0 { @out.add(" | ") }
     @write_route(branch)
   }
 }
 
 fn Writer.write_in_parentheses(edit self, route: Route) {
+  claim @out.said == old @out.said + route.mentions()
+
   @out.add("(")
   @write_route(route)
   @out.add(")")
 }
 
 fn Writer.write_group(edit self, inner: Route, conditions: [Condition]) {
+  claim @out.said == old @out.said + inner.mentions() + mentions_in(conditions)
+
   if inner is :context {
-    @out.add("self::node()")  // XPath 1.0 allows no condition after ".".
+    @out.add_axis(:self)  // XPath 1.0 allows no condition after ".".
+    @out.add("node()")
   } else {
     @write_in_parentheses(inner)
   }
@@ -97,6 +123,9 @@ fn Writer.write_group(edit self, inner: Route, conditions: [Condition]) {
 }
 
 fn Writer.write_walk(edit self, start: Route, steps: [Step]) {
+  proved require @out.is_between_names()
+  claim @out.said == old @out.said + start.mentions() + steps.flat_map(step => step.mentions())
+
   match start {
     :root | :context => {}
     :union(_) => @write_in_parentheses(start)
@@ -104,6 +133,10 @@ fn Writer.write_walk(edit self, start: Route, steps: [Step]) {
   }
 
   for index, step in steps {
+    invariant index > 0 or start is not :context or @out.is_between_names()
+    invariant @out.said
+      == old @out.said + start.mentions() + steps[..index].flat_map(done => done.mentions())
+
     if index > 0 or start is not :context {
       @out.add("/")
     } else if is_double_slash(step) {
@@ -115,6 +148,9 @@ fn Writer.write_walk(edit self, start: Route, steps: [Step]) {
 }
 
 fn Writer.write_step(edit self, step: Step) {
+  proved require @out.is_between_names()
+  claim @out.said == old @out.said + step.mentions()
+
   // XPath 1.0 allows no condition after "." or "..".
   if step.axis is :self | :parent and step.node_test is :any_node and step.conditions.is_empty() {
     return @out.add(if step.axis is :self { "." } else { ".." })
@@ -124,7 +160,7 @@ fn Writer.write_step(edit self, step: Step) {
     :child => {}
     :attribute => @out.add("@")
     :descendant if is_double_slash(step) => @out.add("/")
-    axis => @out.add("{axis.spelling}::")
+    axis => @out.add_axis(axis)
   }
 
   @write_node_test(step.node_test)
@@ -139,22 +175,38 @@ fn is_double_slash(step: Step) -> Bool {
 }
 
 fn Writer.write_node_test(edit self, node_test: NodeTest) {
+  proved require @out.is_between_names()
+  claim @out.said == old @out.said + node_test.mentions()
+
+  proof if node_test is :named(name) | :named_in(_, name) { names.name_is_word(name) }
   match node_test {
     :named(name) => @out.add(name)
-    :named_in(namespace, name) => @out.add("{@bindings.bind(namespace)}:{name}")
-    :named_in_any_namespace(name) => @out.add("*[local-name() = {quote(name)}]")
-    :any_name_in(namespace) => @out.add("{@bindings.bind(namespace)}:*")
+    :named_in(namespace, name) => @out.add_prefixed(namespace, name)
+    :named_in_any_namespace(name) => {
+      @out.add("*[local-name() = ")
+      @out.add_string(name)
+      @out.add("]")
+    }
+    :any_name_in(namespace) => @out.add_prefixed(namespace, "*")
     :any_name => @out.add("*")
     :any_node => @out.add("node()")
     :text => @out.add("text()")
     :comment => @out.add("comment()")
     :processing_instruction(none) => @out.add("processing-instruction()")
-    :processing_instruction(some(target)) => @out.add("processing-instruction({quote(target)})")
+    :processing_instruction(some(target)) => {
+      @out.add("processing-instruction(")
+      @out.add_string(target)
+      @out.add(")")
+    }
   }
 }
 
 fn Writer.write_conditions(edit self, conditions: [Condition]) {
-  for condition in conditions {
+  claim @out.said == old @out.said + mentions_in(conditions)
+
+  for index, condition in conditions {
+    invariant @out.said == old @out.said + mentions_in(conditions[..index])
+
     @out.add("[")
     @write_expr(condition.picked_position() else condition.check)
     @out.add("]")
