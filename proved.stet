@@ -1,6 +1,8 @@
 // Laws about several calls. This file is only here for its proofs, and users can't import it.
 
-import ./xpath { Axis, Boolean, NodeTest, Nodes, Scope }
+import ./core/output { binds, has_part }
+import ./core/quoting { quoted }
+import ./xpath { Axis, Boolean, Namespace, NodeTest, Nodes, Query, Scope }
 
 // The calls that narrow or widen some nodes, or lead up to them, but don't move away from them.
 pub type Change =
@@ -13,6 +15,20 @@ pub type Change =
   | union_on_left(Nodes)
   | union_on_right(Nodes)
   | continued_from(Nodes)
+
+fn changed(take nodes: Nodes, change: Change) -> Nodes {
+  match change {
+    :filter(condition) => nodes.filter(condition)
+    :filter_within(scope, condition) => nodes.filter_within(scope, condition)
+    :first(scope) => nodes.first(scope)
+    :nth(index, scope) => nodes.nth(index, scope)
+    :last(scope) => nodes.last(scope)
+    :self_step(test) => nodes.step(:self, test)
+    :union_on_left(other) => other.union(nodes)
+    :union_on_right(other) => nodes.union(other)
+    :continued_from(before) => before.then(nodes)
+  }
+}
 
 // Whatever is done in between, a path can't ask for an attribute's children or descendants.
 pub fn refuses_attribute_children(
@@ -29,17 +45,7 @@ pub fn refuses_attribute_children(
   for change in changes {
     invariant nodes.leaf is not none
 
-    nodes = match change {
-      :filter(condition) => nodes.filter(condition)
-      :filter_within(scope, condition) => nodes.filter_within(scope, condition)
-      :first(scope) => nodes.first(scope)
-      :nth(index, scope) => nodes.nth(index, scope)
-      :last(scope) => nodes.last(scope)
-      :self_step(test) => nodes.step(:self, test)
-      :union_on_left(other) => other.union(nodes)
-      :union_on_right(other) => nodes.union(other)
-      :continued_from(before) => before.then(nodes)
-    }
+    nodes = changed(nodes, change)
   }
 
   _ = nodes.step(axis, wanted) catch problem { return problem is :impossible(_) }
@@ -51,4 +57,78 @@ pub fn step_from_elements(start: Nodes, axis: Axis, wanted: NodeTest) -> Nodes {
   claim succeeds
 
   start.parent().child(xpath.any_name()).step(axis, wanted)
+}
+
+// Any call that makes a longer path out of some nodes.
+pub type Call = change(Change) | step(Axis, NodeTest) | then(Nodes) | as_condition_of(Nodes)
+
+fn extended(take nodes: Nodes, call: Call) -> Nodes {
+  claim every text: Text {
+    if succeeds and (old nodes).has_string(text) { result.has_string(text) }
+  }
+
+  claim every uri: Text {
+    if succeeds and (old nodes).has_namespace(uri) { result.has_namespace(uri) }
+  }
+
+  match call {
+    :change(change) => changed(nodes, change)
+    :step(axis, test) => nodes.step(axis, test)
+    :then(path) => nodes.then(path)
+    :as_condition_of(other) => other.filter(nodes.exists())
+  }
+}
+
+pub type Search = any_equals | any_differs | equals | differs_from | contains | starts_with
+
+// Whatever is done to the path afterward, the expression has a search string in its quoted form.
+pub fn search_is_quoted(
+  start: Nodes,
+  searched: Nodes,
+  search: Search,
+  text: Text,
+  calls: [Call],
+) -> Query {
+  claim if succeeds { has_part(result.expression.bytes, quoted(text.bytes)) }
+
+  condition = match search {
+    :any_equals => searched.equals(text)
+    :any_differs => searched.differs_from(text)
+    :equals => searched.string().equals(text)
+    :differs_from => searched.string().differs_from(text)
+    :contains => searched.string().contains(text)
+    :starts_with => searched.string().starts_with(text)
+  }
+
+  var nodes = start.filter(condition)
+  for call in calls {
+    invariant nodes.has_string(text)
+
+    nodes = extended(nodes, call)
+  }
+
+  nodes.build()
+}
+
+// Likewise, it has a prefix that's bound to a step's namespace.
+pub fn namespace_is_bound(
+  start: Nodes,
+  axis: Axis,
+  uri: Text,
+  prefix: Str,
+  name: Str?,
+  calls: [Call],
+) -> Query {
+  claim if succeeds { binds(result, uri) }
+
+  namespace = Namespace(uri, prefix)
+  var nodes =
+    start.step(axis, if name is some(local) { namespace.name(local) } else { namespace.any_name() })
+  for call in calls {
+    invariant nodes.has_namespace(uri)
+
+    nodes = extended(nodes, call)
+  }
+
+  nodes.build()
 }

@@ -131,3 +131,7 @@ pub fn Nodes.build(self) -> Query {
 
   writer.write(:nodes(@route), :nodes)
 }
+
+// For claims: whether a path was given this string, or a name in this namespace.
+pub spec fn Nodes.has_string(self, text: Text) -> Bool { @route.mentions().has(:string(text)) }
+pub spec fn Nodes.has_namespace(self, uri: Text) -> Bool { @route.mentions().has(:namespace(uri)) }

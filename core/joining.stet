@@ -5,13 +5,16 @@ part joining_proof
 
 import ./problem { Problem }
 import ./scopes { counts_in_document_order, with_position }
-import ./tree { Axis, Condition, Route, Stage, Step, ends_with, kept }
+import ./tree { Axis, Condition, Route, Stage, Step, ends_with, kept, mentions_in, same_mentions }
 
 pub fn join(take base: Route, route: Route) -> Route fails Problem {
   proved require base.is_sound() and route.is_sound()
   claim if succeeds { result.is_sound() }
   claim if succeeds { is_joined(result, old base, route) }
   claim if succeeds { result.reach().at_most((old base).reach().after(route)) }
+  claim if succeeds {
+    same_mentions(result.mentions(), (old base).mentions() + route.mentions())
+  }
 
   match route {
     :root => fail :not_relative
@@ -19,6 +22,10 @@ pub fn join(take base: Route, route: Route) -> Route fails Problem {
     :union(branches) => {
       var joined = join(copy base, branches[0])
       for at, branch in branches[1..] {
+        invariant same_mentions(
+          joined.mentions(),
+          base.mentions() + branches[..at + 1].flat_map(done => done.mentions()),
+        )
         invariant joined.is_sound()
         invariant joined.reach().tested().at_most(base.reach().after(route))
         invariant at == 0 or joined.reach() is not :rising
@@ -32,6 +39,10 @@ pub fn join(take base: Route, route: Route) -> Route fails Problem {
       var joined = join(base, start)
       spec earlier = counted_after(old base, start.applied())
       for at, step in steps {
+        invariant same_mentions(
+          joined.mentions(),
+          (old base).mentions() + start.mentions() + steps[..at].flat_map(done => done.mentions()),
+        )
         invariant joined.is_sound()
         invariant joined.reach().at_most((old base).reach().after(start).after_steps(steps[..at]))
         invariant follows(
@@ -62,10 +73,21 @@ fn join_group(take base: Route, inner: Route, conditions: [Condition]) -> Route 
     result.reach().at_most((old base).reach().after(inner).after_conditions(conditions))
   }
 
+  claim if succeeds {
+    same_mentions(
+      result.mentions(),
+      (old base).mentions() + inner.mentions() + mentions_in(conditions),
+    )
+  }
+
   has_one_start = is_at_most_one_node(base)
   var joined = join(base, inner)
   spec earlier = counted_after(old base, inner.applied())
   for at, condition in conditions {
+    invariant same_mentions(
+      joined.mentions(),
+      (old base).mentions() + inner.mentions() + mentions_in(conditions[..at]),
+    )
     invariant joined.is_sound()
     invariant joined.reach()
       .at_most((old base).reach().after(inner).after_conditions(conditions[..at]))

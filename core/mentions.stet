@@ -35,3 +35,8 @@ pub spec fn NodeTest.mentions(self) -> [Mention] {
     :named(_) | :any_name | :any_node | :text | :comment | :processing_instruction(none) => []
   }
 }
+
+// Rewriting may repeat a mention or move it, but this says that none is lost or made up.
+pub spec fn same_mentions(these: [Mention], those: [Mention]) -> Bool {
+  (every mention in these { those.has(mention) }) and every mention in those { these.has(mention) }
+}

@@ -16,8 +16,17 @@ pub data Query {
 
 // Whether a query has these strings and namespaces, in this order, and no others.
 pub spec fn says(query: Query, mentions: [Mention]) -> Bool {
+  claim every uri in uris_in(mentions) {
+    if result { binds(query, uri) }
+  }
+
   has_strings(query.expression.bytes, strings_in(mentions))
     and has_bindings(read(query.expression.bytes).prefixes, query.namespaces, uris_in(mentions))
+}
+
+// Whether a query has a prefix that stands for this URI.
+pub spec fn binds(query: Query, uri: Text) -> Bool {
+  any written in read(query.expression.bytes).prefixes { is_bound(query.namespaces, written, uri) }
 }
 
 // XPath finds no literals but those of the strings, and none is left open.
@@ -47,6 +56,10 @@ spec fn strings_in(mentions: [Mention]) -> List<Text> {
 }
 
 spec fn uris_in(mentions: [Mention]) -> List<Text> {
+  claim every mention in mentions {
+    if mention is :namespace(uri) { result.has(uri) }
+  }
+
   mentions.flat_map(mention => if mention is :namespace(uri) { [uri] } else { [] })
 }
 

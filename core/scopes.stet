@@ -3,7 +3,9 @@
 // A condition on a step counts along that step's axis, and one on a group counts the whole group.
 
 import ./problem { Problem }
-import ./tree { Condition, Expr, NodeTest, Reach, Route, Scope, Step, ends_with, operation }
+import ./tree {
+  Condition, Expr, NodeTest, Reach, Route, Scope, Step, ends_with, operation, same_mentions,
+}
 
 // Whether an expression depends on position() or last(). Those in a path's own conditions don't
 // count, since they're about that path's nodes.
@@ -27,6 +29,10 @@ pub fn with_position(take route: Route, scope: Scope, take check: Expr) -> Route
 
   claim if succeeds {
     result.continues_with(old route, Condition { check: old check, scope })
+  }
+
+  claim if succeeds {
+    same_mentions(result.mentions(), (old route).mentions() + (old check).mentions())
   }
 
   claim if scope is :overall { succeeds }
@@ -68,6 +74,7 @@ type Ending { before: Route, step: Step }
 
 spec fn Ending.is_sound(self) -> Bool { @before.is_sound() and @step.is_sound() }
 spec fn Ending.reach(self) -> Reach { @before.reach().after_step(@step) }
+spec fn Ending.mentions(self) -> [tree.Mention] { @before.mentions() + @step.mentions() }
 
 // Restates a route as one that ends in a step, if that leaves the positions in it as they were.
 fn as_ending(take route: Route) -> Ending? {
@@ -80,6 +87,7 @@ fn as_ending(take route: Route) -> Ending? {
     (old route).is_one_step(ending.step.axis)
   }
 
+  claim if result is some(ending) { same_mentions(ending.mentions(), (old route).mentions()) }
   claim if result is some(ending) {
     spec stages = ending.before.applied() + ending.step.applied()
     if (old route).ends_in_union() {
@@ -122,9 +130,17 @@ fn merge(branches: [Route]) -> Ending? {
     every branch in branches { branch.is_one_step(ending.step.axis) }
   }
 
+  claim if result is some(ending) {
+    same_mentions(ending.mentions(), Route.union(branches).mentions())
+  }
+
   var endings = List<Ending>()
   for at, branch in branches {
     invariant endings.size == at
+    invariant same_mentions(
+      endings.flat_map(done => done.mentions()),
+      branches[..at].flat_map(done => done.mentions()),
+    )
     invariant every index, ending in endings {
       ending.is_sound()
         and ending.reach().at_most(branches[index].reach())
@@ -151,7 +167,11 @@ fn merge(branches: [Route]) -> Ending? {
     first.step.conditions,
   )
   var is_wanted = as_check(first.step)
-  for ending in endings[1..] {
+  for at, ending in endings[1..] {
+    invariant same_mentions(
+      first.before.mentions() + is_wanted.mentions(),
+      endings[..at + 1].flat_map(done => done.mentions()),
+    )
     invariant Condition { check: is_wanted }.is_sound()
     invariant if is_wanted.looks_inside(tested) { Route.union(branches).reach() is :inside }
 
@@ -183,6 +203,8 @@ fn as_check(step: Step) -> Expr {
   claim every from: Reach {
     result.looks_inside(from) == (from.tested().after_conditions(step.conditions) is :inside)
   }
+
+  claim result.mentions() == step.mentions()
 
   :nodes(:walk(:context, [Step { ..step, axis: :self }]))
 }

@@ -143,6 +143,8 @@ pub fn operation(take left: Expr, operator: Operator, take right: Expr) -> Expr 
     result.looks_inside(from) == ((old left).looks_inside(from) or (old right).looks_inside(from))
   }
 
+  claim result.mentions() == (old left).mentions() + (old right).mentions()
+
   match take left {
     :operation(earlier, operands) if earlier == operator => :operation(operator, operands + [right])
     other => :operation(operator, [other, right])
@@ -165,6 +167,7 @@ pub fn Route.with_step(take self, take step: Step) -> Route {
   claim result.continues(old self, (old step).applied())
   claim if (old self).is_sound() and (old step).is_sound() { result.is_sound() }
   claim result.reach() == (old self).reach().after_step(old step)
+  claim result.mentions() == (old self).mentions() + (old step).mentions()
 
   match take self {
     :walk(start, steps) => :walk(start, steps + [step])
@@ -180,6 +183,7 @@ pub fn Route.with_condition(take self, take condition: Condition) -> Route {
   }
 
   claim result.reach() == (old self).reach().after_condition(old condition)
+  claim result.mentions() == (old self).mentions() + (old condition).check.mentions()
 
   var route = take self
   match edit route {
@@ -194,6 +198,7 @@ pub fn Route.with_condition(take self, take condition: Condition) -> Route {
 pub fn Route.with_union(take self, take other: Route) -> Route {
   claim if (old self).is_sound() and (old other).is_sound() { result.is_sound() }
   claim result.reach() == (old self).reach().either((old other).reach())
+  claim result.mentions() == (old self).mentions() + (old other).mentions()
 
   :union(@branches() + other.branches())
 }
