@@ -24,7 +24,7 @@ pub fn Nodes.nth(take self, index: Int, scope: Scope) -> Nodes fails Problem {
   }
 
   if index < 1 { fail :position_below_one(index) }
-  @filter_within(scope, position().equals(index))
+  @pick(number(index), scope)
 }
 
 pub fn Nodes.last(take self, scope: Scope) -> Nodes fails Problem {
@@ -32,7 +32,20 @@ pub fn Nodes.last(take self, scope: Scope) -> Nodes fails Problem {
     result.route.continues_with((old self).route, picking(:call(:last, []), scope))
   }
 
-  @filter_within(scope, position().equals(last_position()))
+  @pick(last_position(), scope)
+}
+
+fn Nodes.pick(take self, picked: Number, scope: Scope) -> Nodes fails Problem {
+  claim if succeeds {
+    result.route.continues_with((old self).route, picking(picked.expr, scope))
+  }
+
+  condition = position().equals(picked)
+
+  // Without these, the search is long enough to fail on some runs.
+  prove condition.expr == picking(picked.expr, scope).check
+  prove condition.expr is :operation(_, parts) and parts[0].needs_position()
+  @filter_within(scope, condition)
 }
 
 // Like `filter`, for a condition that uses `position()` or `last_position()`.
