@@ -42,9 +42,8 @@ fn Nodes.pick(take self, picked: Number, scope: Scope) -> Nodes fails Problem {
 
   condition = position().equals(picked)
 
-  // Without these, the search is long enough to fail on some runs.
-  prove condition.expr == picking(picked.expr, scope).check
-  prove condition.expr is :operation(_, parts) and parts[0].needs_position()
+  // Without this, the search is long enough to fail on some runs.
+  prove condition.expr == picking(picked.expr, scope).check and condition.expr.needs_position()
   @filter_within(scope, condition)
 }
 

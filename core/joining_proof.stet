@@ -60,8 +60,6 @@ proof fn steps_are_not_recounted(base: Route, steps: [Step]) {
   prove every step in steps {
     every stage in step.applied() { recounted(stage) == stage }
   }
-
-  prove every stage in stages { recounted(stage) == stage }
 }
 
 proof fn one_step_moves(route: Route, axis: Axis) {

@@ -129,13 +129,7 @@ fn after_conditions(from: Place, conditions: [Condition]) -> Place fails Problem
   }
 
   var place = from
-  for at, condition in conditions {
-    invariant if tree.are_possible(conditions) {
-      from.reach().after_conditions(conditions[..at]).at_most(place.reach())
-    }
-
-    place = after_condition(place, condition)
-  }
+  for condition in conditions { place = after_condition(place, condition) }
 
   place
 }

@@ -43,11 +43,7 @@ proof fn ascii_byte_is_char(text: Str, at: Int) {
 
   if text.bytes[at] < 128 {
     utf8_chars_cut(text.bytes, at)
-    prove utf8_chars(text.bytes[at..])[0] == text.bytes[at]
     index = utf8_chars(text.bytes[..at]).size
-    prove utf8_chars(text.bytes)[index] == text.bytes[at]
     prove text.char_list().size > index
-    prove Int(text.char_list()[index]) == text.bytes[at]
-    prove Int(text.chars.remaining()[index]) == text.bytes[at]
   }
 }

@@ -92,7 +92,6 @@ proof fn reads_arguments(from: Reading, text: [u8]) {
   literal = literal_for(text[..size])
   separator = if size == text.size { ")".bytes } else { ", ".bytes }
   reads_piece(from, text[..size])
-  reading.reads_in_parts(from, literal, separator)
   reading.reads_plain(from.after(literal), separator)
   if size < text.size {
     reading.reads_in_parts(from, literal + separator, arguments_for(text[size..]))

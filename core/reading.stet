@@ -83,7 +83,6 @@ pub proof fn reads_axis(from: Reading, axis: [u8]) {
   claim from.after(axis + "::".bytes) == Reading { ..from, state: :outside([]) }
 
   reads_plain(from, axis)
-  reads_in_parts(from, axis + [':'], [':'])
 }
 
 pub proof fn reads_prefixed(from: Reading, prefix: [u8], local: [u8]) {

@@ -41,7 +41,6 @@ fn Writer.write_call(edit self, function: Function, arguments: [Expr]) {
   @out.add("(")
   for index, argument in arguments {
     invariant index > 0 or @out.is_between_names()
-    invariant @out.said == old @out.said + arguments[..index].flat_map(done => done.mentions())
 
     if index > 0 { @out.add(", ") }
     @write_expr(argument)
@@ -56,7 +55,6 @@ fn Writer.write_operation(edit self, operator: Operator, operands: [Expr]) {
 
   for index, operand in operands {
     invariant index > 0 or @out.is_between_names()
-    invariant @out.said == old @out.said + operands[..index].flat_map(done => done.mentions())
 
     if index > 0 { @out.add(" {operator.spelling} ") }
     is_wrapped = match operand {
@@ -94,7 +92,6 @@ fn Writer.write_union(edit self, branches: [Route]) {
 
   for index, branch in branches {
     invariant index > 0 or @out.is_between_names()
-    invariant @out.said == old @out.said + branches[..index].flat_map(done => done.mentions())
 
     if index > 0 { @out.add(" | ") }
     @write_route(branch)
