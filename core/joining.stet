@@ -5,16 +5,13 @@ part joining_proof
 
 import ./problem { Problem }
 import ./scopes { counts_in_document_order, with_position }
-import ./tree { Axis, Condition, Route, Stage, Step, ends_with, kept, mentions_in, same_mentions }
+import ./tree {
+  Axis, Condition, Expr, Route, Stage, Step, ends_with, kept, mentions_in, same_mentions,
+}
 
 pub fn join(take base: Route, route: Route) -> Route fails Problem {
   proved require base.is_sound() and route.is_sound()
-  claim if succeeds { result.is_sound() }
-  claim if succeeds { is_joined(result, old base, route) }
-  claim if succeeds { result.reach().at_most((old base).reach().after(route)) }
-  claim if succeeds {
-    same_mentions(result.mentions(), (old base).mentions() + route.mentions())
-  }
+  claim if succeeds { is_faithful(result, old base, route) }
 
   match route {
     :root => fail :not_relative
@@ -22,11 +19,7 @@ pub fn join(take base: Route, route: Route) -> Route fails Problem {
     :union(branches) => {
       var joined = join(copy base, branches[0])
       for at, branch in branches[1..] {
-        invariant same_mentions(
-          joined.mentions(),
-          base.mentions() + branches[..at + 1].flat_map(done => done.mentions()),
-        )
-        invariant joined.is_sound()
+        invariant joined.is_sound() and has_mentions(joined, base, :union(branches[..at + 1]))
         invariant joined.reach().tested().at_most(base.reach().after(route))
         invariant at == 0 or joined.reach() is not :rising
 
@@ -37,25 +30,13 @@ pub fn join(take base: Route, route: Route) -> Route fails Problem {
     }
     :walk(start, steps) => {
       var joined = join(base, start)
-      spec earlier = counted_after(old base, start.applied())
       for at, step in steps {
-        invariant same_mentions(
-          joined.mentions(),
-          (old base).mentions() + start.mentions() + steps[..at].flat_map(done => done.mentions()),
-        )
-        invariant joined.is_sound()
-        invariant joined.reach().at_most((old base).reach().after(start).after_steps(steps[..at]))
-        invariant follows(
-          joined,
-          old base,
-          start.origin(),
-          earlier + steps[..at].flat_map(done => done.applied()),
-        )
+        invariant is_faithful(joined, old base, :walk(start, steps[..at]))
 
+        proof step_is_not_recounted(old base, start, steps, at)
         joined = joined.with_step(step)
       }
 
-      proof steps_are_not_recounted(old base, steps)
       joined
     }
     :group(inner, conditions) => join_group(base, inner, conditions)
@@ -67,63 +48,20 @@ pub fn join(take base: Route, route: Route) -> Route fails Problem {
 // Otherwise the group has to be a single step, which can do the counting itself.
 fn join_group(take base: Route, inner: Route, conditions: [Condition]) -> Route fails Problem {
   proved require base.is_sound() and Route.group(inner, conditions).is_sound()
-  claim if succeeds { result.is_sound() }
-  claim if succeeds { is_joined(result, old base, :group(inner, conditions)) }
-  claim if succeeds {
-    result.reach().at_most((old base).reach().after(inner).after_conditions(conditions))
-  }
-
-  claim if succeeds {
-    same_mentions(
-      result.mentions(),
-      (old base).mentions() + inner.mentions() + mentions_in(conditions),
-    )
-  }
+  claim if succeeds { is_faithful(result, old base, :group(inner, conditions)) }
 
   has_one_start = is_at_most_one_node(base)
   var joined = join(base, inner)
-  spec earlier = counted_after(old base, inner.applied())
   for at, condition in conditions {
-    invariant same_mentions(
-      joined.mentions(),
-      (old base).mentions() + inner.mentions() + mentions_in(conditions[..at]),
-    )
-    invariant joined.is_sound()
-    invariant joined.reach()
-      .at_most((old base).reach().after(inner).after_conditions(conditions[..at]))
-    invariant follows(
-      joined,
-      old base,
-      inner.origin(),
-      earlier + counted_after(old base, kept(conditions[..at])),
-    )
-    invariant has_one_start
-      or inner.is_one_forward_step()
-      or every done in conditions[..at] { done.scope is none }
+    invariant is_faithful(joined, old base, :group(inner, conditions[..at]))
 
+    proof condition_comes_last(old base, inner, conditions, at)
     joined = if condition.scope is none {
       joined.with_condition(condition)
     } else if has_one_start {
       with_position(joined, :overall, condition.check)
     } else if counts_in_document_order(inner) {
-      prove every axis: Axis {
-        if inner.is_one_step(axis) and inner.origin() is :context {
-          inner.applied().size > 0 and inner.applied()[0] is :move(_, _)
-        }
-      } by {
-        one_step_moves(inner, axis)
-      }
-
-      prove if inner.origin() is :context {
-        joined.applied()[(old base).applied().size] is :move(_, _)
-      }
-
-      proof tree.forward_step_does_not_rise((old base).reach(), inner)
-      proof tree.expr_is_monotone(
-        condition.check,
-        joined.reach().tested(),
-        (old base).reach().after(inner).after_conditions(conditions[..at]).tested(),
-      )
+      proof step_can_count(joined, old base, inner, conditions[..at], condition.check)
       with_position(joined, :along_axis, condition.check)
     } else {
       fail :inexpressible(:overall)

@@ -2,6 +2,18 @@
 
 part of joining
 
+// All that a join has to keep.
+pub spec fn is_faithful(joined: Route, base: Route, route: Route) -> Bool {
+  joined.is_sound()
+    and is_joined(joined, base, route)
+    and has_mentions(joined, base, route)
+    and joined.reach().at_most(base.reach().after(route))
+}
+
+spec fn has_mentions(joined: Route, base: Route, route: Route) -> Bool {
+  same_mentions(joined.mentions(), base.mentions() + route.mentions())
+}
+
 // Whether `joined` does what `base` does and then what `route` does, in the same order. Of a route
 // that starts with a union, this only covers what comes after the union.
 pub spec fn is_joined(joined: Route, base: Route, route: Route) -> Bool {
@@ -51,15 +63,63 @@ spec fn has_one_node(route: Route) -> Bool {
   }
 }
 
-proof fn steps_are_not_recounted(base: Route, steps: [Step]) {
-  require every step in steps { step.is_sound() }
+proof fn step_is_not_recounted(base: Route, start: Route, steps: [Step], at: Int) {
+  require 0 <= at < steps.size, steps[at].is_sound()
 
-  spec stages = steps.flat_map(step => step.applied())
-  claim counted_after(base, stages) == stages
+  spec (before, after) = (Route.walk(start, steps[..at]), Route.walk(start, steps[..at + 1]))
+  claim counted_after(base, after.applied())
+    == counted_after(base, before.applied()) + steps[at].applied()
+  claim after.mentions() == before.mentions() + steps[at].mentions()
+  claim base.reach().after(after) == base.reach().after(before).after_step(steps[at])
 
-  prove every step in steps {
-    every stage in step.applied() { recounted(stage) == stage }
+  prove after.applied() == before.applied() + steps[at].applied()
+  prove every stage in steps[at].applied() { recounted(stage) == stage }
+}
+
+proof fn condition_comes_last(base: Route, inner: Route, conditions: [Condition], at: Int) {
+  require 0 <= at < conditions.size
+
+  spec (before, after) =
+    (Route.group(inner, conditions[..at]), Route.group(inner, conditions[..at + 1]))
+  claim counted_after(base, after.applied())
+    == counted_after(base, before.applied()) + counted_after(base, [Stage.keep(conditions[at])])
+  claim after.mentions() == before.mentions() + conditions[at].check.mentions()
+  claim base.reach().after(after) == base.reach().after(before).after_condition(conditions[at])
+
+  prove after.applied() == before.applied() + [Stage.keep(conditions[at])]
+}
+
+// A forward step takes a position as it is, and that position can't pick an attribute out of its
+// ancestors.
+proof fn step_can_count(
+  joined: Route,
+  base: Route,
+  inner: Route,
+  conditions: [Condition],
+  check: Expr,
+) {
+  spec group = Route.group(inner, conditions)
+  spec reach = base.reach().after(group)
+
+  require inner.is_one_forward_step(), is_faithful(joined, base, group)
+
+  claim if inner.origin() is :context { not joined.ends_in_union() }
+  claim joined.reach()
+    .after_condition(Condition { check, scope: :along_axis })
+    .at_most(reach.after_condition(Condition { check, scope: :overall }))
+
+  if inner.origin() is :context {
+    prove every axis: Axis {
+      if inner.is_one_step(axis) { inner.applied().first() is some(:move(_, _)) }
+    } by {
+      one_step_moves(inner, axis)
+    }
+
+    prove joined.applied()[base.applied().size] is :move(_, _)
   }
+
+  tree.forward_step_does_not_rise(base.reach(), inner)
+  tree.expr_is_monotone(check, joined.reach().tested(), reach.tested())
 }
 
 proof fn one_step_moves(route: Route, axis: Axis) {

@@ -108,6 +108,11 @@ pub data Condition { check: Expr, scope: Scope? = none }
 
 // If the condition picks one position, as `position() = 2` does, this returns that number.
 pub fn Condition.picked_position(self) -> read Expr? {
+  // So a condition is written as a bare number only if it asks for that position.
+  claim if result is some(picked) {
+    @check == :operation(:equal, [:call(:position, []), picked]) and picked.yields() is :number
+  }
+
   if @check is :operation(:equal, [:call(:position, []), picked]) and is_fixed(picked) {
     return picked
   }
