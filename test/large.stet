@@ -4,6 +4,7 @@
 import xpath { Namespace, attribute, child, here }
 
 const count = 200_000
+const depth = 100_000
 
 fn main() -> u8 {
   results = [
@@ -15,6 +16,7 @@ fn main() -> u8 {
     check("continuations", continuations, "a/a/", 2 * count - 1),
     check("quotation marks", quotation_marks, `concat("'", '"', `, 10 * count + 6),
     check("namespaces", namespaces, "ns:a/ns2:a/", 11 * count - 111_107),
+    check("nesting", nesting, "not(not(", 5 * depth + 6),
   ]
 
   if results.all(passed => passed) { 0 } else { 1 }
@@ -23,7 +25,7 @@ fn main() -> u8 {
 fn check(what: Str, make: fn() -> xpath.Query fails xpath.Problem, start: Str, size: Int) -> Bool {
   began = Clock.monotonic()
   expression = make().expression
-  Console.print("{count} {what}: {expression.size} bytes in {Clock.monotonic() - began}")
+  Console.print("{what}: {expression.size} bytes in {Clock.monotonic() - began}")
   expression.starts_with(start) and expression.size == size
 }
 
@@ -67,4 +69,10 @@ fn namespaces() -> xpath.Query {
   var path = here()
   for index in 0..count { path = path.child(Namespace("urn:{index}").name("a")) }
   path.build()
+}
+
+fn nesting() -> xpath.Query {
+  var condition = xpath.boolean(true)
+  for _ in 0..depth { condition = condition.not() }
+  condition.build()
 }

@@ -26,7 +26,7 @@ fn main() -> u8 {
       if depends_on_engine(query.expression) { continue }
       context = pick(edit rng, starts)
       bindings = query.namespaces.map((prefix, uri) => "{prefix}={uri}").join(" ")
-      input.add("query\t{context}\t{query.expression}\t{bindings}\n")
+      input.add("query\t{context}\t{without_shortcut(query.expression)}\t{bindings}\n")
       expected = model.work_out(document, recipe, context).describe()
       cases.push(Case { xml: document.xml, context, expression: query.expression, expected })
     }
@@ -46,6 +46,16 @@ fn depends_on_engine(expression: Str) -> Bool {
     (test, after) = rest.cut('/')
     test.find_in(ascii_set(" []:")) is not none or not (after else "").starts_with("..")
   })
+}
+
+// For `(a | b[last()])[1]`, libxml2 stops reading b once it has reached a, and then counts last()
+// in what it read. The long form of [1] means the same, and is read in full.
+fn without_shortcut(expression: Str) -> Text {
+  if expression.cut_text(" | ") is (_, some(later)) and later.contains("last()") {
+    return expression.replace(")[1]", ")[position() = 1]")
+  }
+
+  expression
 }
 
 // A package that refused most calls, or a model that found nothing, would otherwise pass.

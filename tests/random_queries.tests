@@ -58,3 +58,22 @@ test "a chain of calls is refused just when README.md says so, and for that reas
   expect wrong.min_by(report => report.size) == none
   expect given == Set.of(Reason.all)
 }
+
+// With so few, the marks often meet each other and XPath's own punctuation.
+table Fragment   | text: Str {
+  apostrophe     | "'"
+  quotation_mark | `"`
+  separator      | ", "
+  closing        | ")]"
+  prefixed       | "ns:é"
+  control        | "\u{0}\n"
+}
+
+test "a search string is read back letter for letter" (fragments: List<Fragment>, tail: Text) {
+  text = fragments.map(fragment => fragment.text).join("") + tail
+  query = xpath.string("<").concat(text).concat(">").build()
+  var rng = random.new(0)
+  value = engine.run(random_document(edit rng), reader.read(query.expression), query.namespaces, 0)
+  expect value == :string("<{text}>")
+  expect query.namespaces.is_empty()
+}

@@ -29,6 +29,10 @@ fn extend(edit rng: Rng, take start: Selector, depth: Int) -> Selector {
         namespaces: Selector = :step(selector, :namespace, random_wanted(edit rng))
         :step(namespaces, :parent, :any_node)
       }
+      1 if rng.chance(0.1) => {
+        rising: Selector = :step(selector, :ancestor_or_self, :any_node)
+        :pick(rising, pick(edit rng, [:overall, :along_axis]), pick(edit rng, [:first, :last]))
+      }
       0..=2 => :step(selector, random_axis(edit rng), random_wanted(edit rng))
       3 => :then(selector, fork(edit rng))
       4 => :union(selector, random_selector(edit rng, depth - 1))
