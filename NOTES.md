@@ -3,6 +3,7 @@
 ## Open questions about the spec
 - **Which is "the older syntax"?** Taken to be XPath 1.0. It allows `(a | b)/c`, so that is kept as it is. It doesn't allow `a/(b | c)`, which becomes `a/b | a/c`.
 - **Is `(@id | title)/b` a path that asks for an attribute's children?** Taken as yes. A union is refused if any one of its paths would be, though the others could match.
+- **How hard should the package look for an attribute's children?** It goes by the axes, and doesn't work out what a condition lets through. The one exception is a position straight after `ancestor-or-self::node()`: `first(:along_axis)` and `last(:overall)` are known to give the attribute back. Other ways to that, such as `position().at_most(1)`, or a step or a union in between, are built and find nothing.
 - **What if XPath 1.0 has no plain way to keep a position's scope?** The call is refused. It never falls back on another scope.
 
 ## Rules that must always hold
