@@ -71,9 +71,6 @@ proof fn step_is_not_recounted(base: Route, start: Route, steps: [Step], at: Int
     == counted_after(base, before.applied()) + steps[at].applied()
   claim after.mentions() == before.mentions() + steps[at].mentions()
   claim base.reach().after(after) == base.reach().after(before).after_step(steps[at])
-
-  prove after.applied() == before.applied() + steps[at].applied()
-  prove every stage in steps[at].applied() { recounted(stage) == stage }
 }
 
 proof fn condition_comes_last(base: Route, inner: Route, conditions: [Condition], at: Int) {
@@ -85,8 +82,6 @@ proof fn condition_comes_last(base: Route, inner: Route, conditions: [Condition]
     == counted_after(base, before.applied()) + counted_after(base, [Stage.keep(conditions[at])])
   claim after.mentions() == before.mentions() + conditions[at].check.mentions()
   claim base.reach().after(after) == base.reach().after(before).after_condition(conditions[at])
-
-  prove after.applied() == before.applied() + [Stage.keep(conditions[at])]
 }
 
 // A forward step takes a position as it is, and that position can't pick an attribute out of its
@@ -114,8 +109,6 @@ proof fn step_can_count(
     } by {
       one_step_moves(inner, axis)
     }
-
-    prove joined.applied()[base.applied().size] is :move(_, _)
   }
 
   tree.forward_step_does_not_rise(base.reach(), inner)

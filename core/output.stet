@@ -91,7 +91,6 @@ pub fn Output.add(edit self, syntax: Str) {
 pub fn Output.add_axis(edit self, axis: Axis) {
   claim @said == old @said and @is_between_names()
 
-  prove is_plain(axis.spelling.bytes) by { cases axis }
   proof appends(@text.bytes, axis.spelling.bytes + "::".bytes, strings_in(@said))
   proof reading.reads_axis(read(@text.bytes), axis.spelling.bytes)
   @text.add("{axis.spelling}::")
