@@ -6,6 +6,12 @@ test "an attribute has nothing inside it" {
   expect attribute("id").child(xpath.text_node()) fails :impossible(:attribute)
 }
 
+test "descendant-or-self looks inside an attribute unless it can find the attribute itself" {
+  (id, text) = (attribute("id"), xpath.text_node())
+  start = each(id, id.union(child(text)), child(text).union(id))
+  expect start.step(:descendant_or_self, text) fails :impossible(:attribute)
+}
+
 test "nor has any other leaf" {
   expect child(xpath.text_node()).child("b") fails :impossible(:text)
   expect child(xpath.comment()).attribute("b") fails :impossible(:comment)
