@@ -49,6 +49,9 @@ pub spec fn Reach.after_step(self, step: Step) -> Reach {
 pub spec fn Reach.after_move(self, step: Step) -> Reach {
   match (self, step.axis) {
     (:inside, _) | (:attribute, :child | :descendant) => :inside
+
+    // Off the attribute axis, only `node()` matches an attribute, so the rest must be descendants.
+    (:attribute, :descendant_or_self) if step.node_test is not :any_node => :inside
     (_, :attribute) | (:attribute, :self | :descendant_or_self) => :attribute
     (:attribute, :ancestor_or_self) if step.node_test is :any_node => :rising
     else => :other

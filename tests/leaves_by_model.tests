@@ -1,5 +1,5 @@
-// Tries every short chain of calls from an attribute, and lets the documents say whether it can
-// have children. Unlike test/support/refusals.stet, this doesn't share the package's rules.
+// Tries every short chain of calls from a leaf, and lets the documents say whether it looks inside.
+// Unlike test/support/refusals.stet, this doesn't share the package's rules.
 
 import random
 import xpath { Axis, Scope }
@@ -52,4 +52,55 @@ test "a step down is refused if it can only start from attributes, and built if 
   }
 
   expect refused > 50 and built > 200
+}
+
+// Each finds all the leaves of one kind.
+fn leaves() -> List<Selector> {
+  elements: Selector = :step(:root, :descendant, :any_name)
+  [
+    :step(elements, :attribute, :any_name),
+    :step(elements, :namespace, :any_name),
+    :step(elements, :child, :text),
+    :step(elements, :child, :comment),
+    :step(elements, :child, :instruction(none)),
+  ]
+}
+
+// Each of these takes the step from all of the start's nodes.
+fn ways_to_step(start: Selector, axis: Axis, wanted: Wanted) -> List<Selector> {
+  step: Selector = :step(:here, axis, wanted)
+  var ways: List<Selector> = [
+    :step(start, axis, wanted),
+    :then(start, step),
+    :filter(start, :exists(step)),
+  ]
+
+  if axis is :descendant_or_self {
+    merged: Selector = :pick(:union(:step(:here, axis, :any_node), step), :along_axis, :first)
+    ways.push(:then(start, merged))
+  }
+
+  ways
+}
+
+test "a step down from some leaves is refused just if it finds nothing from one kind of them" {
+  var rng = random.new(1)
+  documents = [random_document(edit rng), random_document(edit rng)]
+  axis: Axis = each(:child, :descendant, :descendant_or_self, :attribute, :namespace)
+  wanted: Wanted = each(:any_node, :any_name, :local("a"), :text, :comment, :instruction(none))
+  finds_some = leaves().map(leaf => {
+    documents.any(sample => not model.select(sample, :step(leaf, axis, wanted), 0).is_empty())
+  })
+
+  for left_index, left in leaves() {
+    for right_index, right in leaves() {
+      for chain in ways_to_step(:union(left, right), axis, wanted) {
+        if finds_some[left_index] and finds_some[right_index] {
+          expect chain.make() succeeds
+        } else {
+          expect chain.make() fails :impossible(_)
+        }
+      }
+    }
+  }
 }

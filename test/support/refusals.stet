@@ -1,7 +1,7 @@
 // Says why a chain of calls should be refused, by the rules under "What's refused" in README.md.
 // Like the model, it looks only at the calls, and uses none of the package's code.
 
-import xpath { Axis, Problem, Scope }
+import xpath { Axis, Leaf, Problem, Scope }
 import ./recipe { Amount, Check, Pick, Recipe, Selector, Wanted }
 
 pub type Reason =
@@ -26,7 +26,7 @@ pub fn reason_for(problem: Problem) -> Reason? {
 pub fn reasons(recipe: Recipe) -> Set<Reason> {
   var judge = Judge {}
   for selector in recipe.selectors() {
-    _ = judge.follow(selector, :elsewhere)
+    _ = judge.follow(selector, Spot {})
     _ = judge.plain(selector)
   }
 
@@ -35,44 +35,60 @@ pub fn reasons(recipe: Recipe) -> Set<Reason> {
 
 type Judge { reasons: Set<Reason> = Set() }
 
-type Spot = elsewhere | on_leaf | on_leaf_and_ancestors
+// The kinds of leaf that a path's branches end on, perhaps along with all of their ancestors.
+data Spot { leaves: List<Leaf> = [], has_ancestors: Bool = false }
+
+// A step or a condition starts from each node by itself, and may have been meant for an ancestor.
+fn Spot.sure_leaves(self) -> List<Leaf> {
+  if @has_ancestors { [] } else { @leaves }
+}
 
 // Follows a path to see whether it looks inside a leaf, and returns where it ends.
 // allow(may-not-terminate): each call is on a part of the recipe.
 fn Judge.follow(edit self, selector: Selector, start: Spot) -> Spot {
   match selector {
-    :root => :elsewhere
-    :here => start
-    :step(from, axis, wanted) => @take_step(@follow(from, start), axis, wanted)
-    :union(left, right) => {
-      ends = [@follow(left, start), @follow(right, start)]
-      if ends.has(:on_leaf) { :on_leaf } else { :elsewhere }
+    :root => Spot {}
+    :here => copy start
+    :step(from, axis, wanted) => @take_step(@follow(from, start).sure_leaves(), axis, wanted)
+    :union(left, right) => Spot {
+      leaves: @follow(left, start).sure_leaves() + @follow(right, start).sure_leaves(),
     }
     :then(first, second) => @follow(second, @follow(first, start))
     :filter(from, check) | :within(from, _, check) => {
       spot = @follow(from, start)
-      tested: Spot = if spot is :on_leaf { :on_leaf } else { :elsewhere }
+      tested = Spot { leaves: spot.sure_leaves() }
       for inner in Recipe.boolean(check).selectors() { _ = @follow(inner, tested) }
       picks_leaf = (selector is :within(_, :along_axis, _) and check == Pick.first.as_check())
         or (selector is :within(_, :overall, _) and check == Pick.last.as_check())
-      if spot is :on_leaf_and_ancestors and picks_leaf { :on_leaf } else { tested }
+      if picks_leaf { Spot { leaves: spot.leaves } } else { tested }
     }
     :pick(from, scope, pick) => @follow(:within(copy from, scope, pick.as_check()), start)
   }
 }
 
-fn Judge.take_step(edit self, from: Spot, axis: Axis, wanted: Wanted) -> Spot {
-  wants_leaves = wanted is :text | :comment | :instruction(_)
-  if from is :on_leaf {
-    if axis is :self { return :on_leaf }
-    if axis is :ancestor_or_self and wanted is :any_node { return :on_leaf_and_ancestors }
-    if axis is :descendant_or_self and (wants_leaves or wanted is :any_node) { return :on_leaf }
-    if axis is :child | :descendant | :descendant_or_self | :attribute | :namespace {
-      @reasons.add(:impossible)
-    }
+fn Judge.take_step(edit self, from: List<Leaf>, axis: Axis, wanted: Wanted) -> Spot {
+  found: List<Leaf> = match (axis, wanted) {
+    (:attribute, _) => [:attribute]
+    (:namespace, _) => [:namespace]
+    (_, :text) => [:text]
+    (_, :comment) => [:comment]
+    (_, :instruction(_)) => [:processing_instruction]
+    else => []
   }
 
-  if wants_leaves or axis is :attribute | :namespace { :on_leaf } else { :elsewhere }
+  looks_inside = match axis {
+    :child | :descendant | :attribute | :namespace => not from.is_empty()
+    :descendant_or_self => wanted is not :any_node and not from.all(leaf => found.has(leaf))
+    else => false
+  }
+
+  if looks_inside { @reasons.add(:impossible) }
+  if axis is :self | :descendant_or_self { return Spot { leaves: from + found } }
+  if axis is :ancestor_or_self and wanted is :any_node {
+    return Spot { leaves: from, has_ancestors: true }
+  }
+
+  Spot { leaves: found }
 }
 
 // Checks a path's positions. It returns the same path without `then` or `pick`, and with `within`
