@@ -69,9 +69,7 @@ pub fn Nodes.then(take self, path: Nodes) -> Nodes fails Problem {
     joining.is_joined(result.route, (old self).route, path.route)
   }
 
-  // The path may know more than its route shows, if a union in it was merged into one step.
-  followed = leaves.after_route(@place, path.route)
-  place = if followed is :on(_) or path.place is :elsewhere { followed } else { path.place }
+  place = leaves.after_then(@place, path.route, path.place)
   nodes_at(joining.join(@route, path.route), place)
 }
 

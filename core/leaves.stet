@@ -3,22 +3,33 @@
 import ./problem { Problem }
 import ./tree { Condition, Expr, Leaf, Reach, Route, Step }
 
+// The first two kinds of leaf that a path's branches end on. A test matches one kind, all of them
+// or none, so a third couldn't change what's refused.
+pub data Leaves { first: Leaf, second: Leaf? = none } where second != first
+
+spec fn Leaves.may_have_attribute(self) -> Bool { @first is :attribute or @second is not none }
+
+fn Leaves.along_with(self, more: Leaves) -> Leaves {
+  added = if more.first == @first { more.second } else { some(more.first) }
+  Leaves { first: @first, second: @second else added }
+}
+
 // What's known about where a path ends.
 pub type Place =
-  | on(Leaf)           // It ends on a leaf, or one of its branches does.
-  | rising_from(Leaf)  // It ends in `ancestor-or-self::node()` from a leaf, with no condition yet.
+  | on(Leaves)           // It ends on a leaf, or one of its branches does.
+  | rising_from(Leaves)  // It ends in `ancestor-or-self::node()` from there, with no condition yet.
   | elsewhere
 
 pub fn Place.leaf(self) -> Leaf? {
-  if self is :on(leaf) { leaf } else { none }
+  if self is :on(leaves) { leaves.first } else { none }
 }
 
-// The claims are about attributes. To them, any other leaf is just refused more than it need be.
+// The claims are about attributes. To them, other leaves are just refused more than they need be.
 pub spec fn Place.reach(self) -> Reach {
   match self {
-    :on(_) => :attribute
-    :rising_from(_) => :rising
-    :elsewhere => :other
+    :on(leaves) if leaves.may_have_attribute() => :attribute
+    :rising_from(leaves) if leaves.may_have_attribute() => :rising
+    else => :other
   }
 }
 
@@ -26,24 +37,27 @@ pub spec fn Place.reach(self) -> Reach {
 pub fn after_step(from: Place, step: Step) -> Place fails Problem {
   claim if succeeds { from.reach().after_move(step).at_most(result.reach()) }
 
-  if from is :on(leaf) {
-    match step.axis {
-      :child | :descendant | :attribute | :namespace => fail :impossible(leaf)
-      :descendant_or_self if step.looks_for_name() => fail :impossible(leaf)
-      :descendant_or_self | :self => return from
-      :ancestor_or_self if step.node_test is :any_node => return :rising_from(leaf)
-      :parent | :ancestor | :ancestor_or_self => {}
-      :following_sibling | :preceding_sibling | :following | :preceding => {}
-    }
+  found = match step.axis {
+    :attribute => some(Leaf.attribute)
+    :namespace => some(Leaf.namespace)
+    else => step.node_test.leaf()
   }
 
-  match (step.axis, step.node_test) {
-    (:attribute, _) => :on(:attribute)
-    (:namespace, _) => :on(:namespace)
-    (_, :text) => :on(:text)
-    (_, :comment) => :on(:comment)
-    (_, :processing_instruction(_)) => :on(:processing_instruction)
-    else => :elsewhere
+  place: Place = if found is some(leaf) { :on(Leaves { first: leaf }) } else { :elsewhere }
+  :on(leaves) = from else return place
+  match step.axis {
+    :child | :descendant | :attribute | :namespace => fail :impossible(leaves.first)
+
+    // A test that the leaf itself can't pass is meant for its descendants.
+    :descendant_or_self => {
+      if step.misses(leaves.first) { fail :impossible(leaves.first) }
+      if leaves.second is some(leaf) and step.misses(leaf) { fail :impossible(leaf) }
+      from
+    }
+    :self => after_union(from, place)
+    :ancestor_or_self if step.node_test is :any_node => :rising_from(leaves)
+    :parent | :ancestor | :ancestor_or_self => place
+    :following_sibling | :preceding_sibling | :following | :preceding => place
   }
 }
 
@@ -53,11 +67,11 @@ pub fn after_condition(from: Place, condition: Condition) -> Place fails Problem
   }
 
   match from {
-    :on(leaf) => {
-      check_on(leaf, condition.check)
+    :on(leaves) => {
+      check_on(leaves, condition.check)
       from
     }
-    :rising_from(leaf) if drops_ancestors(condition) => :on(leaf)
+    :rising_from(leaves) if drops_ancestors(condition) => :on(leaves)
     :rising_from(_) | :elsewhere => :elsewhere
   }
 }
@@ -72,12 +86,31 @@ fn drops_ancestors(condition: Condition) -> Bool {
 }
 
 pub fn after_union(left: Place, right: Place) -> Place {
-  if (left.leaf() else right.leaf()) is some(leaf) { :on(leaf) } else { :elsewhere }
+  match (left, right) {
+    (:on(first), :on(second)) => :on(first.along_with(second))
+    (:on(leaves), _) | (_, :on(leaves)) => :on(leaves)
+    else => :elsewhere
+  }
+}
+
+// Checks a route that continues from a place. `alone` is where it ends by itself, which may be more
+// than the route shows, if a union in it was merged into one step.
+pub fn after_then(from: Place, route: Route, alone: Place) -> Place fails Problem {
+  claim if succeeds and alone is :on(_) { result is :on(_) }
+  claim if succeeds and route.reach() is not :inside {
+    from.reach().after(route).at_most(result.reach())
+  }
+
+  match (after_route(from, route), alone) {
+    (:rising_from(first), :rising_from(second)) => :rising_from(first.along_with(second))
+    (:on(first) | :rising_from(first), :on(second)) => :on(first.along_with(second))
+    (:elsewhere, known) | (known, _) => known
+  }
 }
 
 // Checks a route that was built without knowing where it would start.
 // allow(deep-input): it goes only as deep as the caller nested its own calls.
-pub fn after_route(from: Place, route: Route) -> Place fails Problem {
+fn after_route(from: Place, route: Route) -> Place fails Problem {
   claim terminates
   claim if succeeds and route.reach() is not :inside {
     from.reach().after(route).at_most(result.reach())
@@ -134,13 +167,15 @@ fn after_conditions(from: Place, conditions: [Condition]) -> Place fails Problem
   place
 }
 
-// Checks an expression that will be run on a leaf.
-fn check_on(leaf: Leaf, expr: Expr) fails Problem {
-  claim if succeeds and not expr.looks_inside(:other) { not expr.looks_inside(:attribute) }
+// Checks an expression that will be run on some leaves.
+fn check_on(leaves: Leaves, expr: Expr) fails Problem {
+  claim if succeeds and leaves.may_have_attribute() and not expr.looks_inside(:other) {
+    not expr.looks_inside(:attribute)
+  }
 
   match expr {
-    :nodes(route) => _ = after_route(:on(leaf), route)
-    :call(_, parts) | :operation(_, parts) => for part in parts { check_on(leaf, part) }
+    :nodes(route) => _ = after_route(:on(leaves), route)
+    :call(_, parts) | :operation(_, parts) => for part in parts { check_on(leaves, part) }
     :string(_) | :number(_) => {}
   }
 }

@@ -4,7 +4,7 @@
 
 import ./problem { Problem }
 import ./tree {
-  Condition, Expr, NodeTest, Reach, Route, Scope, Step, ends_with, operation, same_mentions,
+  Condition, Expr, Leaf, NodeTest, Reach, Route, Scope, Step, ends_with, operation, same_mentions,
 }
 
 // Whether an expression depends on position() or last(). Those in a path's own conditions don't
@@ -153,7 +153,8 @@ fn merge(branches: [Route]) -> Ending? {
   first = endings[0]
   if not endings.all(ending => can_merge(ending, first)) { return none }
 
-  spec tested = first.before.reach().after_move(first.step).tested()
+  spec widest = Step { axis: first.step.axis, node_test: :any_node }
+  spec tested = first.before.reach().after_move(widest).tested()
   prove every ending in endings {
     tested.at_most(ending.before.reach().after_move(ending.step))
   }
@@ -184,7 +185,7 @@ fn merge(branches: [Route]) -> Ending? {
     axis: first.step.axis,
     node_test,
     conditions: [Condition { check: is_wanted }],
-    has_named_branch: endings.any(ending => ending.step.looks_for_name()),
+    missed_by_branch: Leaf.all.filter(leaf => endings.any(ending => ending.step.misses(leaf))),
   }
 
   Ending { before: first.before, step }

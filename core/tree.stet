@@ -43,6 +43,16 @@ pub fn NodeTest.is_by_name(self) -> Bool {
   }
 }
 
+// The kind of leaf that a test asks for, if it names one.
+pub fn NodeTest.leaf(self) -> Leaf? {
+  match self {
+    :text => :text
+    :comment => :comment
+    :processing_instruction(_) => :processing_instruction
+    else => none
+  }
+}
+
 // A higher precedence binds more tightly.
 pub table Operator | spelling: Str | precedence: Int {
   either           | "or"          | 1
@@ -129,10 +139,13 @@ pub data Step {
   axis: Axis,
   node_test: NodeTest,
   conditions: List<Condition> = [],
-  has_named_branch: Bool = false,  // A union was merged into it, and a branch tested a name.
+  missed_by_branch: List<Leaf> = [],  // If a union was merged into it, what a branch misses.
 }
 
-pub fn Step.looks_for_name(self) -> Bool { @node_test.is_by_name() or @has_named_branch }
+// Whether the step's test, or that of a branch in it, turns a leaf down on the self axis.
+pub fn Step.misses(self, leaf: Leaf) -> Bool {
+  (@node_test is not :any_node and @node_test.leaf() != leaf) or @missed_by_branch.has(leaf)
+}
 
 pub type Route =
   | root
