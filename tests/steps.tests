@@ -14,6 +14,17 @@ test "steps are abbreviated" {
   expect child("a").step(:self, any_node()).build().expression == "a/."
 }
 
+test "descendant-or-self::node() is a double slash before any step" {
+  anywhere = here().step(:descendant_or_self, any_node())
+  expect root().then(anywhere).attribute("id").build().expression == "//@id"
+  expect anywhere.attribute("id").build().expression == ".//@id"
+  expect child("a").then(anywhere).child("b").first(:per_parent).build().expression == "a//b[1]"
+  expect child("a").then(anywhere).then(anywhere).descendant("b").build().expression == "a//b"
+  expect anywhere.descendant("b").first(:along_axis).build().expression == ".//descendant::b[1]"
+  expect anywhere.filter(child("a").exists()).child("b").build().expression
+    == "descendant-or-self::node()[a]/b"
+}
+
 test "the other axes are spelled out" {
   axis = each(xpath.Axis.all.filter(axis => axis is not :child | :descendant | :attribute))
   expect here().step(axis, "a").build().expression == "{axis.name.replace("_", "-")}::a"
