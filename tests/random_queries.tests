@@ -59,6 +59,32 @@ test "a chain of calls is refused just when README.md says so, and for that reas
   expect given == Set.of(Reason.all)
 }
 
+// The text after each place where an expression has this part.
+fn after_each(expression: Str, part: Str) -> List<Str> { expression.split_text(part).list()[1..] }
+
+// Whether it has any of the long forms in section 2.5 of XPath 1.0. No string in a recipe has one.
+fn has_long_form(expression: Str) -> Bool {
+  ["child::", "attribute::", "descendant-or-self::node()/"].any(form => expression.contains(form))
+    or ["self::node()", "parent::node()"].any(step => {
+      after_each(expression.replace("-or-self", "-or"), step).any(rest => not rest.starts_with("["))
+    })
+    or after_each(expression, "[position() = ").any(rest => {
+      picked = rest.cut(']').0
+      picked == "last()" or picked.to_int() is not none
+    })
+}
+
+test "an expression uses each of XPath's abbreviations wherever it can" {
+  set_time_limit(120s)
+  var rng = random.new(each(110..113)), long = List<Text>()
+  for _ in 0..10_000 {
+    query = random_recipe(edit rng).build() catch _ { continue }
+    if has_long_form(query.expression) { long.push(query.expression) }
+  }
+
+  expect long.min_by(expression => expression.size) == none
+}
+
 // With so few, the marks often meet each other and XPath's own punctuation.
 table Fragment   | text: Str {
   apostrophe     | "'"
