@@ -20,6 +20,7 @@
 - Strings aren't trimmed, normalized or escaped for XML. A caller who puts an expression in an XML attribute has to escape it.
 - An Int is written with all its digits, but an engine rounds one above 2^53, since XPath's numbers are floats.
 - Infinity and NaN are written as `1 div 0` and `0 div 0`.
+- `descendant-or-self::node()/.` isn't abbreviated, since libxml2 leaves the current node out of `.//.`.
 - A namespace has one prefix in a query, taken from its first use. With no preference, that's `ns`.
 - XML's own namespace always has the prefix `xml`, and is among the bindings if it's used.
 - Only looking inside a leaf is refused as impossible. Other paths that can't match, such as the root's parent, are built.

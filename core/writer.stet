@@ -129,18 +129,25 @@ fn Writer.write_walk(edit self, start: Route, steps: [Step]) {
     :walk(_, _) | :group(_, _) => @write_route(start)
   }
 
+  var is_at_start = start is :context, is_deep = false
   for index, step in steps {
-    invariant index > 0 or start is not :context or @out.is_between_names()
+    invariant not is_at_start or @out.is_between_names()
     invariant @out.said
       == old @out.said + start.mentions() + steps[..index].flat_map(done => done.mentions())
 
-    if index > 0 or start is not :context {
+    if steps.get(index + 1) is some(next) and is_only_slashes(step, next) {
+      is_deep = true  // Two in a row find the same nodes as one.
+      continue
+    }
+
+    if is_deep or is_double_slash(step) {
+      @out.add(if is_at_start { ".//" } else { "//" })
+    } else if not is_at_start {
       @out.add("/")
-    } else if is_double_slash(step) {
-      @out.add("./")
     }
 
     @write_step(step)
+    (is_at_start, is_deep) = (false, false)
   }
 }
 
@@ -149,19 +156,28 @@ fn Writer.write_step(edit self, step: Step) {
   claim @out.said == old @out.said + step.mentions()
 
   // XPath 1.0 allows no condition after "." or "..".
-  if step.axis is :self | :parent and step.node_test is :any_node and step.conditions.is_empty() {
+  if step.axis is :self | :parent and is_bare(step) {
     return @out.add(if step.axis is :self { "." } else { ".." })
   }
 
   match step.axis {
     :child => {}
     :attribute => @out.add("@")
-    :descendant if is_double_slash(step) => @out.add("/")
+    :descendant if is_double_slash(step) => {}
     axis => @out.add_axis(axis)
   }
 
   @write_node_test(step.node_test)
   @write_conditions(step.conditions)
+}
+
+// Whether a step keeps every node on its axis.
+fn is_bare(step: Step) -> Bool { step.node_test is :any_node and step.conditions.is_empty() }
+
+// `//` stands for `/descendant-or-self::node()/`. That stays long before a dot, since libxml2
+// leaves the current node out of `.//.`.
+fn is_only_slashes(step: Step, next: Step) -> Bool {
+  step.axis is :descendant_or_self and is_bare(step) and not (next.axis is :self and is_bare(next))
 }
 
 // `//a` finds the same nodes as `descendant::a`, but it counts positions under each parent.

@@ -64,7 +64,10 @@ fn after_each(expression: Str, part: Str) -> List<Str> { expression.split_text(p
 
 // Whether it has any of the long forms in section 2.5 of XPath 1.0. No string in a recipe has one.
 fn has_long_form(expression: Str) -> Bool {
-  ["child::", "attribute::", "descendant-or-self::node()/"].any(form => expression.contains(form))
+  ["child::", "attribute::"].any(form => expression.contains(form))
+    or after_each(expression, "descendant-or-self::node()/").any(rest => {
+      not rest.starts_with(".") or rest.starts_with("..")  // NOTES.md has the one exception.
+    })
     or ["self::node()", "parent::node()"].any(step => {
       after_each(expression.replace("-or-self", "-or"), step).any(rest => not rest.starts_with("["))
     })

@@ -14,7 +14,7 @@ test "steps are abbreviated" {
   expect child("a").step(:self, any_node()).build().expression == "a/."
 }
 
-test "descendant-or-self::node() is a double slash before any step" {
+test "descendant-or-self::node() is a double slash before another step" {
   anywhere = here().step(:descendant_or_self, any_node())
   expect root().then(anywhere).attribute("id").build().expression == "//@id"
   expect anywhere.attribute("id").build().expression == ".//@id"
@@ -23,6 +23,11 @@ test "descendant-or-self::node() is a double slash before any step" {
   expect anywhere.descendant("b").first(:along_axis).build().expression == ".//descendant::b[1]"
   expect anywhere.filter(child("a").exists()).child("b").build().expression
     == "descendant-or-self::node()[a]/b"
+}
+
+test "it stays long before a dot, since libxml2 misreads the short form" {
+  expect here().step(:descendant_or_self, any_node()).step(:self, any_node()).build().expression
+    == "descendant-or-self::node()/."
 }
 
 test "the other axes are spelled out" {
