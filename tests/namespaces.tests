@@ -67,3 +67,10 @@ test "each step's prefix is bound to that step's namespace" (steps: List<(Prefix
 
   expect query.namespaces.size == Set.of(steps.map(((_, uri)) => uri)).size
 }
+
+test "branches are counted together though they prefer different prefixes for one namespace" {
+  headers = root().descendant(Namespace("urn:html", "h").name("tr")).child("th")
+  cells = root().descendant(Namespace("urn:html", "x").name("tr")).child("td")
+  expect headers.union(cells).first(:per_parent).build().expression
+    == "//h:tr/*[self::th or self::td][1]"
+}
