@@ -1,4 +1,4 @@
-import xpath { Namespace, attribute, child, here, root }
+import xpath { Namespace, Nodes, attribute, child, here, root }
 
 test "a query has the bindings that it uses, and no others" {
   atom = Namespace("http://www.w3.org/2005/Atom", "atom")
@@ -73,4 +73,44 @@ test "branches are counted together though they prefer different prefixes for on
   cells = root().descendant(Namespace("urn:html", "x").name("tr")).child("td")
   expect headers.union(cells).first(:per_parent).build().expression
     == "//h:tr/*[self::th or self::td][1]"
+}
+
+// Each place in a path where a namespace can be.
+type Use = name | any_name | condition | argument | operand | branch | picked | overall_condition
+
+fn using(take path: Nodes, use: Use, namespace: Namespace) -> Nodes {
+  named = child(namespace.name("x"))
+  match use {
+    :name => path.then(named)
+    :any_name => path.child(namespace.any_name())
+    :condition => path.filter(named.exists())
+    :argument => path.filter(named.string().contains("y"))
+    :operand => path.filter(named.equals("y"))
+    :branch => path.union(named).parent()
+    :picked => path.descendant(namespace.name("x")).first(:overall)
+    :overall_condition => path.last(:overall).filter(named.exists())
+  }
+}
+
+test "a preferred prefix changes nothing but the spelling" (
+  uses: List<(Use, Uri, Prefix, Prefix)>,
+) {
+  var left = child("top"), right = child("top")
+  for (use, uri, left_prefix, right_prefix) in uses {
+    left = using(left, use, Namespace("urn:{uri}", left_prefix.name))
+    right = using(right, use, Namespace("urn:{uri}", right_prefix.name))
+  }
+
+  expect left.child("a").union(right.child("b")).first(:per_parent).build()
+    == left.child("a").union(left.child("b")).first(:per_parent).build()
+}
+
+test "branches that differ in more than that aren't counted together" {
+  (left_use, left_uri) = (each(Use.all), each("urn:a", "urn:b"))
+  (right_use, right_uri) = (each(Use.all), "urn:a")
+  if left_use == right_use and left_uri == right_uri { return }
+
+  left = using(child("top"), left_use, Namespace(left_uri, "p")).child("a")
+  right = using(child("top"), right_use, Namespace(right_uri, each("p", "q"))).child("b")
+  expect left.union(right).first(:per_parent) fails :inexpressible(:per_parent)
 }
