@@ -17,6 +17,11 @@ pub fn Namespace.new(uri: Str, preferred_prefix: Str) -> Namespace fails Problem
   Namespace { uri, preferred_prefix: prefix }
 }
 
+// It's equal for any two namespaces that have the same URI.
+pub fn Namespace.without_preference(self) -> Namespace {
+  Namespace { uri: @uri, preferred_prefix: "ns" }
+}
+
 pub type Bindings { pub readonly uri_by_prefix: Map<Text, Text>, prefix_by_uri: Map<Text, Text> }
   claim every uri, prefix in @prefix_by_uri { @uri_by_prefix.get(prefix) == uri }
   claim every _, prefix in @prefix_by_uri { is_word(prefix.bytes) }

@@ -192,7 +192,7 @@ fn merge(branches: [Route]) -> Ending? {
 }
 
 fn can_merge(ending: Ending, first: Ending) -> Bool {
-  ending.before == first.before
+  ending.before.is_same_as(first.before)
     and ending.step.axis == first.step.axis
     and ending.step.axis is not :attribute | :namespace  // `self::a` only matches an element.
     and not has_position(ending.step.conditions)         // `self::a[2]` would count just one node.

@@ -1,6 +1,6 @@
 // An expression before it's written as text.
 
-part order, soundness, reach, reach_proof, mentions
+part preferences, order, soundness, reach, reach_proof, mentions
 
 import ./names { Name }
 import ./namespaces { Namespace }
