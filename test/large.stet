@@ -6,16 +6,22 @@ import xpath { Namespace, attribute, child, here }
 const count = 200_000
 const depth = 100_000
 
+// Each of these takes about a tenth of a second.
+const time_limit = 10s
+
 fn main() -> u8 {
   results = [
     check("steps", steps, "a/a/", 2 * count - 1),
     check("conditions", conditions, "a[b][1][b]", 6 * count + 1),
+    check("descendant positions", descendant_positions, ".//a[b][1][b]", 6 * count + 4),
     check("branches", branches, "a | a | ", 4 * count - 3),
     check("alternatives", alternatives, "@n = 1 or ", 10 * count - 4),
     check("merged branches", merged_branches, "*[self::a or ", 11 * count + 2),
     check("continuations", continuations, "a/a/", 2 * count - 1),
+    check("continued positions", continued_positions, "a/b[.][.]", 3 * count + 3),
     check("quotation marks", quotation_marks, `concat("'", '"', `, 10 * count + 6),
     check("namespaces", namespaces, "ns:a/ns2:a/", 11 * count - 111_107),
+    check("numbered prefixes", numbered_prefixes, "p40001:a/p40002:a/", 739_994),
     check("nesting", nesting, "not(not(", 5 * depth + 6),
   ]
 
@@ -25,8 +31,9 @@ fn main() -> u8 {
 fn check(what: Str, make: fn() -> xpath.Query fails xpath.Problem, start: Str, size: Int) -> Bool {
   began = Clock.monotonic()
   expression = make().expression
-  Console.print("{what}: {expression.size} bytes in {Clock.monotonic() - began}")
-  expression.starts_with(start) and expression.size == size
+  took = Clock.monotonic() - began
+  Console.print("{what}: {expression.size} bytes in {took}")
+  expression.starts_with(start) and expression.size == size and took < time_limit
 }
 
 fn steps() -> xpath.Query {
@@ -37,6 +44,12 @@ fn steps() -> xpath.Query {
 
 fn conditions() -> xpath.Query {
   var path = child("a")
+  for _ in 0..count { path = path.filter(child("b").exists()).first(:per_parent) }
+  path.build()
+}
+
+fn descendant_positions() -> xpath.Query {
+  var path = xpath.descendant("a")
   for _ in 0..count { path = path.filter(child("b").exists()).first(:per_parent) }
   path.build()
 }
@@ -63,11 +76,30 @@ fn continuations() -> xpath.Query {
   path.build()
 }
 
+fn continued_positions() -> xpath.Query {
+  var path = child("b")
+  for _ in 0..count / 2 { path = path.filter(here().exists()) }
+  for _ in 0..count / 2 { path = path.first(:overall) }
+  child("a").then(path).build()
+}
+
 fn quotation_marks() -> xpath.Query { xpath.string(`'"`.repeat(count)).build() }
 
 fn namespaces() -> xpath.Query {
   var path = here()
   for index in 0..count { path = path.child(Namespace("urn:{index}").name("a")) }
+  path.build()
+}
+
+// The first half ask for just the prefixes that the second half would be given.
+fn numbered_prefixes() -> xpath.Query {
+  var path = here()
+  half = count / 5
+  for index in 1..=half {
+    path = path.child(Namespace("urn:a{index}", "p{half + index}").name("a"))
+  }
+
+  for index in 1..=half { path = path.child(Namespace("urn:b{index}", "p").name("a")) }
   path.build()
 }
 
