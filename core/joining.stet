@@ -4,7 +4,7 @@
 part joining_proof
 
 import ./problem { Problem }
-import ./scopes { counts_in_document_order, with_position }
+import ./scopes { counts_in_document_order, has_position, with_position }
 import ./tree {
   Axis, Condition, Expr, Route, Stage, Step, ends_with, kept, mentions_in, same_mentions,
 }
@@ -50,7 +50,9 @@ fn join_group(take base: Route, inner: Route, conditions: [Condition]) -> Route 
   proved require base.is_sound() and Route.group(inner, conditions).is_sound()
   claim if succeeds { is_faithful(result, old base, :group(inner, conditions)) }
 
-  has_one_start = is_at_most_one_node(base)
+  // Each of these reads a whole route, so it's only asked once, and only if it matters.
+  has_one_start = has_position(conditions) and is_at_most_one_node(base)
+  can_step_count = has_position(conditions) and counts_in_document_order(inner)
   var joined = join(base, inner)
   for at, condition in conditions {
     invariant is_faithful(joined, old base, :group(inner, conditions[..at]))
@@ -60,7 +62,7 @@ fn join_group(take base: Route, inner: Route, conditions: [Condition]) -> Route 
       joined.with_condition(condition)
     } else if has_one_start {
       with_position(joined, :overall, condition.check)
-    } else if counts_in_document_order(inner) {
+    } else if can_step_count {
       proof step_can_count(joined, old base, inner, conditions[..at], condition.check)
       with_position(joined, :along_axis, condition.check)
     } else {

@@ -22,7 +22,11 @@ pub fn Namespace.without_preference(self) -> Namespace {
   Namespace { uri: @uri, preferred_prefix: "ns" }
 }
 
-pub type Bindings { pub readonly uri_by_prefix: Map<Text, Text>, prefix_by_uri: Map<Text, Text> }
+pub type Bindings {
+  pub readonly uri_by_prefix: Map<Text, Text>,
+  prefix_by_uri: Map<Text, Text>,
+  last_number: Size = 0,  // The latest number that was put after a prefix.
+}
   claim every uri, prefix in @prefix_by_uri { @uri_by_prefix.get(prefix) == uri }
   claim every _, prefix in @prefix_by_uri { is_word(prefix.bytes) }
 
@@ -46,13 +50,15 @@ pub fn Bindings.bind(edit self, namespace: Namespace) -> Text {
   prefix
 }
 
-fn Bindings.unused_prefix(self, preferred: Str) -> Text {
+fn Bindings.unused_prefix(edit self, preferred: Str) -> Text {
   if not @uri_by_prefix.has(preferred) { return preferred }
 
-  // Starting from the count, and not from 2, means that the first try is nearly always free.
+  // No number is tried twice, so a run of prefixes that are taken is only passed once.
   count = @uri_by_prefix.size
-  for number in count + 1..=2 * count {
-    prefix = "{preferred}{number}"
+  @last_number = max(@last_number, count)
+  for _ in 0..count {
+    @last_number += 1
+    prefix = "{preferred}{@last_number}"
     if not @uri_by_prefix.has(prefix) { return prefix }
   }
 

@@ -61,11 +61,14 @@ pub fn counts_in_document_order(route: Route) -> Bool {
 }
 
 // A descendant step is written as `//a` to count under each parent, and as `descendant::a` to count
-// along the axis. So it can do either, but not both.
+// along the axis. So it can do either, but not both, and its latest position says which.
 fn can_count(step: Step, scope: Scope) -> Bool {
   match step.axis {
     :child | :attribute | :namespace => true
-    :descendant => step.conditions.all(earlier => earlier.scope is none or earlier.scope == scope)
+    :descendant => {
+      latest = step.conditions.last_where(earlier => earlier.scope is not none) else return true
+      latest.scope == scope
+    }
     else => scope is :along_axis
   }
 }
@@ -210,6 +213,6 @@ fn as_check(step: Step) -> Expr {
   :nodes(:walk(:context, [Step { ..step, axis: :self }]))
 }
 
-fn has_position(conditions: [Condition]) -> Bool {
+pub fn has_position(conditions: [Condition]) -> Bool {
   conditions.any(condition => condition.scope is not none)
 }
