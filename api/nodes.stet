@@ -59,6 +59,9 @@ pub fn Nodes.parent(take self) -> Nodes fails Problem { @step(:parent, any_node(
 
 // The nodes that are in either.
 pub fn Nodes.union(take self, take other: Nodes) -> Nodes {
+  claim result.route.alternatives()
+    == (old self).route.alternatives() + (old other).route.alternatives()
+
   nodes_at(@route.with_union(other.route), leaves.after_union(@place, other.place))
 }
 

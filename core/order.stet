@@ -46,6 +46,11 @@ pub spec fn Route.ends_in_union(self) -> Bool {
   @origin() is :union(_) and every stage in @applied() { stage is :keep(_) }
 }
 
+// A union's branches, or any other route by itself.
+pub spec fn Route.alternatives(self) -> [Route] {
+  if self is :union(branches) { branches } else { [self] }
+}
+
 pub spec fn ends_with(all: [Stage], last: [Stage]) -> Bool {
   last.size <= all.size and all[all.size - last.size..] == last
 }

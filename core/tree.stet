@@ -214,6 +214,7 @@ pub fn Route.with_condition(take self, take condition: Condition) -> Route {
 }
 
 pub fn Route.with_union(take self, take other: Route) -> Route {
+  claim result.alternatives() == (old self).alternatives() + (old other).alternatives()
   claim if (old self).is_sound() and (old other).is_sound() { result.is_sound() }
   claim result.reach() == (old self).reach().either((old other).reach())
   claim result.mentions() == (old self).mentions() + (old other).mentions()

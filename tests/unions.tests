@@ -26,6 +26,11 @@ test "the steps before a union are distributed over it" {
     == "(//book/author | //book//editor)[@id]"
 }
 
+test "no branch is lost when a union is distributed" {
+  branches = child("b").union(child("c")).union(here()).union(here().parent())
+  expect child("a").then(branches).build().expression == "a/b | a/c | a | a/.."
+}
+
 test "a union can continue a union" {
   expect child("a").union(child("b")).then(child("c").union(here())).build().expression
     == "(a | b)/c | a | b"

@@ -35,6 +35,7 @@ fn extend(edit rng: Rng, take start: Selector, depth: Int) -> Selector {
       }
       0..=2 => :step(selector, random_axis(edit rng), random_wanted(edit rng))
       3 => :then(selector, fork(edit rng))
+      4 if rng.chance(0.2) => :union(selector, operand(edit rng, 0))
       4 => :union(selector, random_selector(edit rng, depth - 1))
       5 if rng.chance(0.05) => :then(selector, random_selector(edit rng, depth - 1))
       5 => :then(selector, extend(edit rng, :here, depth - 1))
