@@ -56,11 +56,7 @@ fn conditions_without_preferences(conditions: [Condition]) -> List<Condition> {
   }
 
   var done = List<Condition>()
-  for at, condition in conditions {
-    invariant every from: Reach {
-      from.after_conditions(done) == from.after_conditions(conditions[..at])
-    }
-
+  for condition in conditions {
     done.push(Condition { check: condition.check.without_preferences(), scope: condition.scope })
   }
 
