@@ -1,42 +1,41 @@
 // Runs random queries through libxml2, and compares what they yield with the model's answers.
 
 import exec
-import io
 import random
+import xpath { Query }
+import ./support/comparison { Case, Comparison }
 import ./support/document { pick, random_document }
-import ./support/model
+import ./support/examples { add_examples }
 import ./support/random_recipe { random_recipe }
 
 const document_count = 100
 const queries_per_document = 600
 
-data Case { xml: Text, context: Int, expression: Text, expected: Text }
-
 fn main() -> u8 {
-  var rng = random.new(1), cases = List<Case>(), input = ""
+  var comparison = Comparison()
+  add_random_queries(edit comparison)
+  if not has_enough(comparison.cases) { return 1 }
+  add_examples(edit comparison)
+
+  comparison.save("tmp/libxml_cases.txt")
+  output = exec.output("python3 test/support/libxml.py tmp/libxml_cases.txt")
+  if output == "skipped\n" or comparison.agrees_with(output.lines()) { 0 } else { 1 }
+}
+
+fn add_random_queries(edit comparison: Comparison) {
+  var rng = random.new(1)
   for _ in 0..document_count {
     document = random_document(edit rng)
-    starts = List
-      .filled_by(document.nodes.size, node => node)
-      .filter(node => document.nodes[node].kind is not :namespace)
-    input.add("document\t{document.xml}\t{starts.map(node => "{node}").join(" ")}\n")
+    starts = document.nodes_where(kind => kind is not :namespace)
+    comparison.open(document)
     for _ in 0..queries_per_document {
       recipe = random_recipe(edit rng)
       query = recipe.build() catch _ { continue }
       if depends_on_engine(query.expression) { continue }
-      context = pick(edit rng, starts)
-      bindings = query.namespaces.map((prefix, uri) => "{prefix}={uri}").join(" ")
-      input.add("query\t{context}\t{without_shortcut(query.expression)}\t{bindings}\n")
-      expected = model.work_out(document, recipe, context).describe()
-      cases.push(Case { xml: document.xml, context, expression: query.expression, expected })
+      rewritten = Query { ..query, expression: without_shortcut(query.expression) }
+      comparison.add_recipe(document, recipe, rewritten, pick(edit rng, starts))
     }
   }
-
-  io.make_folders("tmp")
-  io.save("tmp/libxml_cases.txt", input)
-  output = exec.output("python3 test/support/libxml.py tmp/libxml_cases.txt")
-  if output == "skipped\n" { return 0 }
-  if has_enough(cases) and agrees(cases, output.lines()) { 0 } else { 1 }
 }
 
 // Each engine has its own order for namespace nodes, and libxml2 ignores a prefix on their axis. So
@@ -64,16 +63,4 @@ fn has_enough(cases: [Case]) -> Bool {
   with_nodes = cases.count(case => case.expected.starts_with("nodes") and case.expected != "nodes ")
   Console.print("{tried} queries: {cases.size} are compared, and {with_nodes} select something")
   cases.size * 2 > tried and with_nodes > 7_500
-}
-
-fn agrees(cases: [Case], answers: [Str]) -> Bool {
-  var wrong = 0
-  for index, case in cases {
-    if answers[index] == case.expected { continue }
-    wrong += 1
-    Console.print("{case.expression} at node {case.context} of {case.xml}")
-    Console.print("  yields [{answers[index]}], and not [{case.expected}]")
-  }
-
-  wrong == 0
 }

@@ -110,7 +110,8 @@ fn random_attributes(edit rng: Rng, parent: Int) -> List<Node> {
     })
   }
 
-  attributes
+  // Java puts attributes in this order, however they're written.
+  attributes.sorted_by(node => node.full_name())
 }
 
 fn Document.add_leaf(edit self, edit rng: Rng, parent: Int) {
@@ -127,6 +128,10 @@ fn Document.add_leaf(edit self, edit rng: Rng, parent: Int) {
     @nodes.push(Node { kind: :instruction, parent, name, value: value.trim_start() })
     @xml.add("<?{name} {value}?>")
   }
+}
+
+pub fn Document.nodes_where(self, is_wanted: fn(Kind) -> Bool) -> List<Int> {
+  List.filled_by(@nodes.size, node => node).filter(node => is_wanted(@nodes[node].kind))
 }
 
 pub fn Node.full_name(self) -> Text {

@@ -1,0 +1,75 @@
+// Queries for a real engine, each with the answer that it has to give.
+
+import io
+import xpath { Nodes, Query }
+import ./document { Document }
+import ./model
+import ./recipe { Recipe }
+import ./values { Value }
+
+pub data Case { xml: Text, context: Int, expression: Text, expected: Text }
+
+// `input` has the lines that libxml.py describes.
+pub type Comparison { pub readonly cases: List<Case> = [], input: Text = "", xml: Text = "" }
+
+pub fn Comparison.new() -> Comparison { Comparison {} }
+
+// Later queries are run on this document.
+pub fn Comparison.open(edit self, document: Document) {
+  @open_xml(document.xml, document.nodes_where(kind => kind is not :namespace))
+}
+
+fn Comparison.open_xml(edit self, xml: Str, numbers: [Int]) {
+  @xml = xml
+  @input.add("document\t{xml}\t{numbers.map(node => "{node}").join(" ")}\n")
+}
+
+// The model says what the answer is.
+pub fn Comparison.add_recipe(
+  edit self,
+  document: Document,
+  recipe: Recipe,
+  query: Query,
+  context: Int,
+) {
+  @add(query, context, model.work_out(document, recipe, context))
+}
+
+// The path is run on the top element, which is node 1. Attributes and text are numbered too.
+pub fn Comparison.add_example(edit self, xml: Str, path: Nodes, expected: List<Int>) {
+  @open_xml(xml, List.filled_by(xml.size, node => node))  // There are fewer nodes than bytes.
+  @add(path.build(), 1, :nodes(expected))
+}
+
+fn Comparison.add(edit self, query: Query, context: Int, expected: Value) {
+  bindings = query.namespaces.map((prefix, uri) => "{prefix}={uri}").join(" ")
+  @input.add("query\t{context}\t{query.expression}\t{bindings}\n")
+  @cases.push(Case {
+    xml: @xml,
+    context,
+    expression: query.expression,
+    expected: expected.describe(),
+  })
+}
+
+pub fn Comparison.save(self, path: Path) {
+  io.make_folders("tmp")
+  io.save(path, @input)
+}
+
+// Prints the shortest few queries that the engine got wrong.
+pub fn Comparison.agrees_with(self, answers: [Str]) -> Bool {
+  var wrong = List<(Case, Text)>()
+  for index, case in @cases {
+    if answers[index] != case.expected { wrong.push((case, answers[index])) }
+  }
+
+  wrong.sort_by(((case, _)) => case.expression.size)
+  for (case, answer) in wrong.first_items(5) {
+    Console.print("{case.expression} at node {case.context} of {case.xml}")
+    Console.print("  yields [{answer}], and not [{case.expected}]")
+  }
+
+  Console.print("{wrong.size} of {@cases.size} answers are wrong")
+  wrong.is_empty()
+}
