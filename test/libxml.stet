@@ -1,8 +1,8 @@
-// Runs random queries through libxml2, and compares what they yield with the model's answers.
+// Runs random queries through libxml2, just as they're built, and compares what they yield with the
+// model's answers.
 
 import exec
 import random
-import xpath { Query }
 import ./support/comparison { Case, Comparison }
 import ./support/document { pick, random_document }
 import ./support/examples { add_examples }
@@ -15,6 +15,7 @@ fn main() -> u8 {
   var comparison = Comparison()
   add_random_queries(edit comparison)
   if not has_enough(comparison.cases) { return 1 }
+  comparison.add_fragile_queries()
   add_examples(edit comparison)
 
   comparison.save("tmp/libxml_cases.txt")
@@ -32,8 +33,7 @@ fn add_random_queries(edit comparison: Comparison) {
       recipe = random_recipe(edit rng)
       query = recipe.build() catch _ { continue }
       if depends_on_engine(query.expression) { continue }
-      rewritten = Query { ..query, expression: without_shortcut(query.expression) }
-      comparison.add_recipe(document, recipe, rewritten, pick(edit rng, starts))
+      comparison.add_recipe(document, recipe, query, pick(edit rng, starts))
     }
   }
 }
@@ -45,16 +45,6 @@ fn depends_on_engine(expression: Str) -> Bool {
     (test, after) = rest.cut('/')
     test.find_in(ascii_set(" []:")) is not none or not (after else "").starts_with("..")
   })
-}
-
-// For `(a | b[last()])[1]`, libxml2 stops reading b once it has reached a, and then counts last()
-// in what it read. The long form of [1] means the same, and is read in full.
-fn without_shortcut(expression: Str) -> Text {
-  if expression.cut_text(" | ") is (_, some(later)) and later.contains("last()") {
-    return expression.replace(")[1]", ")[position() = 1]")
-  }
-
-  expression
 }
 
 // A package that refused most calls, or a model that found nothing, would otherwise pass.

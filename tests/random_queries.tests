@@ -5,6 +5,8 @@ import random
 import xpath { ResultType }
 import /test/support/document { random_document }
 import /test/support/engine
+import /test/support/fragile_recipe { fragile_recipe }
+import /test/support/misreading { misreadings }
 import /test/support/model
 import /test/support/random_recipe { random_recipe }
 import /test/support/reader
@@ -24,8 +26,8 @@ test "an expression is XPath 1.0, and yields what its chain of calls describes" 
   set_time_limit(120s)
   var rng = random.new(each(0..100))
   document = random_document(edit rng)
-  for _ in 0..300 {
-    recipe = random_recipe(edit rng)
+  for count in 0..350 {
+    recipe = if count < 300 { random_recipe(edit rng) } else { fragile_recipe(edit rng) }
     if not refusals.reasons(recipe).is_empty() { continue }
 
     query = recipe.build()
@@ -57,6 +59,20 @@ test "a chain of calls is refused just when README.md says so, and for that reas
 
   expect wrong.min_by(report => report.size) == none
   expect given == Set.of(Reason.all)
+}
+
+test "an expression has none of the forms that libxml2 or Java misreads" {
+  set_time_limit(120s)
+  draw = each(random_recipe, fragile_recipe)
+  var rng = random.new(113), misread = List<Text>()
+  for _ in 0..10_000 {
+    query = draw(edit rng).build() catch _ { continue }
+    for misreading in misreadings(reader.read(query.expression)) {
+      misread.push("{misreading}: {query.expression}")
+    }
+  }
+
+  expect (misread.min_by(report => report.size) else "none") == "none"
 }
 
 // The text after each place where an expression has this part.

@@ -1,8 +1,10 @@
 // Queries for a real engine, each with the answer that it has to give.
 
 import io
+import random
 import xpath { Nodes, Query }
-import ./document { Document }
+import ./document { Document, pick, random_document }
+import ./fragile_recipe { fragile_recipe }
 import ./model
 import ./recipe { Recipe }
 import ./values { Value }
@@ -33,6 +35,20 @@ pub fn Comparison.add_recipe(
   context: Int,
 ) {
   @add(query, context, model.work_out(document, recipe, context))
+}
+
+pub fn Comparison.add_fragile_queries(edit self) {
+  var rng = random.new(2)
+  for _ in 0..50 {
+    document = random_document(edit rng)
+    starts = document.nodes_where(kind => kind is :element)
+    @open(document)
+    for _ in 0..400 {
+      recipe = fragile_recipe(edit rng)
+      query = recipe.build() catch :inexpressible(_) | :not_relative { continue }
+      @add_recipe(document, recipe, query, if rng.chance(0.5) { 1 } else { pick(edit rng, starts) })
+    }
+  }
 }
 
 // The path is run on the top element, which is node 1. Attributes and text are numbered too.

@@ -1,0 +1,103 @@
+// Random chains around the forms that an engine would misread if they were written plainly. The
+// other parts are simple, so that they stay clear of what README.md says an engine still gets
+// wrong.
+
+import random { Rng }
+import xpath { Axis }
+import ./document { names, pick, values }
+import ./recipe { Amount, Check, Recipe, Selector, Wanted }
+
+type Form = first_of_union
+
+pub fn fragile_recipe(edit rng: Rng) -> Recipe {
+  var path = random_form(edit rng, 1)
+  for _ in 0..rng.below(3) { path = surround(edit rng, path) }
+  match rng.below(10) {
+    0 => :number(:count(path))
+    1 => :string(:of_nodes(:string, path))
+    2 => :boolean(if path is :filter(_, check) { check } else { :exists(path) })
+    else => :nodes(path)
+  }
+}
+
+// allow(may-not-terminate): each call lowers the depth.
+fn random_form(edit rng: Rng, depth: Int) -> Selector {
+  match pick(edit rng, Form.all) {
+    :first_of_union => {
+      step = dotted(edit rng, :within(simple_path(edit rng), :along_axis, from_last(edit rng)))
+      :pick(dotted(edit rng, union_with(edit rng, step, depth)), :overall, :first)
+    }
+  }
+}
+
+// Puts a path in some other place in a query.
+fn surround(edit rng: Rng, take path: Selector) -> Selector {
+  elements: Selector = :step(:root, :descendant, :any_name)
+  match rng.below(9) {
+    0 => :then(path, simple_path(edit rng))
+    1 => :filter(path, simple_check(edit rng))
+    2 => :pick(path, :overall, pick(edit rng, [:first, :nth(2)]))
+    3 => union_with(edit rng, path, 0)
+    4 => :then(:pick(elements, :overall, :nth(2)), path)
+    5 => :then(simple_path(edit rng), path)
+    6 => :filter(elements, :compare(:equals, :count(path), :constant(rng.below(3))))
+    7 => :filter(elements, :any_equals(path, :string(:constant(pick(edit rng, values)))))
+    else =>
+      :filter(elements, if rng.chance(0.5) { :exists(path) } else { :opposite(:exists(path)) })
+  }
+}
+
+// Adds one or two branches, on either side.
+fn union_with(edit rng: Rng, take path: Selector, depth: Int) -> Selector {
+  var union = take path
+  for _ in 0..rng.between(1, 2) {
+    other = part(edit rng, depth)
+    union =
+      dotted(edit rng, if rng.chance(0.5) { :union(union, other) } else { :union(other, union) })
+  }
+
+  union
+}
+
+// It may add a step that changes nothing, which libxml2 leaves out.
+fn dotted(edit rng: Rng, take path: Selector) -> Selector {
+  if rng.chance(0.1) { :step(path, :self, :any_node) } else { path }
+}
+
+fn part(edit rng: Rng, depth: Int) -> Selector {
+  if depth > 0 and rng.chance(0.2) {
+    random_form(edit rng, depth - 1)
+  } else {
+    simple_path(edit rng)
+  }
+}
+
+fn simple_path(edit rng: Rng) -> Selector {
+  axis: Axis = pick(edit rng, [:child, :child, :child, :descendant, :following_sibling])
+  step: Selector = :step(:here, axis, simple_test(edit rng))
+  if rng.chance(0.15) { :filter(step, simple_check(edit rng)) } else { step }
+}
+
+fn simple_test(edit rng: Rng) -> Wanted {
+  name = pick(edit rng, names)
+  pick(edit rng, [:any_name, :named("", name), :local(name)])
+}
+
+fn simple_check(edit rng: Rng) -> Check {
+  exists: Check = :exists(:step(:here, pick(edit rng, [:child, :attribute]), simple_test(edit rng)))
+  if rng.chance(0.3) { :opposite(exists) } else { exists }
+}
+
+// A condition that depends on how many nodes there are.
+fn from_last(edit rng: Rng) -> Check {
+  next_to_last: Amount = :calculate(:minus, :last, :constant(1))
+  is_last: Check = :compare(:equals, :position, :last)
+  pick(edit rng, [
+    is_last,
+    is_last,
+    :compare(:equals, :position, next_to_last),
+    :compare(:less_than, :position, :last),
+    :compare(:greater_than, :last, :constant(2)),
+    :both(:exists(:step(:here, :attribute, :any_name)), is_last),
+  ])
+}
