@@ -1,5 +1,7 @@
 // Writes a tree in XPath 1.0's abbreviated syntax.
 
+part engine_faults
+
 import ./names
 import ./output { Output, Query }
 import ./tree {
@@ -112,11 +114,15 @@ fn Writer.write_group(edit self, inner: Route, conditions: [Condition]) {
   if inner is :context {
     @out.add_axis(:self)  // XPath 1.0 allows no condition after ".".
     @out.add("node()")
-  } else {
-    @write_in_parentheses(inner)
+    return @write_conditions(conditions)
   }
 
-  @write_conditions(conditions)
+  @write_in_parentheses(inner)
+  for index, condition in conditions {
+    invariant @out.said == old @out.said + inner.mentions() + mentions_in(conditions[..index])
+
+    @write_condition(condition, in_full: index == 0 and is_cut_short(inner, condition))
+  }
 }
 
 fn Writer.write_walk(edit self, start: Route, steps: [Step]) {
@@ -174,10 +180,12 @@ fn Writer.write_step(edit self, step: Step) {
 // Whether a step keeps every node on its axis.
 fn is_bare(step: Step) -> Bool { step.node_test is :any_node and step.conditions.is_empty() }
 
+fn is_dot(step: Step) -> Bool { step.axis is :self and is_bare(step) }
+
 // `//` stands for `/descendant-or-self::node()/`. That stays long before a dot, since libxml2
 // leaves the current node out of `.//.`.
 fn is_only_slashes(step: Step, next: Step) -> Bool {
-  step.axis is :descendant_or_self and is_bare(step) and not (next.axis is :self and is_bare(next))
+  step.axis is :descendant_or_self and is_bare(step) and not is_dot(next)
 }
 
 // `//a` finds the same nodes as `descendant::a`, but it counts positions under each parent.
@@ -220,8 +228,19 @@ fn Writer.write_conditions(edit self, conditions: [Condition]) {
   for index, condition in conditions {
     invariant @out.said == old @out.said + mentions_in(conditions[..index])
 
-    @out.add("[")
-    @write_expr(condition.picked_position() else condition.check)
-    @out.add("]")
+    @write_condition(condition)
   }
+}
+
+fn Writer.write_condition(edit self, condition: Condition, in_full: Bool = false) {
+  claim @out.said == old @out.said + condition.check.mentions()
+
+  @out.add("[")
+  if not in_full and condition.picked_position() is some(picked) {
+    @write_expr(picked)
+  } else {
+    @write_expr(condition.check)
+  }
+
+  @out.add("]")
 }

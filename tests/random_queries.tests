@@ -89,15 +89,29 @@ fn has_long_form(expression: Str) -> Bool {
     })
     or after_each(expression, "[position() = ").any(rest => {
       picked = rest.cut(']').0
-      picked == "last()" or picked.to_int() is not none
+      picked == "last()" or (picked.to_int() is some(index) and index != 1)
     })
+    or has_needless_long_first(expression)
+}
+
+// `[position() = 1]` is only allowed where libxml2 would misread `[1]`.
+fn has_needless_long_first(expression: Str) -> Bool {
+  long = "[position() = 1]"
+  parts = expression.split_text(long).list()
+  for at in 1..parts.size {
+    shortened = "{parts[..at].join(long)}[1]{parts[at..].join(long)}"
+    if not misreadings(reader.read(shortened)).has(:branch_cut_short) { return true }
+  }
+
+  false
 }
 
 test "an expression uses each of XPath's abbreviations wherever it can" {
   set_time_limit(120s)
+  draw = each(random_recipe, fragile_recipe)
   var rng = random.new(each(110..113)), long = List<Text>()
   for _ in 0..10_000 {
-    query = random_recipe(edit rng).build() catch _ { continue }
+    query = draw(edit rng).build() catch _ { continue }
     if has_long_form(query.expression) { long.push(query.expression) }
   }
 

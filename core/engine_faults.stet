@@ -1,0 +1,37 @@
+// Finds the forms that libxml2 2.9 or Java 17 misreads, which the writer then spells another way.
+
+part of writer
+
+// For `(a | b[last()])[1]`, libxml2 stops reading b once it has reached a, and then counts last()
+// in what it read. It only takes that shortcut for a `[1]` straight after the parentheses.
+fn is_cut_short(inner: Route, first: Condition) -> Bool {
+  first.picked_position() is some(:number("1")) and has_branch_from_last(inner, is_branch: false)
+}
+
+// Whether a union's branch ends in a step that uses last(). libxml2 drops each `/.` first.
+// allow(deep-input): it goes only as deep as the caller nested its own calls.
+fn has_branch_from_last(route: Route, is_branch: Bool) -> Bool {
+  claim terminates
+
+  match route {
+    :root | :context | :group(_, _) => false
+    :union(branches) => branches.any(branch => has_branch_from_last(branch, is_branch: true))
+    :walk(start, steps) => {
+      last = steps.last_where(step => not is_dot(step))
+        else return has_branch_from_last(start, is_branch)
+      is_branch and last.conditions.any(condition => uses_last(condition.check))
+    }
+  }
+}
+
+// A path's own conditions don't count, since they're about that path's nodes.
+// allow(deep-input): it goes only as deep as the caller nested its own calls.
+fn uses_last(expr: Expr) -> Bool {
+  claim terminates
+
+  match expr {
+    :call(:last, _) => true
+    :call(_, parts) | :operation(_, parts) => parts.any(part => uses_last(part))
+    :nodes(_) | :string(_) | :number(_) => false
+  }
+}

@@ -1,0 +1,29 @@
+// The forms that are written longer for libxml2 and Java, and those like them that stay short.
+
+import xpath { Nodes, any_node, attribute, child, here, last_position, position }
+
+fn text_of(path: Nodes) -> Text { path.build().expression }
+
+test "the first of a union is spelled out if a branch counts from the last" {
+  (rule, last) = (child("hr"), child("p").last(:per_parent))
+  but_last = child("p").filter_within(:per_parent, position().less_than(last_position()))
+  expect text_of(rule.union(last).first(:overall)) == "(hr | p[last()])[position() = 1]"
+  expect text_of(but_last.union(rule).first(:overall))
+    == "(p[position() < last()] | hr)[position() = 1]"
+
+  expect text_of(rule.union(last).step(:self, any_node()).first(:overall))
+    == "((hr | p[last()])/.)[position() = 1]"
+}
+
+test "other positions on a union stay short" {
+  (rule, last) = (child("hr"), child("p").last(:per_parent))
+  expect text_of(rule.union(last).nth(2, :overall)) == "(hr | p[last()])[2]"
+  expect text_of(rule.union(last).filter(attribute("x").exists()).first(:overall))
+    == "(hr | p[last()])[@x][1]"
+
+  expect text_of(rule.union(last.child("b")).first(:overall)) == "(hr | p[last()]/b)[1]"
+  expect text_of(rule.union(child("a").filter(last.exists())).first(:overall))
+    == "(hr | a[p[last()]])[1]"
+
+  expect text_of(last.first(:overall)) == "(p[last()])[1]"
+}
