@@ -1,11 +1,20 @@
 // Queries on small documents, with answers that were worked out by hand. Each engine runs them all.
 
-import xpath { child, root }
+import xpath { attribute, child, root }
 import ./comparison { Comparison }
 
 pub fn add_examples(edit comparison: Comparison) {
   rule_or_last = child("hr").union(child("p").last(:per_parent))
   comparison.add_example("<r><p/><hr/><p/></r>", rule_or_last.first(:overall), [3])
+
+  (rows, cells) = (root().descendant("tr"), child("th").union(child("td")))
+  with_ids = `<t><tr><td>x</td></tr><tr id="1"><td>y</td></tr><tr id="2"/></t>`
+  comparison.add_example(with_ids, rows.filter(cells.exists().and(attribute("id").exists())), [5])
+
+  with_keys =
+    `<t><tr k="z"><td>x</td></tr><tr k="y"><td>y</td></tr><tr><th>It's "done"</th></tr></t>`
+  comparison.add_example(with_keys, rows.filter(cells.equals(attribute("k"))), [6])
+  comparison.add_example(with_keys, rows.filter(cells.equals(`It's "done"`)), [10])
 
   list = "<ul><li/><li/><li/><li/></ul>"
   comparison.add_example(list, root().descendant("li").last(:overall), [5])
