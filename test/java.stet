@@ -14,6 +14,7 @@ fn main() -> u8 {
   }
 
   var comparison = Comparison()
+  comparison.add_fragile_queries()
   add_examples(edit comparison)
 
   comparison.save("tmp/java_cases.txt")

@@ -5,9 +5,9 @@
 import random { Rng }
 import xpath { Axis }
 import ./document { names, pick, values }
-import ./recipe { Amount, Check, Recipe, Selector, Wanted }
+import ./recipe { Amount, Check, Operand, Recipe, Selector, Wanted }
 
-type Form = first_of_union
+type Form = first_of_union | union_operand
 
 pub fn fragile_recipe(edit rng: Rng) -> Recipe {
   var path = random_form(edit rng, 1)
@@ -27,7 +27,36 @@ fn random_form(edit rng: Rng, depth: Int) -> Selector {
       step = dotted(edit rng, :within(simple_path(edit rng), :along_axis, from_last(edit rng)))
       :pick(dotted(edit rng, union_with(edit rng, step, depth)), :overall, :first)
     }
+    :union_operand => :filter(part(edit rng, depth), union_check(edit rng, depth, 2))
   }
+}
+
+// A union on either side of a comparison, or among some levels of `and` and `or`.
+// allow(may-not-terminate): each call lowers the depth or the levels.
+fn union_check(edit rng: Rng, depth: Int, levels: Int) -> Check {
+  if levels > 0 and rng.chance(0.5) {
+    (check, other) = (union_check(edit rng, depth, levels - 1), simple_check(edit rng))
+    (left, right) = if rng.chance(0.5) { (check, other) } else { (other, check) }
+    return if rng.chance(0.5) { :both(left, right) } else { :either(left, right) }
+  }
+
+  attributes: Selector = :step(:here, :attribute, simple_test(edit rng))
+  branch = if rng.chance(0.3) { copy attributes } else { simple_path(edit rng) }
+  union = union_with(edit rng, branch, depth)
+  other: Operand = pick(edit rng, [
+    :nodes(attributes),
+    :nodes(union),
+    :string(:constant(pick(edit rng, values))),
+    :string(:of_nodes(:string, attributes)),
+    :number(:count(attributes)),
+  ])
+
+  pick(edit rng, [
+    :exists(union),
+    :any_equals(union, other),
+    :any_differs(union, other),
+    :any_equals(attributes, :nodes(union)),
+  ])
 }
 
 // Puts a path in some other place in a query.

@@ -3,7 +3,7 @@
 
 import ./reader { Term }
 
-pub type Misreading = branch_cut_short
+pub type Misreading = branch_cut_short | operand_as_branch
 
 // allow(may-not-terminate): each call is on a part of the term.
 pub fn misreadings(term: Term) -> List<Misreading> {
@@ -13,6 +13,12 @@ pub fn misreadings(term: Term) -> List<Misreading> {
       and branches(inner) is [_, _, ..]
       and branches(inner).any(branch => ends_counting_from_last(branch)) {
     found.push(:branch_cut_short)
+  }
+
+  if term is :binary(operator, left, right)
+      and operator != "|"
+      and (left is :binary("|", _, _) or right is :binary("|", _, _)) {
+    found.push(:operand_as_branch)
   }
 
   found
