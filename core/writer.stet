@@ -59,13 +59,17 @@ fn Writer.write_operation(edit self, operator: Operator, operands: [Expr]) {
     invariant index > 0 or @out.is_between_names()
 
     if index > 0 { @out.add(" {operator.spelling} ") }
+    if operand is :nodes(route) and route is :union(_) {
+      @write_union_operand(route, operator)
+      continue
+    }
+
     is_wrapped = match operand {
       :operation(inner, _) => inner.precedence < operator.precedence
         or (inner.precedence == operator.precedence and index > 0)
 
-      // XPath would read the "and" of "/ and x" as the name of an element, and a union may end in
-      // "/".
-      :nodes(:root | :union(_)) => true
+      // XPath would read the "and" of "/ and x" as the name of an element.
+      :nodes(:root) => true
       else => false
     }
 
@@ -73,6 +77,17 @@ fn Writer.write_operation(edit self, operator: Operator, operands: [Expr]) {
     @write_expr(operand)
     if is_wrapped { @out.add(")") }
   }
+}
+
+// Java doesn't mark where a union ends, so in `(a | b) = c` it takes c for one more branch. It does
+// mark the end of a call or a path. The last operand needs that too, as in `c = (a | b) and d`.
+fn Writer.write_union_operand(edit self, union: Route, operator: Operator) {
+  claim @out.said == old @out.said + union.mentions()
+
+  needs_nodes = operator is not :both | :either
+  if not needs_nodes { @out.add("boolean") }
+  @write_in_parentheses(union)
+  if needs_nodes { @out.add("/.") }
 }
 
 fn Writer.write_route(edit self, route: Route) {

@@ -27,3 +27,19 @@ test "other positions on a union stay short" {
 
   expect text_of(last.first(:overall)) == "(p[last()])[1]"
 }
+
+test "a union beside an operator is closed off" {
+  (cells, key) = (child("th").union(child("td")), attribute("k"))
+  expect cells.exists().and(key.exists()).build().expression == "boolean(th | td) and @k"
+  expect key.exists().or(cells.exists()).build().expression == "@k or boolean(th | td)"
+  expect cells.equals(key).build().expression == "(th | td)/. = @k"
+  expect key.differs_from(cells).build().expression == "@k != (th | td)/."
+}
+
+test "a union anywhere else stays short" {
+  cells = child("th").union(child("td"))
+  expect text_of(child("tr").filter(cells.exists())) == "tr[th | td]"
+  expect cells.exists().not().build().expression == "not(th | td)"
+  expect cells.count().equals(2).build().expression == "count(th | td) = 2"
+  expect cells.attribute("k").equals("x").build().expression == "(th | td)/@k = 'x'"
+}

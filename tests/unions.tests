@@ -12,7 +12,7 @@ test "what follows a union applies to all of it" {
   expect either.first(:overall).build().expression == "(a | b)[1]"
   expect either.count().build().expression == "count(a | b)"
   expect child("a").union(root()).exists().and(either.equals("x")).build().expression
-    == "(a | /) and (a | b) = 'x'"
+    == "boolean(a | /) and (a | b)/. = 'x'"
 }
 
 test "the steps before a union are distributed over it" {
