@@ -1,6 +1,6 @@
 // Queries on small documents, with answers that were worked out by hand. Each engine runs them all.
 
-import xpath { attribute, child, root }
+import xpath { attribute, child, here, root }
 import ./comparison { Comparison }
 
 pub fn add_examples(edit comparison: Comparison) {
@@ -15,6 +15,10 @@ pub fn add_examples(edit comparison: Comparison) {
     `<t><tr k="z"><td>x</td></tr><tr k="y"><td>y</td></tr><tr><th>It's "done"</th></tr></t>`
   comparison.add_example(with_keys, rows.filter(cells.equals(attribute("k"))), [6])
   comparison.add_example(with_keys, rows.filter(cells.equals(`It's "done"`)), [10])
+
+  if_it_has_c = here().filter(child("c").exists()).descendant("b")
+  comparison.add_example("<r><a><b/></a></r>", if_it_has_c, [])
+  comparison.add_example("<r><a><b/></a><c/></r>", if_it_has_c, [3])
 
   list = "<ul><li/><li/><li/><li/></ul>"
   comparison.add_example(list, root().descendant("li").last(:overall), [5])
