@@ -3,11 +3,11 @@
 // wrong.
 
 import random { Rng }
-import xpath { Axis }
+import xpath { Axis, Scope }
 import ./document { names, pick, values }
 import ./recipe { Amount, Check, Operand, Recipe, Selector, Wanted }
 
-type Form = first_of_union | union_operand
+type Form = first_of_union | union_operand | filtered_here
 
 pub fn fragile_recipe(edit rng: Rng) -> Recipe {
   var path = random_form(edit rng, 1)
@@ -28,7 +28,34 @@ fn random_form(edit rng: Rng, depth: Int) -> Selector {
       :pick(dotted(edit rng, union_with(edit rng, step, depth)), :overall, :first)
     }
     :union_operand => :filter(part(edit rng, depth), union_check(edit rng, depth, 2))
+    :filtered_here => {
+      start: Selector = if rng.chance(0.6) {
+        :here
+      } else {
+        :step(:here, pick(edit rng, [:self, :descendant_or_self]), :any_node)
+      }
+
+      var path: Selector = :here
+      for _ in 0..rng.between(1, 2) { path = :filter(path, condition(edit rng, depth)) }
+      :then(start, descendants(edit rng, path))
+    }
   }
+}
+
+// Each way to go on to the nodes inside a path's.
+fn descendants(edit rng: Rng, take path: Selector) -> Selector {
+  wanted = if rng.chance(0.2) { :any_node } else { simple_test(edit rng) }
+  found: Selector = match rng.below(4) {
+    0 => :step(path, :descendant_or_self, wanted)
+    1 => :step(:step(path, :descendant_or_self, :any_node), :child, wanted)
+    else => :step(path, :descendant, wanted)
+  }
+
+  if rng.chance(0.1) { :pick(found, pick(edit rng, Scope.all), :first) } else { found }
+}
+
+fn condition(edit rng: Rng, depth: Int) -> Check {
+  if rng.chance(0.3) { :exists(part(edit rng, depth)) } else { simple_check(edit rng) }
 }
 
 // A union on either side of a comparison, or among some levels of `and` and `or`.

@@ -3,7 +3,7 @@
 
 import ./reader { Term }
 
-pub type Misreading = branch_cut_short | operand_as_branch
+pub type Misreading = branch_cut_short | operand_as_branch | condition_ignored
 
 // allow(may-not-terminate): each call is on a part of the term.
 pub fn misreadings(term: Term) -> List<Misreading> {
@@ -19,6 +19,11 @@ pub fn misreadings(term: Term) -> List<Misreading> {
       and operator != "|"
       and (left is :binary("|", _, _) or right is :binary("|", _, _)) {
     found.push(:operand_as_branch)
+  }
+
+  if term is :step(first, :descendant | :descendant_or_self, _, _)
+      and first is :step(:context, :self | :descendant_or_self, :kind("node"), [_, ..]) {
+    found.push(:condition_ignored)
   }
 
   found
