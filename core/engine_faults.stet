@@ -35,3 +35,19 @@ fn uses_last(expr: Expr) -> Bool {
     :nodes(_) | :string(_) | :number(_) => false
   }
 }
+
+// Java reads `self::node()[c]//b` as one descendant step, with only the last step's conditions. It
+// doesn't once there's a `./` in front. `then` can also put such a condition on the step
+// `descendant-or-self::node()`, which is misread alike.
+fn loses_first_condition(start: Route, steps: [Step]) -> Bool {
+  match (start, steps) {
+    (:group(:context, _), [next, ..]) => finds_descendants(next)
+    (:context, [first, next, ..]) => first.axis is :self | :descendant_or_self
+      and first.node_test is :any_node
+      and not first.conditions.is_empty()
+      and finds_descendants(next)
+    else => false
+  }
+}
+
+fn finds_descendants(step: Step) -> Bool { step.axis is :descendant | :descendant_or_self }

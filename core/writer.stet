@@ -144,6 +144,7 @@ fn Writer.write_walk(edit self, start: Route, steps: [Step]) {
   proved require @out.is_between_names()
   claim @out.said == old @out.said + start.mentions() + steps.flat_map(step => step.mentions())
 
+  if loses_first_condition(start, steps) { @out.add("./") }
   match start {
     :root | :context => {}
     :union(_) => @write_in_parentheses(start)

@@ -43,3 +43,21 @@ test "a union anywhere else stays short" {
   expect cells.count().equals(2).build().expression == "count(th | td) = 2"
   expect cells.attribute("k").equals("x").build().expression == "(th | td)/@k = 'x'"
 }
+
+test "a condition on here() has a dot in front if descendants follow" {
+  has_c = child("c").exists()
+  start = each(here(), here().step(:self, any_node())).filter(has_c)
+  expect text_of(start.descendant("b")) == "./self::node()[c]//b"
+  expect text_of(start.step(:descendant_or_self, "b")) == "./self::node()[c]/descendant-or-self::b"
+
+  anywhere = here().step(:descendant_or_self, any_node())
+  expect text_of(anywhere.then(here().filter(has_c).descendant("b")))
+    == "./descendant-or-self::node()[c]//b"
+}
+
+test "other conditions before a step stay short" {
+  has_c = child("c").exists()
+  expect text_of(here().filter(has_c).child("a").descendant("b")) == "self::node()[c]/a//b"
+  expect text_of(here().step(:self, "a").filter(has_c).descendant("b")) == "self::a[c]//b"
+  expect text_of(child("a").then(here().filter(has_c).descendant("b"))) == "a[c]//b"
+}
