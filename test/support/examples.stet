@@ -1,6 +1,6 @@
 // Queries on small documents, with answers that were worked out by hand. Each engine runs them all.
 
-import xpath { attribute, child, here, root }
+import xpath { attribute, child, here, position, root }
 import ./comparison { Comparison }
 
 pub fn add_examples(edit comparison: Comparison) {
@@ -20,6 +20,11 @@ pub fn add_examples(edit comparison: Comparison) {
   comparison.add_example("<r><a><b/></a></r>", if_it_has_c, [])
   comparison.add_example("<r><a><b/></a><c/></r>", if_it_has_c, [3])
 
-  list = "<ul><li/><li/><li/><li/></ul>"
-  comparison.add_example(list, root().descendant("li").last(:overall), [5])
+  (list, items) = ("<ul><li/><li/><li/><li/></ul>", root().descendant("li"))
+  first_three = items.filter_within(:overall, position().at_most(3))
+  comparison.add_example(list, items.last(:overall), [5])
+  comparison.add_example(list, first_three.last(:overall), [4])
+
+  marked = child("a").union(child("b")).filter(attribute("x").exists())
+  comparison.add_example(`<r><a x=""/><b x=""/><a/></r>`, marked.last(:overall), [4])
 }
