@@ -7,7 +7,7 @@ import xpath { Axis, Scope }
 import ./document { names, pick, values }
 import ./recipe { Amount, Check, Operand, Recipe, Selector, Wanted }
 
-type Form = first_of_union | union_operand | filtered_here
+type Form = first_of_union | union_operand | filtered_here | last_after_condition
 
 pub fn fragile_recipe(edit rng: Rng) -> Recipe {
   var path = random_form(edit rng, 1)
@@ -38,6 +38,21 @@ fn random_form(edit rng: Rng, depth: Int) -> Selector {
       var path: Selector = :here
       for _ in 0..rng.between(1, 2) { path = :filter(path, condition(edit rng, depth)) }
       :then(start, descendants(edit rng, path))
+    }
+    :last_after_condition => {
+      var path = part(edit rng, depth)
+      if rng.chance(0.5) { path = union_with(edit rng, path, depth) }
+      for _ in 0..rng.between(1, 2) {
+        earlier: Check = match rng.below(3) {
+          0 => condition(edit rng, depth)
+          1 => :compare(:at_most, :position, :constant(3))
+          else => from_last(edit rng)
+        }
+
+        path = :within(path, :overall, earlier)
+      }
+
+      :within(path, :overall, from_last(edit rng))
     }
   }
 }
@@ -92,7 +107,7 @@ fn surround(edit rng: Rng, take path: Selector) -> Selector {
   match rng.below(9) {
     0 => :then(path, simple_path(edit rng))
     1 => :filter(path, simple_check(edit rng))
-    2 => :pick(path, :overall, pick(edit rng, [:first, :nth(2)]))
+    2 => :pick(path, :overall, pick(edit rng, [:first, :nth(2), :last]))
     3 => union_with(edit rng, path, 0)
     4 => :then(:pick(elements, :overall, :nth(2)), path)
     5 => :then(simple_path(edit rng), path)

@@ -3,7 +3,7 @@
 
 import ./reader { Term }
 
-pub type Misreading = branch_cut_short | operand_as_branch | condition_ignored
+pub type Misreading = branch_cut_short | operand_as_branch | condition_ignored | last_of_all
 
 // allow(may-not-terminate): each call is on a part of the term.
 pub fn misreadings(term: Term) -> List<Misreading> {
@@ -24,6 +24,10 @@ pub fn misreadings(term: Term) -> List<Misreading> {
   if term is :step(first, :descendant | :descendant_or_self, _, _)
       and first is :step(:context, :self | :descendant_or_self, :kind("node"), [_, ..]) {
     found.push(:condition_ignored)
+  }
+
+  if term is :filter(_, conditions) and conditions[1..].any(condition => calls_last(condition)) {
+    found.push(:last_of_all)
   }
 
   found
