@@ -24,6 +24,12 @@ fn has_branch_from_last(route: Route, is_branch: Bool) -> Bool {
   }
 }
 
+// In `(a)[b][last()]`, Java counts all that's in the parentheses, whether or not it passed `[b]`.
+// So the earlier conditions have to go inside them. `index` says how many of those there are.
+fn miscounts_last(condition: Condition, index: Int) -> Bool {
+  index > 0 and uses_last(condition.check)
+}
+
 // A path's own conditions don't count, since they're about that path's nodes.
 // allow(deep-input): it goes only as deep as the caller nested its own calls.
 fn uses_last(expr: Expr) -> Bool {

@@ -132,10 +132,15 @@ fn Writer.write_group(edit self, inner: Route, conditions: [Condition]) {
     return @write_conditions(conditions)
   }
 
+  for index, condition in conditions {
+    if miscounts_last(condition, index) { @out.add("(") }
+  }
+
   @write_in_parentheses(inner)
   for index, condition in conditions {
     invariant @out.said == old @out.said + inner.mentions() + mentions_in(conditions[..index])
 
+    if miscounts_last(condition, index) { @out.add(")") }
     @write_condition(condition, in_full: index == 0 and is_cut_short(inner, condition))
   }
 }

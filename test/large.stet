@@ -14,6 +14,7 @@ fn main() -> u8 {
     check("steps", steps, "a/a/", 2 * count - 1),
     check("conditions", conditions, "a[b][1][b]", 6 * count + 1),
     check("descendant positions", descendant_positions, ".//a[b][1][b]", 6 * count + 4),
+    check("last positions", last_positions, "((((", 10 * count + 1),
     check("branches", branches, "a | a | ", 4 * count - 3),
     check("alternatives", alternatives, "@n = 1 or ", 10 * count - 4),
     check("merged branches", merged_branches, "*[self::a or ", 11 * count + 2),
@@ -51,6 +52,12 @@ fn conditions() -> xpath.Query {
 fn descendant_positions() -> xpath.Query {
   var path = xpath.descendant("a")
   for _ in 0..count { path = path.filter(child("b").exists()).first(:per_parent) }
+  path.build()
+}
+
+fn last_positions() -> xpath.Query {
+  var path = child("a")
+  for _ in 0..count { path = path.last(:overall) }
   path.build()
 }
 

@@ -1,6 +1,6 @@
 // The forms that are written longer for libxml2 and Java, and those like them that stay short.
 
-import xpath { Nodes, any_node, attribute, child, here, last_position, position }
+import xpath { Nodes, any_node, attribute, child, here, last_position, position, root }
 
 fn text_of(path: Nodes) -> Text { path.build().expression }
 
@@ -60,4 +60,22 @@ test "other conditions before a step stay short" {
   expect text_of(here().filter(has_c).child("a").descendant("b")) == "self::node()[c]/a//b"
   expect text_of(here().step(:self, "a").filter(has_c).descendant("b")) == "self::a[c]//b"
   expect text_of(child("a").then(here().filter(has_c).descendant("b"))) == "a[c]//b"
+}
+
+test "the conditions before an overall last() go in parentheses" {
+  marked = child("a").union(child("b")).filter(attribute("x").exists())
+  but_last = marked.filter_within(:overall, position().less_than(last_position()))
+  expect text_of(marked.last(:overall)) == "((a | b)[@x])[last()]"
+  expect text_of(but_last.last(:overall).filter(child("c").exists()))
+    == "(((a | b)[@x])[position() < last()])[last()][c]"
+}
+
+test "any other last() stays short" {
+  (items, is_marked) = (root().descendant("li"), attribute("x").exists())
+  expect text_of(items.last(:overall)) == "(//li)[last()]"
+  expect text_of(items.last(:overall).filter(is_marked)) == "(//li)[last()][@x]"
+  expect text_of(items.filter(is_marked).last(:overall)) == "(//li[@x])[last()]"
+  expect text_of(items.filter(is_marked).last(:per_parent)) == "//li[@x][last()]"
+  expect text_of(items.first(:overall).filter(child("a").last(:per_parent).exists()))
+    == "(//li)[1][a[last()]]"
 }

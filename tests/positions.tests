@@ -29,7 +29,7 @@ test "positions and steps follow one another" {
     == "((//li[last()])[1]/a)[1]"
 
   expect items.filter_within(:overall, position().at_most(3)).last(:overall).build().expression
-    == "(//li)[position() <= 3][last()]"
+    == "((//li)[position() <= 3])[last()]"
 }
 
 test "a condition can calculate with positions" {
