@@ -17,7 +17,7 @@ None.
 - A position whose scope can't be kept is refused, and never counted in another.
 - The refusal of an attribute's children goes by the axes, and not by what a condition lets through.
 - For text, comments, processing instructions and namespace nodes, a step or a condition on a union is refused only if it would be refused on every branch by itself.
-- `http://www.w3.org/2000/xmlns/` is refused as a namespace, with any prefix.
+- `http://www.w3.org/2000/xmlns/` is refused as a namespace, before its prefix is looked at.
 - A search string may hold characters that XML forbids, such as NUL. They're written as they are, and an engine may reject them.
 - Strings aren't trimmed, normalized or escaped for XML. A caller who puts an expression in an XML attribute has to escape it.
 - An Int is written with all its digits, but an engine rounds one above 2^53, since XPath's numbers are floats.

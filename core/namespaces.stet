@@ -7,9 +7,14 @@ import ./reading { is_word }
 // XML reserves the prefix "xml" for this namespace, and allows it no other.
 const xml_uri = "http://www.w3.org/XML/1998/namespace"
 
+// This one is only for declaring prefixes. No node in XPath has it, so its names would never match.
+const xmlns_uri = "http://www.w3.org/2000/xmlns/"
+
 pub type Namespace { pub readonly uri: Text, pub readonly preferred_prefix: Name }
+  claim @uri != "http://www.w3.org/2000/xmlns/"
 
 pub fn Namespace.new(uri: Str, preferred_prefix: Str) -> Namespace fails Problem {
+  if uri == xmlns_uri { fail :reserved_namespace(uri) }
   prefix = checked_name(preferred_prefix)
   if uri.is_empty() { fail :empty_namespace }
   if uri == xml_uri { return Namespace { uri, preferred_prefix: "xml" } }

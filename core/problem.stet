@@ -5,6 +5,7 @@ import ./tree { Leaf, Scope }
 pub type Problem =
   | invalid_name(Text)
   | reserved_prefix(Text)
+  | reserved_namespace(Text)
   | empty_namespace
   | position_below_one(Int)
   | position_without_scope
@@ -17,6 +18,7 @@ Problem is Shown {
     match self {
       :invalid_name(name) => "{name} isn't an XML name without a colon"
       :reserved_prefix(prefix) => "XML reserves the prefix {prefix}"
+      :reserved_namespace(uri) => "XML reserves the namespace {uri}"
       :empty_namespace => "a namespace's URI can't be empty; a plain name is in no namespace"
       :position_below_one(index) => "there's no position {index}, since the first is 1"
       :position_without_scope => "a condition that uses a position needs a scope; use filter_within"

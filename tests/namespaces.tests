@@ -43,6 +43,17 @@ test "a binding that XML forbids is refused" {
   expect Namespace("urn:a").name("a/b") fails :invalid_name(_)
 }
 
+test "the namespace of xmlns is refused with any prefix, and the refusal says why" {
+  uri = "http://www.w3.org/2000/xmlns/"
+  expect Namespace(uri, each("p", "xml", "xmlns", "")) fails :reserved_namespace(_)
+  _ = Namespace(uri) catch problem {
+    expect "{problem}" == "XML reserves the namespace {uri}"
+    return
+  }
+
+  expect false
+}
+
 test "a name can be matched whatever its namespace" {
   query = root().descendant(xpath.in_any_namespace("svg")).build()
   expect query.expression == "//*[local-name() = 'svg']"

@@ -18,7 +18,7 @@ pub fn reason_for(problem: Problem) -> Reason? {
     :position_without_scope => :position_without_scope
     :position_below_one(_) => :position_below_one
     :not_relative => :not_relative
-    :invalid_name(_) | :reserved_prefix(_) | :empty_namespace => none
+    :invalid_name(_) | :reserved_prefix(_) | :reserved_namespace(_) | :empty_namespace => none
   }
 }
 
