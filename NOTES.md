@@ -17,6 +17,9 @@ None.
 - A position whose scope can't be kept is refused, and never counted in another.
 - The refusal of an attribute's children goes by the axes, and not by what a condition lets through.
 - For text, comments, processing instructions and namespace nodes, a step or a condition on a union is refused only if it would be refused on every branch by itself.
+- That's about the union that a call is made on. A branch that itself looks inside a leaf is still refused, so `text()[b | ..]` is, and so is `then` with `b | ..` after `text()`.
+- Where a union only ends on leaves because of where its path is used, it's enough that each later step suits one of them.
+- If a union has a branch on an attribute, a refusal names the attribute, and so does `Nodes.leaf`.
 - `http://www.w3.org/2000/xmlns/` is refused as a namespace, before its prefix is looked at.
 - A search string may hold characters that XML forbids, such as NUL. They're written as they are, and an engine may reject them.
 - Strings aren't trimmed, normalized or escaped for XML. A caller who puts an expression in an XML attribute has to escape it.

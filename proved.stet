@@ -43,7 +43,7 @@ pub fn refuses_attribute_children(
 
   var nodes = start.attribute(attribute)
   for change in changes {
-    invariant nodes.leaf is not none
+    invariant nodes.leaf == :attribute
 
     nodes = changed(nodes, change)
   }

@@ -6,7 +6,8 @@ pub type Nodes {
   route: Route,
   place: Place,
 
-  // The kind of leaf that the path, or one of its branches, is known to end on.
+  // The kind of leaf that the path, or one of its branches, is known to end on. If one of
+  // them is on an attribute, it's that.
   pub readonly leaf: Leaf?,
 }
   claim @route.is_sound()
@@ -85,7 +86,7 @@ pub fn Nodes.filter(take self, take condition: Boolean) -> Nodes fails Problem {
 
   if scopes.uses_position(condition.expr) { fail :position_without_scope }
   added = Condition { check: condition.as_condition() }
-  place = leaves.after_condition(@place, added)
+  place = leaves.after_filter(@place, added)
   nodes_at(@route.with_condition(added), place)
 }
 

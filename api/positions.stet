@@ -58,7 +58,7 @@ pub fn Nodes.filter_within(take self, scope: Scope, take condition: Boolean) -> 
 
   if not scopes.uses_position(condition.expr) { return @filter(condition) }
   counted = Condition { check: condition.as_condition(), scope }
-  place = leaves.after_condition(@place, counted)
+  place = leaves.after_filter(@place, counted)
   nodes_at(scopes.with_position(@route, scope, counted.check), place)
 }
 

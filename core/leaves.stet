@@ -1,17 +1,44 @@
 // Refuses a path that looks inside a leaf, which is a node with no children and no attributes.
+// One branch of a union is enough if it's on an attribute. Otherwise they all have to look inside.
 
+import ./leaf_set { LeafSet }
 import ./problem { Problem }
-import ./tree { Condition, Expr, Leaf, Reach, Route, Step }
+import ./tree { Condition, Expr, Leaf, NodeTest, Reach, Route, Step }
 
-// The first two kinds of leaf that a path's branches end on. A test matches one kind, all of them
-// or none, so a third couldn't change what's refused.
-pub data Leaves { first: Leaf, second: Leaf? = none } where second != first
+// Where a path's branches end, if at least one is on a leaf.
+pub data Leaves {
+  kind: Leaf,                // The one that a refusal names. It's :attribute if any of them is.
+  possible: LeafSet,         // The kinds that it may find. `text()/self::comment()` has none.
+  has_others: Bool = false,  // Whether a branch may be on an element or the root.
+}
 
-spec fn Leaves.may_have_attribute(self) -> Bool { @first is :attribute or @second is not none }
+fn Leaves.only(kind: Leaf) -> Leaves { Leaves { kind, possible: LeafSet.of([kind]) } }
 
 fn Leaves.along_with(self, more: Leaves) -> Leaves {
-  added = if more.first == @first { more.second } else { some(more.first) }
-  Leaves { first: @first, second: @second else added }
+  Leaves {
+    kind: if more.kind is :attribute { :attribute } else { @kind },
+    possible: @possible.union(more.possible),
+    has_others: @has_others or more.has_others,
+  }
+}
+
+fn Leaves.allow_going_down(self) -> Bool { @has_others and @kind is not :attribute }
+
+// On the descendant-or-self axis, a test that a leaf itself can't pass is meant for its
+// descendants.
+fn Leaves.allow_test(self, test: NodeTest) -> Bool {
+  test is :any_node
+    or @allow_going_down()
+    or (@kind is not :attribute and test.leaf() is some(leaf) and @possible.has(leaf))
+}
+
+// What's left after a step that stays on a leaf. `found` is where it would end from an element.
+fn Leaves.narrowed_to(self, found: Place) -> Leaves {
+  :on(wanted) = found else return self
+  if @kind is :attribute { return self }
+  if @has_others { return wanted }
+  possible = @possible.intersection(wanted.possible)
+  Leaves { kind: if possible.has(wanted.kind) { wanted.kind } else { @kind }, possible }
 }
 
 // What's known about where a path ends.
@@ -21,14 +48,14 @@ pub type Place =
   | elsewhere
 
 pub fn Place.leaf(self) -> Leaf? {
-  if self is :on(leaves) { leaves.first } else { none }
+  if self is :on(leaves) { leaves.kind } else { none }
 }
 
 // The claims are about attributes. To them, other leaves are just refused more than they need be.
 pub spec fn Place.reach(self) -> Reach {
   match self {
-    :on(leaves) if leaves.may_have_attribute() => :attribute
-    :rising_from(leaves) if leaves.may_have_attribute() => :rising
+    :on(leaves) if leaves.kind is :attribute => :attribute
+    :rising_from(leaves) if leaves.kind is :attribute => :rising
     else => :other
   }
 }
@@ -37,31 +64,67 @@ pub spec fn Place.reach(self) -> Reach {
 pub fn after_step(from: Place, step: Step) -> Place fails Problem {
   claim if succeeds { from.reach().after_move(step).at_most(result.reach()) }
 
-  found = match step.axis {
-    :attribute => some(Leaf.attribute)
-    :namespace => some(Leaf.namespace)
-    else => step.node_test.leaf()
-  }
-
-  place: Place = if found is some(leaf) { :on(Leaves { first: leaf }) } else { :elsewhere }
+  place = from_element(step)
   :on(leaves) = from else return place
   match step.axis {
-    :child | :descendant | :attribute | :namespace => fail :impossible(leaves.first)
-
-    // A test that the leaf itself can't pass is meant for its descendants.
-    :descendant_or_self => {
-      if step.misses(leaves.first) { fail :impossible(leaves.first) }
-      if leaves.second is some(leaf) and step.misses(leaf) { fail :impossible(leaf) }
-      from
+    :child | :descendant | :attribute | :namespace => {
+      if not leaves.allow_going_down() { fail :impossible(leaves.kind) }
+      place
     }
-    :self => after_union(from, place)
+    :descendant_or_self => {
+      if not leaves.allow_test(step.node_test)
+          or not step.branch_tests.all(test => leaves.allow_test(test)) {
+        fail :impossible(leaves.kind)
+      }
+
+      if step.node_test.is_by_name() { place } else { :on(leaves.narrowed_to(place)) }
+    }
+    :self => :on(leaves.narrowed_to(place))
     :ancestor_or_self if step.node_test is :any_node => :rising_from(leaves)
     :parent | :ancestor | :ancestor_or_self => place
     :following_sibling | :preceding_sibling | :following | :preceding => place
   }
 }
 
-pub fn after_condition(from: Place, condition: Condition) -> Place fails Problem {
+// Where a step ends, if it doesn't start on a leaf.
+fn from_element(step: Step) -> Place {
+  if step.axis is :attribute { return :on(Leaves.only(:attribute)) }
+  if step.axis is :namespace { return :on(Leaves.only(:namespace)) }
+  if step.node_test.leaf() is some(kind) { return :on(Leaves.only(kind)) }
+
+  // A merged union is on leaves if all of its branches were.
+  kinds = step.branch_tests.filter_map(test => test.leaf())
+  if kinds is [kind, ..] and kinds.size == step.branch_tests.size {
+    return :on(Leaves { kind, possible: LeafSet.of(kinds) })
+  }
+
+  :elsewhere
+}
+
+// Checks a condition that a caller adds.
+pub fn after_filter(from: Place, condition: Condition) -> Place fails Problem {
+  claim if succeeds and not condition.check.looks_inside(:other) {
+    from.reach().after_condition(condition).at_most(result.reach())
+  }
+
+  check_one_branch_allows(from, branch => check_on(branch, condition.check))
+  after_condition(from, condition)
+}
+
+// Each step in a condition or a path may suit some branch, while no branch suits them all. This is
+// only asked of a whole call, since asking at each level inside it would take exponential time.
+fn check_one_branch_allows(from: Place, check: fn(Leaves) fails Problem) fails Problem {
+  :on(leaves) = from else return
+  if leaves.has_others or not leaves.possible.has_several() { return }
+  for kind in Leaf.all.filter(kind => leaves.possible.has(kind)) {
+    check(Leaves.only(kind)) catch _ { continue }
+    return
+  }
+
+  fail :impossible(leaves.kind)
+}
+
+fn after_condition(from: Place, condition: Condition) -> Place fails Problem {
   claim if succeeds and not condition.check.looks_inside(:other) {
     from.reach().after_condition(condition).at_most(result.reach())
   }
@@ -88,24 +151,22 @@ fn drops_ancestors(condition: Condition) -> Bool {
 pub fn after_union(left: Place, right: Place) -> Place {
   match (left, right) {
     (:on(first), :on(second)) => :on(first.along_with(second))
-    (:on(leaves), _) | (_, :on(leaves)) => :on(leaves)
+    (:on(leaves), _) | (_, :on(leaves)) => :on(Leaves { ..leaves, has_others: true })
     else => :elsewhere
   }
 }
 
-// Checks a route that continues from a place. `alone` is where it ends by itself, which may be more
-// than the route shows, if a union in it was merged into one step.
+// Checks a route that continues from a place. `alone` is where it ends by itself. That knows of a
+// leaf that was merged into one step with other nodes, and lets proved.stet follow an attribute.
 pub fn after_then(from: Place, route: Route, alone: Place) -> Place fails Problem {
-  claim if succeeds and alone is :on(_) { result is :on(_) }
+  claim if succeeds and alone.leaf() == :attribute { result.leaf() == :attribute }
   claim if succeeds and route.reach() is not :inside {
     from.reach().after(route).at_most(result.reach())
   }
 
-  match (after_route(from, route), alone) {
-    (:rising_from(first), :rising_from(second)) => :rising_from(first.along_with(second))
-    (:on(first) | :rising_from(first), :on(second)) => :on(first.along_with(second))
-    (:elsewhere, known) | (known, _) => known
-  }
+  check_one_branch_allows(from, branch => { _ = after_route(:on(branch), route) })
+  reached = after_route(from, route)
+  if reached is :elsewhere or alone.leaf() == :attribute { alone } else { reached }
 }
 
 // Checks a route that was built without knowing where it would start.
@@ -120,10 +181,12 @@ fn after_route(from: Place, route: Route) -> Place fails Problem {
     :root => :elsewhere
     :context => from
     :union(branches) => {
-      var place: Place = :elsewhere
-      for at, branch in branches {
+      var place = after_route(from, branches[0])
+      for at, branch in branches[1..] {
         invariant if route.reach() is not :inside {
-          every done in branches[..at] { from.reach().after(done).tested().at_most(place.reach()) }
+          every done in branches[..at + 1] {
+            from.reach().after(done).tested().at_most(place.reach())
+          }
         }
 
         place = after_union(place, after_route(from, branch))
@@ -169,7 +232,7 @@ fn after_conditions(from: Place, conditions: [Condition]) -> Place fails Problem
 
 // Checks an expression that will be run on some leaves.
 fn check_on(leaves: Leaves, expr: Expr) fails Problem {
-  claim if succeeds and leaves.may_have_attribute() and not expr.looks_inside(:other) {
+  claim if succeeds and leaves.kind is :attribute and not expr.looks_inside(:other) {
     not expr.looks_inside(:attribute)
   }
 

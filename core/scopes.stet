@@ -4,7 +4,7 @@
 
 import ./problem { Problem }
 import ./tree {
-  Condition, Expr, Leaf, NodeTest, Reach, Route, Scope, Step, ends_with, operation, same_mentions,
+  Condition, Expr, NodeTest, Reach, Route, Scope, Step, ends_with, operation, same_mentions,
 }
 
 // Whether an expression depends on position() or last(). Those in a path's own conditions don't
@@ -188,10 +188,21 @@ fn merge(branches: [Route]) -> Ending? {
     axis: first.step.axis,
     node_test,
     conditions: [Condition { check: is_wanted }],
-    missed_by_branch: Leaf.all.filter(leaf => endings.any(ending => ending.step.misses(leaf))),
+    branch_tests: tests_of(endings),
   }
 
   Ending { before: first.before, step }
+}
+
+// It's empty if they're all `node()`, since the merged step's own test says as much.
+fn tests_of(endings: [Ending]) -> List<NodeTest> {
+  var tests = List<NodeTest>()
+  for Ending { step, .. } in endings {
+    if step.branch_tests.is_empty() { tests.push_unique(step.node_test.without_name()) }
+    for test in step.branch_tests { tests.push_unique(test) }
+  }
+
+  if tests is [:any_node] { [] } else { tests }
 }
 
 fn can_merge(ending: Ending, first: Ending) -> Bool {

@@ -53,6 +53,12 @@ pub fn NodeTest.leaf(self) -> Leaf? {
   }
 }
 
+// The test that matches the same kind of node, whatever its name.
+pub fn NodeTest.without_name(self) -> NodeTest {
+  if @is_by_name() { return :any_name }
+  if self is :processing_instruction(_) { :processing_instruction(none) } else { self }
+}
+
 // A higher precedence binds more tightly.
 pub table Operator | spelling: Str | precedence: Int {
   either           | "or"          | 1
@@ -139,12 +145,9 @@ pub data Step {
   axis: Axis,
   node_test: NodeTest,
   conditions: List<Condition> = [],
-  missed_by_branch: List<Leaf> = [],  // If a union was merged into it, what a branch misses.
-}
 
-// Whether the step's test, or that of a branch in it, turns a leaf down on the self axis.
-pub fn Step.misses(self, leaf: Leaf) -> Bool {
-  (@node_test is not :any_node and @node_test.leaf() != leaf) or @missed_by_branch.has(leaf)
+  // If a union was merged into it, the tests that its branches had, without their names.
+  branch_tests: List<NodeTest> = [],
 }
 
 pub type Route =

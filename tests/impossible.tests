@@ -1,20 +1,20 @@
-import xpath { Axis, any_node, attribute, child, here, position }
+import xpath { Axis, Nodes, any_node, attribute, child, comment, here, position, text_node }
 
 test "an attribute has nothing inside it" {
   axis: Axis = each(:child, :descendant, :descendant_or_self, :attribute, :namespace)
   expect child("a").attribute("id").step(axis, "b") fails :impossible(:attribute)
-  expect attribute("id").child(xpath.text_node()) fails :impossible(:attribute)
+  expect attribute("id").child(text_node()) fails :impossible(:attribute)
 }
 
 test "descendant-or-self looks inside an attribute unless it can find the attribute itself" {
-  (id, text) = (attribute("id"), xpath.text_node())
+  (id, text) = (attribute("id"), text_node())
   start = each(id, id.union(child(text)), child(text).union(id))
   expect start.step(:descendant_or_self, text) fails :impossible(:attribute)
 }
 
 test "nor has any other leaf" {
-  expect child(xpath.text_node()).child("b") fails :impossible(:text)
-  expect child(xpath.comment()).attribute("b") fails :impossible(:comment)
+  expect child(text_node()).child("b") fails :impossible(:text)
+  expect child(comment()).attribute("b") fails :impossible(:comment)
   expect child(xpath.processing_instruction()).child("b") fails :impossible(:processing_instruction)
   expect here().step(:namespace, "p").child("b") fails :impossible(:namespace)
 }
@@ -71,7 +71,7 @@ test "picking an attribute back out of its ancestors doesn't hide it" {
   expect id.first(:overall).then(same).child("b") fails :impossible(:attribute)
   expect id.then(same.child("b")) fails :impossible(:attribute)
   expect id.filter(same.child("b").exists()) fails :impossible(:attribute)
-  expect child(xpath.text_node()).filter(same.child("b").exists()) fails :impossible(:text)
+  expect child(text_node()).filter(same.child("b").exists()) fails :impossible(:text)
 }
 
 test "a position that may pick an ancestor can be followed down" {
@@ -100,6 +100,101 @@ test "a path can leave an attribute, and then go down" {
 test "nodes that may be elements can have children" {
   expect child(any_node()).child("b").build().expression == "node()/b"
   expect child("a").filter(attribute("id").exists()).child("b").build().expression == "a[@id]/b"
+}
+
+test "a union is built if one of its branches can take the step or the condition" {
+  (text, not_hidden) = (child(text_node()), attribute("hidden").exists().not())
+  expect text.union(child("span")).filter(not_hidden).build().expression
+    == "(text() | span)[not(@hidden)]"
+
+  expect text.union(child("p")).child("b").build().expression == "(text() | p)/b"
+  expect text.filter(here().union(here().parent()).child("b").exists()).build().expression
+    == "text()[(. | ..)/b]"
+}
+
+test "it's refused if none can, or if one is on an attribute" {
+  (text, paragraph, id) = (child(text_node()), child("p"), attribute("id"))
+  expect text.filter(attribute("hidden").exists().not()) fails :impossible(:text)
+  expect text.union(child(comment())).child("b") fails :impossible(:text)
+  expect text.union(paragraph).step(:self, text_node()).child("b") fails :impossible(:text)
+  expect id.union(paragraph).child("b") fails :impossible(:attribute)
+  expect text.union(paragraph).union(id).child("b") fails :impossible(:attribute)
+}
+
+test "a branch that looks inside a leaf isn't excused by those beside it" {
+  either = child("b").union(here().parent())
+  expect child(text_node()).then(either) fails :impossible(:text)
+  expect child(text_node()).filter(either.exists()) fails :impossible(:text)
+}
+
+test "a union that was counted as one step keeps its branches" {
+  (text, comments) = (child(text_node()), child(comment()))
+  mixed = text.union(child("p")).first(:per_parent)
+  expect each(mixed, child("a").then(mixed)).child("b") succeeds
+
+  leaves = text.union(comments).first(:per_parent)
+  beside = here().union(here().parent().then(leaves))
+  expect each(leaves, child("a").then(leaves), text.then(beside)).child("b") fails :impossible(_)
+
+  either = text.union(comments)
+  themselves =
+    either.step(:descendant_or_self, text_node()).union(either.step(:descendant_or_self, comment()))
+  expect child("a").then(themselves.first(:along_axis)) succeeds
+}
+
+// One step that stays on a leaf, leaves it or looks inside it.
+fn short_paths() -> List<Nodes> {
+  var paths: List<Nodes> = [here(), here().parent(), child("b"), attribute("b")]
+  for axis in [Axis.self, :descendant_or_self] {
+    for test in [any_node(), xpath.any_name(), text_node(), comment()] {
+      paths.push(here().step(axis, test))
+    }
+  }
+
+  paths
+}
+
+fn is_refused(start: Nodes, path: Nodes, as_condition: Bool) -> Bool {
+  _ = (if as_condition {
+    start.filter(path.exists())
+  } else {
+    start.then(path)
+  }) catch :impossible(_) {
+    return true
+  }
+
+  false
+}
+
+test "a call on a union is refused just if it is on every branch, or on an attribute" {
+  set_time_limit(120s)
+  branches = [
+    attribute("id"),
+    child("p"),
+    child(text_node()),
+    child(comment()),
+    child(xpath.processing_instruction()),
+    here().step(:namespace, "n"),
+  ]
+
+  (first, as_condition) = (each(short_paths()), each(false, true))
+  var paths = List<Nodes>()
+  for second in short_paths() {
+    paths.push(first.union(second))
+    if is_refused(first, second, as_condition: false) { continue }
+    paths.extend([first.then(second), first.filter(second.exists())])
+  }
+
+  for path in paths {
+    for chosen in 1..1 << branches.size {
+      indexes =
+        List.filled_by(branches.size, index => index).filter(index => ((chosen >> index) & 1) == 1)
+      var union = copy branches[indexes[0]]
+      for index in indexes[1..] { union = branches[index].union(union) }
+      alone = indexes.filter(index => is_refused(branches[index], path, as_condition))
+      expect is_refused(union, path, as_condition) == (alone == indexes or alone.has(0))
+    }
+  }
 }
 
 test "the refusal says why" {

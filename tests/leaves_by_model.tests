@@ -54,7 +54,7 @@ test "a step down is refused if it can only start from attributes, and built if 
   expect refused > 50 and built > 200
 }
 
-// Each finds all the leaves of one kind.
+// Each finds all the leaves of one kind. Attributes come first.
 fn leaves() -> List<Selector> {
   elements: Selector = :step(:root, :descendant, :any_name)
   [
@@ -83,7 +83,7 @@ fn ways_to_step(start: Selector, axis: Axis, wanted: Wanted) -> List<Selector> {
   ways
 }
 
-test "a step down from some leaves is refused just if it finds nothing from one kind of them" {
+test "a step down from some leaves is refused just if it finds nothing from any, or from attributes" {
   var rng = random.new(1)
   documents = [random_document(edit rng), random_document(edit rng)]
   axis: Axis = each(:child, :descendant, :descendant_or_self, :attribute, :namespace)
@@ -94,8 +94,14 @@ test "a step down from some leaves is refused just if it finds nothing from one 
 
   for left_index, left in leaves() {
     for right_index, right in leaves() {
+      is_possible = if left_index == 0 or right_index == 0 {
+        finds_some[0]
+      } else {
+        finds_some[left_index] or finds_some[right_index]
+      }
+
       for chain in ways_to_step(:union(left, right), axis, wanted) {
-        if finds_some[left_index] and finds_some[right_index] {
+        if is_possible {
           expect chain.make() succeeds
         } else {
           expect chain.make() fails :impossible(_)

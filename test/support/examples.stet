@@ -1,6 +1,6 @@
 // Queries on small documents, with answers that were worked out by hand. Each engine runs them all.
 
-import xpath { attribute, child, here, position, root }
+import xpath { attribute, child, here, position, root, text_node }
 import ./comparison { Comparison }
 
 pub fn add_examples(edit comparison: Comparison) {
@@ -27,4 +27,7 @@ pub fn add_examples(edit comparison: Comparison) {
 
   marked = child("a").union(child("b")).filter(attribute("x").exists())
   comparison.add_example(`<r><a x=""/><b x=""/><a/></r>`, marked.last(:overall), [4])
+
+  shown = child(text_node()).union(child("span")).filter(attribute("hidden").exists().not())
+  comparison.add_example(`<p>one<span hidden="">two</span><span>three</span></p>`, shown, [2, 6])
 }

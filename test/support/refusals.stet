@@ -33,14 +33,18 @@ pub fn reasons(recipe: Recipe) -> Set<Reason> {
   judge.reasons
 }
 
-type Judge { reasons: Set<Reason> = Set() }
+// `is_inside_call` is true while a finished path is followed from the nodes that it was given to.
+type Judge { reasons: Set<Reason> = Set(), is_inside_call: Bool = false }
 
-// The kinds of leaf that a path's branches end on, perhaps along with all of their ancestors.
-data Spot { leaves: List<Leaf> = [], has_ancestors: Bool = false }
+// The kinds of leaf that one branch of a path has asked for. With none, it may be on an element.
+type Branch = List<Leaf>
+
+// Where a path's branches end, perhaps along with all of their ancestors.
+data Spot { branches: List<Branch> = [[]], has_ancestors: Bool = false }
 
 // A step or a condition starts from each node by itself, and may have been meant for an ancestor.
-fn Spot.sure_leaves(self) -> List<Leaf> {
-  if @has_ancestors { [] } else { @leaves }
+fn Spot.tested(self) -> Spot {
+  if @has_ancestors { Spot {} } else { self }
 }
 
 // Follows a path to see whether it looks inside a leaf, and returns where it ends.
@@ -49,25 +53,56 @@ fn Judge.follow(edit self, selector: Selector, start: Spot) -> Spot {
   match selector {
     :root => Spot {}
     :here => copy start
-    :step(from, axis, wanted) => @take_step(@follow(from, start).sure_leaves(), axis, wanted)
-    :union(left, right) => Spot {
-      leaves: @follow(left, start).sure_leaves() + @follow(right, start).sure_leaves(),
+    :step(from, axis, wanted) => @take_step(@follow(from, start).tested(), axis, wanted)
+    :union(left, right) => {
+      branches = @follow(left, start).tested().branches + @follow(right, start).tested().branches
+      Spot { branches: Set.of(branches).keys() }
     }
-    :then(first, second) => @follow(second, @follow(first, start))
+    :then(first, second) => {
+      spot = @follow(first, start)
+      @judge_call(spot, [second])
+      var inner = Judge { is_inside_call: true }
+      inner.follow(second, spot)
+    }
     :filter(from, check) | :within(from, _, check) => {
       spot = @follow(from, start)
-      tested = Spot { leaves: spot.sure_leaves() }
-      for inner in Recipe.boolean(check).selectors() { _ = @follow(inner, tested) }
+      @judge_call(spot.tested(), Recipe.boolean(check).selectors())
       picks_leaf = (selector is :within(_, :along_axis, _) and check == Pick.first.as_check())
         or (selector is :within(_, :overall, _) and check == Pick.last.as_check())
-      if picks_leaf { Spot { leaves: spot.leaves } } else { tested }
+      if picks_leaf { Spot { branches: spot.branches } } else { spot.tested() }
     }
     :pick(from, scope, pick) => @follow(:within(copy from, scope, pick.as_check()), start)
   }
 }
 
-fn Judge.take_step(edit self, from: List<Leaf>, axis: Axis, wanted: Wanted) -> Spot {
-  found: List<Leaf> = match (axis, wanted) {
+// The paths in a call have to be possible themselves, and from one of the branches that it's made
+// on. Inside another call, it's enough that each step suits some branch.
+fn Judge.judge_call(edit self, spot: Spot, paths: [Selector]) {
+  for path in paths {
+    _ = @follow(path, if @is_inside_call { spot } else { Spot {} })
+  }
+
+  if @is_inside_call { return }
+
+  refused = spot.branches.filter(branch => {
+    start = Spot { ..spot, branches: [copy branch] }
+    var alone = Judge { is_inside_call: true }
+    for path in paths { _ = alone.follow(path, start) }
+    not alone.reasons.is_empty()
+  })
+
+  @judge_union(spot, refused)
+}
+
+// A call is refused if it would be on every branch, or on one that's an attribute.
+fn Judge.judge_union(edit self, spot: Spot, refused: [Branch]) {
+  if refused.size == spot.branches.size or refused.any(branch => branch.has(:attribute)) {
+    @reasons.add(:impossible)
+  }
+}
+
+fn Judge.take_step(edit self, from: Spot, axis: Axis, wanted: Wanted) -> Spot {
+  found: Branch = match (axis, wanted) {
     (:attribute, _) => [:attribute]
     (:namespace, _) => [:namespace]
     (_, :text) => [:text]
@@ -76,19 +111,22 @@ fn Judge.take_step(edit self, from: List<Leaf>, axis: Axis, wanted: Wanted) -> S
     else => []
   }
 
-  looks_inside = match axis {
-    :child | :descendant | :attribute | :namespace => not from.is_empty()
-    :descendant_or_self => wanted is not :any_node and not from.all(leaf => found.has(leaf))
+  refused = from.branches.filter(branch => match axis {
+    :child | :descendant | :attribute | :namespace => not branch.is_empty()
+    :descendant_or_self => wanted is not :any_node and not branch.all(leaf => found.has(leaf))
     else => false
+  })
+
+  @judge_union(from, refused)
+  if axis is :self | :descendant_or_self {
+    return Spot { branches: from.branches.map(branch => branch + found) }
   }
 
-  if looks_inside { @reasons.add(:impossible) }
-  if axis is :self | :descendant_or_self { return Spot { leaves: from + found } }
   if axis is :ancestor_or_self and wanted is :any_node {
-    return Spot { leaves: from, has_ancestors: true }
+    return Spot { branches: from.branches, has_ancestors: true }
   }
 
-  Spot { leaves: found }
+  Spot { branches: [found] }
 }
 
 // Checks a path's positions. It returns the same path without `then` or `pick`, and with `within`
