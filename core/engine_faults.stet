@@ -19,7 +19,9 @@ fn has_branch_from_last(route: Route, is_branch: Bool) -> Bool {
     :walk(start, steps) => {
       last = steps.last_where(step => not is_dot(step))
         else return has_branch_from_last(start, is_branch)
-      is_branch and last.conditions.any(condition => uses_last(condition.check))
+      is_branch
+        and last.axis is not :self  // That finds one node, so it can't be cut short.
+        and last.conditions.any(condition => uses_last(condition.check))
     }
   }
 }

@@ -25,6 +25,8 @@ test "other positions on a union stay short" {
   expect text_of(rule.union(child("a").filter(last.exists())).first(:overall))
     == "(hr | a[p[last()]])[1]"
 
+  itself = each(here().last(:overall), here().step(:self, any_node()).last(:along_axis))
+  expect text_of(rule.union(itself).first(:overall)) == "(hr | self::node()[last()])[1]"
   expect text_of(last.first(:overall)) == "(p[last()])[1]"
 }
 

@@ -54,7 +54,9 @@ fn branches(term: Term) -> List<Term> {
 }
 
 fn ends_counting_from_last(branch: Term) -> Bool {
-  branch is :step(_, _, _, conditions) and conditions.any(condition => calls_last(condition))
+  branch is :step(_, axis, _, conditions)
+    and axis is not :self
+    and conditions.any(condition => calls_last(condition))
 }
 
 // allow(may-not-terminate): each call is on a part of the term.
