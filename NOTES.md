@@ -1,7 +1,8 @@
 # Notes
 
 ## Open questions about the spec
-None.
+- **Should libxml2's fault with the last overall of a union be worked around too?** It may find a node that's in neither branch of `(preceding-sibling::a | preceding-sibling::b[last()])[last()]`, as it did for the first overall. Only four forms were to be written longer, so this one keeps its text, and README.md lists it. The alternative is `[position() = last()]` there.
+- **And Java's with the last overall of `@id/ancestor::*`, inside a condition?** `a[(@id/ancestor::*)[last()]]` finds nothing there, and a self step in place of `@id` does the same. It's another fault than the last overall after a condition, since it needs no condition, and the longer text for that doesn't cure it. README.md lists it. The alternative is `(@id)/ancestor::*`.
 
 ## Rules that must always hold
 1. My search string is matched letter for letter, whatever quotation marks it has, and nothing that I pass as a string or a name can change the rest of the expression.
@@ -11,14 +12,17 @@ None.
 5. Every prefix in the expression comes with a binding to the namespace that I meant, and there are no other bindings.
 6. A path that asks for an attribute's children is refused, whatever it's in a union with.
 7. I can't use text, a number or a truth value where nodes are needed, and a number is never mistaken for a position.
+8. The four forms that README.md says are written longer yield the standard's answer on libxml2 2.9 and Java 17, unless the query also meets a fault that it lists. There's one expression for all engines.
 
 ## Other rules that a user would notice
+- Any overall condition that uses `last()`, such as `last() - 1`, counts as the last overall for the longer text.
+- A union is written longer on either side of an operator, even where Java would have read it rightly, as in `(a | b)/. = 'x'`.
+- `descendant-or-self::node()[c]` gets a `./` in front before descendants, however it was made, since `then` can make it from a condition on `here()`.
 - The spec's "older syntax" is XPath 1.0. It allows `(a | b)/c`, so that is kept as it is.
 - A position whose scope can't be kept is refused, and never counted in another.
 - The refusal of an attribute's children goes by the axes, and not by what a condition lets through.
-- For text, comments, processing instructions and namespace nodes, a step or a condition on a union is refused only if it would be refused on every branch by itself.
-- That's about the union that a call is made on. A branch that itself looks inside a leaf is still refused, so `text()[b | ..]` is, and so is `then` with `b | ..` after `text()`.
-- Where a union only ends on leaves because of where its path is used, it's enough that each later step suits one of them.
+- One branch that can take a step only excuses the others in the union that the step follows. A branch that itself looks inside a leaf is still refused, so `text()[b | ..]` is, and so is `then` with `b | ..` after `text()`.
+- If a union is inside a condition or a path given to `then`, and the place where that's used is what puts all of its branches on leaves, it's enough that each later step suits one of them.
 - If a union has a branch on an attribute, a refusal names the attribute, and so does `Nodes.leaf`.
 - `http://www.w3.org/2000/xmlns/` is refused as a namespace, before its prefix is looked at.
 - A search string may hold characters that XML forbids, such as NUL. They're written as they are, and an engine may reject them.
