@@ -246,11 +246,7 @@ fn Writer.write_node_test(edit self, node_test: NodeTest) {
 fn Writer.write_conditions(edit self, conditions: [Condition]) {
   claim @out.said == old @out.said + mentions_in(conditions)
 
-  for index, condition in conditions {
-    invariant @out.said == old @out.said + mentions_in(conditions[..index])
-
-    @write_condition(condition)
-  }
+  for condition in conditions { @write_condition(condition) }
 }
 
 fn Writer.write_condition(edit self, condition: Condition, in_full: Bool = false) {
