@@ -2,7 +2,7 @@
 
 ## Open questions about the spec
 - **Should libxml2's fault with the last overall of a union be worked around too?** It may find a node that's in neither branch of `(preceding-sibling::a | preceding-sibling::b[last()])[last()]`, as it did for the first overall. Only four forms were to be written longer, so this one keeps its text, and README.md lists it. The alternative is `[position() = last()]` there.
-- **And Java's with the last overall of `@id/ancestor::*`, inside a condition?** `a[(@id/ancestor::*)[last()]]` finds nothing there, and a self step in place of `@id` does the same. It's another fault than the last overall after a condition, since it needs no condition, and the longer text for that doesn't cure it. README.md lists it. The alternative is `(@id)/ancestor::*`.
+- **And Java's with the last overall of `@id/ancestor::*`, inside a condition?** `a[(@id/ancestor::*)[last()]]` finds nothing there, and it can miscount after a self step too. It's another fault than the last overall after a condition, since it needs no condition, and the longer text for that doesn't cure it. README.md lists it. The alternative is `(@id)/ancestor::*`.
 
 ## Rules that must always hold
 1. My search string is matched letter for letter, whatever quotation marks it has, and nothing that I pass as a string or a name can change the rest of the expression.
