@@ -1,11 +1,10 @@
 # Notes
 
 ## Open questions about the spec
-- **Should libxml2's fault with the last overall of a union be worked around too?** It may find a node that's in neither branch of `(preceding-sibling::a | preceding-sibling::b[last()])[last()]`, as it did for the first overall. Only four forms were to be written longer, so this one keeps its text, and README.md lists it. The alternative is `[position() = last()]` there.
-- **And Java's with the last overall of `@id/ancestor::*`, inside a condition?** `a[(@id/ancestor::*)[last()]]` finds nothing there, and it can miscount after a self step too. It's another fault than the last overall after a condition, since it needs no condition, and the longer text for that doesn't cure it. README.md lists it. The alternative is `(@id)/ancestor::*`.
+- **Should a match refuse a search string with a character that XML forbids, such as U+0001?** Every match is to give the same answer on both engines, but libxml2 rejects any expression that holds one, and XPath 1.0 has no other way to write it. For now it's written as it is, as `contains` always has: Java gives the right answer, and libxml2 an error and never a wrong answer. Leaving it out of a list would be wrong for an XML 1.1 document, or one built in memory.
 
 ## Rules that must always hold
-1. My search string is matched letter for letter, whatever quotation marks it has, and nothing that I pass as a string or a name can change the rest of the expression.
+1. Without an option, my search string is matched letter for letter, whatever quotation marks it has. With or without one, nothing that I pass as a string or a name can change the rest of the expression.
 2. The expression is XPath 1.0, and selects just what my chain of calls describes, however it was abbreviated or distributed.
 3. A position counts among the nodes that I said: first overall never turns into first under each parent, or the reverse.
 4. My conditions and positions apply in the order that I gave them.
@@ -13,6 +12,9 @@
 6. A path that asks for an attribute's children is refused, whatever it's in a union with.
 7. I can't use text, a number or a truth value where nodes are needed, and a number is never mistaken for a position.
 8. The four forms that README.md says are written longer yield the standard's answer on libxml2 2.9 and Java 17, unless the query also meets a fault that it lists. There's one expression for all engines.
+9. A match is true just when comparing the two texts by README.md's rules says so, whatever characters the search strings and the document hold. On nodes, it's true if any one node's own text matches. An option affects only the match that it's asked for.
+10. Every match gives the same answer on both engines, also where the text has emoji. A list of 1,000 values runs on both with their default limits, with any options, so long as no single value holds both kinds of quotation mark.
+11. A query that could be built before the matches were added keeps its text and its bindings. That includes the last overall of a union, and of `@id/ancestor::*`, which stay the engines' faults.
 
 ## Other rules that a user would notice
 - Any overall condition that uses `last()`, such as `last() - 1`, counts as the last overall for the longer text.
@@ -25,8 +27,11 @@
 - If a union is inside a condition or a path given to `then`, and the place where that's used is what puts all of its branches on leaves, it's enough that each later step suits one of them.
 - If a union has a branch on an attribute, a refusal names the attribute, and so does `Nodes.leaf`.
 - `http://www.w3.org/2000/xmlns/` is refused as a namespace, before its prefix is looked at.
+- Any `String` counts as computed, even `string("a b")`. As a word, that one matches nothing and isn't refused.
+- A refused word is reported as it was given, before its spacing was ignored.
+- A match that can't be true, such as one of an empty list, still has its path in the expression. So it needs the same bindings, and is refused in the same places.
 - A search string may hold characters that XML forbids, such as NUL. They're written as they are, and an engine may reject them.
-- Strings aren't trimmed, normalized or escaped for XML. A caller who puts an expression in an XML attribute has to escape it.
+- Without an option, strings aren't trimmed or normalized. They're never escaped for XML. A caller who puts an expression in an XML attribute has to escape it.
 - An Int is written with all its digits, but an engine rounds one above 2^53, since XPath's numbers are floats.
 - Infinity and NaN are written as `1 div 0` and `0 div 0`.
 - `descendant-or-self::node()/.` isn't abbreviated, since libxml2 leaves the current node out of `.//.`.
