@@ -6,6 +6,7 @@
 pub module
 
 part api/node_tests, api/nodes, api/positions, api/strings, api/numbers, api/booleans
+part api/matches
 
 import ./core/joining
 import ./core/leaves { Place }

@@ -13,11 +13,21 @@ fn main() -> u8 {
     return 0
   }
 
-  var comparison = Comparison()
-  comparison.add_fragile_queries()
-  add_examples(edit comparison)
+  // By default, Java refuses an expression with more than 10 groups or 100 operators.
+  var long = Comparison()
+  long.add_fragile_queries()
+  long.save("tmp/java_long_cases.txt")
+  without_limits = exec.output("""
+    java -Djdk.xml.xpathExprGrpLimit=0 -Djdk.xml.xpathExprOpLimit=0
+    test/support/Evaluate.java tmp/java_long_cases.txt
+    """)
 
-  comparison.save("tmp/java_cases.txt")
-  output = exec.output("java test/support/Evaluate.java tmp/java_cases.txt")
-  if comparison.agrees_with(output.lines()) { 0 } else { 1 }
+  var others = Comparison()
+  others.add_matches()
+  add_examples(edit others)
+  others.save("tmp/java_cases.txt")
+  with_limits = exec.output("java test/support/Evaluate.java tmp/java_cases.txt")
+
+  results = [long.agrees_with(without_limits.lines()), others.agrees_with(with_limits.lines())]
+  if results.all(agrees => agrees) { 0 } else { 1 }
 }

@@ -16,6 +16,7 @@ fn main() -> u8 {
   add_random_queries(edit comparison)
   if not has_enough(comparison.cases) { return 1 }
   comparison.add_fragile_queries()
+  comparison.add_matches()
   add_examples(edit comparison)
 
   comparison.save("tmp/libxml_cases.txt")

@@ -84,6 +84,7 @@ const places: List<Place> = [
       "string.differs_from(it)",
       "string.contains(it)",
       "string.starts_with(it)",
+      "string.ends_with(it)",
       "string.concat(it)",
       "string.before(it)",
       "string.after(it)",

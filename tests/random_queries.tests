@@ -6,6 +6,7 @@ import xpath { ResultType }
 import /test/support/document { random_document }
 import /test/support/engine
 import /test/support/fragile_recipe { fragile_recipe }
+import /test/support/match_recipe { match_recipe, text_document }
 import /test/support/misreading { misreadings }
 import /test/support/model
 import /test/support/random_recipe { random_recipe }
@@ -38,6 +39,18 @@ test "an expression is XPath 1.0, and yields what its chain of calls describes" 
     expect (query.expression, value.describe()) == (query.expression, expected.describe())
     expect query.result_type == type_of(value)
     expect Set.of(query.namespaces.keys()) == Set.of(term.prefixes())
+  }
+}
+
+test "a match is true just when comparing the texts says so" {
+  set_time_limit(120s)
+  var rng = random.new(each(200..250))
+  document = text_document(edit rng)
+  for _ in 0..200 {
+    recipe = match_recipe(edit rng, document)
+    query = recipe.build()
+    value = engine.run(document, reader.read(query.expression), query.namespaces, 1)
+    expect (query.expression, value) == (query.expression, model.work_out(document, recipe, 1))
   }
 }
 

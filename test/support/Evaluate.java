@@ -4,6 +4,7 @@ import static java.nio.charset.StandardCharsets.UTF_8;
 
 import java.io.PrintStream;
 import java.io.StringReader;
+import java.net.URLDecoder;
 import java.nio.file.Files;
 import java.nio.file.Path;
 import java.util.ArrayList;
@@ -25,10 +26,6 @@ public class Evaluate {
   static List<String> numbers;
 
   public static void main(String[] arguments) throws Exception {
-    // By default, Java refuses an expression with more than 10 groups or 100 operators.
-    System.setProperty("jdk.xml.xpathExprGrpLimit", "0");
-    System.setProperty("jdk.xml.xpathExprOpLimit", "0");
-
     var parsers = DocumentBuilderFactory.newInstance();
     parsers.setNamespaceAware(true);
     var parser = parsers.newDocumentBuilder();
@@ -42,7 +39,8 @@ public class Evaluate {
         numbers = List.of(fields[2].split(" "));
       } else {
         engine.setNamespaceContext(new Bindings(fields[3]));
-        out.println(answer(engine, fields[2], nodes.get(numbers.indexOf(fields[1]))));
+        String expression = URLDecoder.decode(fields[2], UTF_8);
+        out.println(answer(engine, expression, nodes.get(numbers.indexOf(fields[1]))));
       }
     }
     out.flush();

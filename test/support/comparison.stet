@@ -5,6 +5,7 @@ import random
 import xpath { Nodes, Query }
 import ./document { Document, pick, random_document }
 import ./fragile_recipe { fragile_recipe }
+import ./match_recipe { match_recipe, text_document }
 import ./model
 import ./recipe { Recipe }
 import ./values { Value }
@@ -51,6 +52,18 @@ pub fn Comparison.add_fragile_queries(edit self) {
   }
 }
 
+pub fn Comparison.add_matches(edit self) {
+  var rng = random.new(3)
+  for _ in 0..100 {
+    document = text_document(edit rng)
+    @open(document)
+    for _ in 0..100 {
+      recipe = match_recipe(edit rng, document)
+      @add_recipe(document, recipe, recipe.build(), 1)
+    }
+  }
+}
+
 // The path is run on the top element, which is node 1. Attributes and text are numbered too.
 pub fn Comparison.add_example(edit self, xml: Str, path: Nodes, expected: List<Int>) {
   @open_xml(xml, List.filled_by(xml.size, node => node))  // There are fewer nodes than bytes.
@@ -59,7 +72,7 @@ pub fn Comparison.add_example(edit self, xml: Str, path: Nodes, expected: List<I
 
 fn Comparison.add(edit self, query: Query, context: Int, expected: Value) {
   bindings = query.namespaces.map((prefix, uri) => "{prefix}={uri}").join(" ")
-  @input.add("query\t{context}\t{query.expression}\t{bindings}\n")
+  @input.add("query\t{context}\t{query.expression.percent_encode()}\t{bindings}\n")
   @cases.push(Case {
     xml: @xml,
     context,

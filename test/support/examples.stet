@@ -30,4 +30,20 @@ pub fn add_examples(edit comparison: Comparison) {
 
   shown = child(text_node()).union(child("span")).filter(attribute("hidden").exists().not())
   comparison.add_example(`<p>one<span hidden="">two</span><span>three</span></p>`, shown, [2, 6])
+
+  add_suffixes(edit comparison)
+  add_computed_searches(edit comparison)
+}
+
+fn add_suffixes(edit comparison: Comparison) {
+  xml = `<r><a href="a.pdf"/><a href="a.pdf.html"/><a href="B.PDF"/><a href="pdf"/><a/></r>`
+  (links, href) = (child("a"), attribute("href"))
+  comparison.add_example(xml, links.filter(href.string().ends_with(".pdf")), [2])
+  comparison.add_example(xml, links.filter(href.string().ends_with("")), [2, 4, 6, 8, 10])
+}
+
+fn add_computed_searches(edit comparison: Comparison) {
+  xml = `<r><t h="x y" k="y"/><t h="x y" k="x y"/><t h="x y" k=""/><t h="xy" k="y"/></r>`
+  (whole, key) = (attribute("h").string(), attribute("k").string())
+  comparison.add_example(xml, child("t").filter(whole.ends_with(key)), [2, 5, 8, 11])
 }

@@ -3,6 +3,7 @@
     document  XML  NUMBER NUMBER ...
     query     CONTEXT  EXPRESSION  PREFIX=URI PREFIX=URI ...
 
+An expression is percent-encoded, since its strings may hold tabs and line breaks.
 For each query, this prints what it yields, as Value.describe does.
 The numbers stand for the document's nodes, in order, apart from its namespace nodes.
 """
@@ -11,6 +12,7 @@ import os
 import struct
 import sys
 from ctypes import CDLL, POINTER, Structure, c_char_p, c_double, c_int, c_void_p
+from urllib.parse import unquote_to_bytes
 
 
 class Node(Structure):
@@ -74,7 +76,7 @@ def answer(nodes, context_number, expression, bindings):
     context = new_context(nodes[0])
     for binding in bindings.split():
         bind(context, *binding.split(b"=", 1))
-    result = evaluate(nodes[int(context_number)], expression, context)
+    result = evaluate(nodes[int(context_number)], unquote_to_bytes(expression), context)
     free_context(context)
     return describe(nodes, result.contents) if result else "error"
 

@@ -108,6 +108,7 @@ fn holds(document: Document, check: Check, focus: Focus) -> Bool {
         :differs_from => a != b
         :contains => a.contains(b)
         :starts_with => a.starts_with(b)
+        :ends_with => a.ends_with(b)
       }
     }
     :compare(comparison, left, right) => {

@@ -39,7 +39,7 @@ pub type Check =
   | either(Check, Check)
 
 pub type Operand = nodes(Selector) | string(Words) | number(Amount)
-pub type WordsTest = equals | differs_from | contains | starts_with
+pub type WordsTest = equals | differs_from | contains | starts_with | ends_with
 pub type Comparison = equals | differs_from | less_than | at_most | greater_than | at_least
 
 pub type Words =
@@ -152,6 +152,7 @@ fn Check.make(self) -> Boolean {
     :compare_words(:differs_from, left, right) => left.make().differs_from(right.make())
     :compare_words(:contains, left, right) => left.make().contains(right.make())
     :compare_words(:starts_with, left, right) => left.make().starts_with(right.make())
+    :compare_words(:ends_with, left, right) => left.make().ends_with(right.make())
     :compare(:equals, left, right) => left.make().equals(right.make())
     :compare(:differs_from, left, right) => left.make().differs_from(right.make())
     :compare(:less_than, left, right) => left.make().less_than(right.make())
