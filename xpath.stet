@@ -15,6 +15,7 @@ import ./core/namespaces
 import ./core/output
 import ./core/problem
 import ./core/scopes
+import ./core/spacing
 import ./core/tree { Condition, Expr, Operator, Route, Stage, Step, operation }
 import ./core/writer
 

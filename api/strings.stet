@@ -7,7 +7,12 @@ pub type String { expr: Expr }
   claim not @expr.looks_inside(:other)
 
 // A String, or a Stet string, which is always taken literally.
-pub trait Textual { to_string(self) -> String }
+pub trait Textual {
+  to_string(self) -> String
+
+  // Its text, unless it's left to the engine to compute.
+  plain_text(self) -> Text? { none }
+}
 
 pub String is Textual, Comparable {
   fn to_string(self) -> String { self }
@@ -16,11 +21,13 @@ pub String is Textual, Comparable {
 
 pub Str is Textual, Comparable {
   fn to_string(self) -> String { string(self) }
+  fn plain_text(self) -> Text? { self }
   fn to_operand(self) -> Operand { Operand { expr: :string(self) } }
 }
 
 pub Text is Textual, Comparable {
   fn to_string(self) -> String { string(self) }
+  fn plain_text(self) -> Text? { self }
   fn to_operand(self) -> Operand { Operand { expr: :string(self) } }
 }
 

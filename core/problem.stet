@@ -12,6 +12,7 @@ pub type Problem =
   | inexpressible(Scope)
   | not_relative
   | impossible(Leaf)
+  | invalid_word(Text)
 
 Problem is Shown {
   fn text(self) -> LogLine {
@@ -25,6 +26,7 @@ Problem is Shown {
       :inexpressible(scope) => "XPath 1.0 can't count positions here with the scope {scope}"
       :not_relative => "a path that starts at the root can't continue another"
       :impossible(leaf) => "the path is impossible: {leaf} nodes have no children or attributes"
+      :invalid_word(word) => "{word} isn't one word, since it's empty or holds whitespace"
     }
   }
 }

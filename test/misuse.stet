@@ -85,6 +85,7 @@ const places: List<Place> = [
       "string.contains(it)",
       "string.starts_with(it)",
       "string.ends_with(it)",
+      "string.has_word(it)",
       "string.concat(it)",
       "string.before(it)",
       "string.after(it)",

@@ -12,3 +12,24 @@ test "the engine measures a suffix, whether it's plain or computed" {
   expect text_of(href.ends_with(attribute("k").string()))
     == "starts-with(substring(@href, string-length(@href) - string-length(@k) + 1), @k)"
 }
+
+test "a word is looked for between spaces" {
+  class = attribute("class").string()
+  expect text_of(class.has_word("btn"))
+    == "contains(concat(' ', normalize-space(@class), ' '), ' btn ')"
+  expect text_of(class.has_word(attribute("k").string()))
+    == "contains(concat(' ', normalize-space(@class), ' '), concat(' ', @k, ' '))"
+      + " and string(@k) != '' and not(contains(@k, ' '))"
+}
+
+test "a plain word that's empty or holds whitespace is refused" {
+  word: Text = each("", "big btn", " btn", "btn\t", "a\rb", "\n")
+  class = attribute("class").string()
+  expect class.has_word(word) fails :invalid_word(word)
+  _ = class.has_word(xpath.string(word))
+}
+
+test "a word may hold any other kind of space" {
+  word: Text = each("a\u{a0}b", "a\u{c}b", "\u{2003}")
+  expect text_of(attribute("class").string().has_word(word)).ends_with("' {word} ')")
+}

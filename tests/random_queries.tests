@@ -48,6 +48,11 @@ test "a match is true just when comparing the texts says so" {
   document = text_document(edit rng)
   for _ in 0..200 {
     recipe = match_recipe(edit rng, document)
+    if refusals.reasons(recipe).has(:invalid_word) {
+      expect recipe.build() fails :invalid_word(_)
+      continue
+    }
+
     query = recipe.build()
     value = engine.run(document, reader.read(query.expression), query.namespaces, 1)
     expect (query.expression, value) == (query.expression, model.work_out(document, recipe, 1))

@@ -59,7 +59,8 @@ pub fn Comparison.add_matches(edit self) {
     @open(document)
     for _ in 0..100 {
       recipe = match_recipe(edit rng, document)
-      @add_recipe(document, recipe, recipe.build(), 1)
+      query = recipe.build() catch :invalid_word(_) { continue }
+      @add_recipe(document, recipe, query, 1)
     }
   }
 }

@@ -31,8 +31,15 @@ pub fn add_examples(edit comparison: Comparison) {
   shown = child(text_node()).union(child("span")).filter(attribute("hidden").exists().not())
   comparison.add_example(`<p>one<span hidden="">two</span><span>three</span></p>`, shown, [2, 6])
 
+  add_words(edit comparison)
   add_suffixes(edit comparison)
   add_computed_searches(edit comparison)
+}
+
+fn add_words(edit comparison: Comparison) {
+  xml = `<r><a class="btn-primary"/><a class="big&#9;btn"/><a class="BTN"/><a/></r>`
+  (links, class) = (child("a"), attribute("class"))
+  comparison.add_example(xml, links.filter(class.string().has_word("btn")), [4])
 }
 
 fn add_suffixes(edit comparison: Comparison) {
@@ -46,4 +53,5 @@ fn add_computed_searches(edit comparison: Comparison) {
   xml = `<r><t h="x y" k="y"/><t h="x y" k="x y"/><t h="x y" k=""/><t h="xy" k="y"/></r>`
   (whole, key) = (attribute("h").string(), attribute("k").string())
   comparison.add_example(xml, child("t").filter(whole.ends_with(key)), [2, 5, 8, 11])
+  comparison.add_example(xml, child("t").filter(whole.has_word(key)), [2])
 }

@@ -3,7 +3,7 @@
 
 import random { Rng }
 import ./document { Document, Node, pick }
-import ./recipe { Check, Recipe, Selector, Words }
+import ./recipe { Check, Recipe, Search, Selector, Words }
 
 // The characters in a row are easily taken for each other.
 const lookalikes: List<Text> = [
@@ -91,13 +91,25 @@ pub fn match_recipe(edit rng: Rng, document: Document) -> Recipe {
 
 fn random_match(edit rng: Rng, document: Document) -> Check {
   text: Words = :of_nodes(:string, random_path(edit rng))
-  other: Words = if rng.chance(0.5) {
-    :of_nodes(:string, attribute("k"))
-  } else {
-    :constant(random_search_string(edit rng, document))
+  strings = List.filled_by(4, _ => random_search_string(edit rng, document))
+  if rng.chance(0.8) {
+    return :matches(:string(text), random_search(edit rng, strings))
   }
 
-  :compare_words(:ends_with, text, other)
+  computed: Words = pick(edit rng, [:of_nodes(:string, attribute("k")), :constant(strings[0])])
+  :compare_words(pick(edit rng, [:ends_with, :has_word]), text, computed)
+}
+
+// Any of the matches, for some of these strings.
+pub fn random_search(edit rng: Rng, strings: [Text]) -> Search {
+  text = pick(edit rng, strings)
+  pick(edit rng, [
+    :equals(text),
+    :contains(text),
+    :starts_with(text),
+    :ends_with(text),
+    :has_word(text),
+  ])
 }
 
 fn attribute(name: Str) -> Selector { :step(:here, :attribute, :named("", name)) }

@@ -3,7 +3,7 @@
 
 import xpath { Axis, Scope }
 import ./document { Document, named_kind }
-import ./recipe { Amount, Check, Operand, Property, Recipe, Selector, Wanted, Words }
+import ./recipe { Amount, Check, Operand, Property, Recipe, Search, Selector, Wanted, Words }
 import ./values { Value, to_number }
 
 // A selected node, and the node that the last step reached it from.
@@ -109,8 +109,10 @@ fn holds(document: Document, check: Check, focus: Focus) -> Bool {
         :contains => a.contains(b)
         :starts_with => a.starts_with(b)
         :ends_with => a.ends_with(b)
+        :has_word => values.words(a).has(b)
       }
     }
+    :matches(:string(words), search) => is_match(text(document, words, focus), search)
     :compare(comparison, left, right) => {
       (a, b) = (amount(document, left, focus), amount(document, right, focus))
       match comparison {
@@ -126,6 +128,16 @@ fn holds(document: Document, check: Check, focus: Focus) -> Bool {
     :opposite(inner) => not holds(document, inner, focus)
     :both(left, right) => holds(document, left, focus) and holds(document, right, focus)
     :either(left, right) => holds(document, left, focus) or holds(document, right, focus)
+  }
+}
+
+fn is_match(found: Str, search: Search) -> Bool {
+  match search {
+    :equals(wanted) => found == wanted
+    :contains(part) => found.contains(part)
+    :starts_with(prefix) => found.starts_with(prefix)
+    :ends_with(suffix) => found.ends_with(suffix)
+    :has_word(word) => values.words(found).has(word)
   }
 }
 

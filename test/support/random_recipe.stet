@@ -3,6 +3,7 @@
 import random { Rng }
 import xpath { Axis, Scope }
 import ./document { languages, names, pick, uris, values, xml_uri }
+import ./match_recipe { random_search }
 import ./recipe { Amount, Check, Operand, Recipe, Selector, Wanted, Words }
 
 pub fn random_recipe(edit rng: Rng) -> Recipe {
@@ -102,6 +103,10 @@ fn random_check(edit rng: Rng, depth: Int, has_scope: Bool) -> Check {
         :of_nodes(:string, operand(edit rng, depth))
       } else {
         random_words(edit rng, depth, has_scope)
+      }
+
+      if rng.chance(0.3) {
+        return :matches(:string(words), random_search(edit rng, values))
       }
 
       :compare_words(pick(edit rng, recipe.WordsTest.all), words, random_words(edit rng, 0, false))

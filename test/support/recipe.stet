@@ -32,6 +32,7 @@ pub type Check =
   | any_equals(Selector, Operand)
   | any_differs(Selector, Operand)
   | compare_words(WordsTest, Words, Words)
+  | matches(Searched, Search)
   | compare(Comparison, Amount, Amount)
   | has_language(Words)
   | opposite(Check)
@@ -39,8 +40,18 @@ pub type Check =
   | either(Check, Check)
 
 pub type Operand = nodes(Selector) | string(Words) | number(Amount)
-pub type WordsTest = equals | differs_from | contains | starts_with | ends_with
+pub type WordsTest = equals | differs_from | contains | starts_with | ends_with | has_word
 pub type Comparison = equals | differs_from | less_than | at_most | greater_than | at_least
+
+// A match with plain search strings. In `compare_words`, even a constant counts as computed.
+pub type Searched = string(Words)
+
+pub type Search =
+  | equals(Text)
+  | contains(Text)
+  | starts_with(Text)
+  | ends_with(Text)
+  | has_word(Text)
 
 pub type Words =
   | constant(Text)
@@ -153,6 +164,8 @@ fn Check.make(self) -> Boolean {
     :compare_words(:contains, left, right) => left.make().contains(right.make())
     :compare_words(:starts_with, left, right) => left.make().starts_with(right.make())
     :compare_words(:ends_with, left, right) => left.make().ends_with(right.make())
+    :compare_words(:has_word, left, right) => left.make().has_word(right.make())
+    :matches(:string(words), search) => search.make_on_string(words.make())
     :compare(:equals, left, right) => left.make().equals(right.make())
     :compare(:differs_from, left, right) => left.make().differs_from(right.make())
     :compare(:less_than, left, right) => left.make().less_than(right.make())
@@ -163,6 +176,16 @@ fn Check.make(self) -> Boolean {
     :opposite(check) => check.make().not()
     :both(left, right) => left.make().and(right.make())
     :either(left, right) => left.make().or(right.make())
+  }
+}
+
+fn Search.make_on_string(self, searched: String) -> Boolean {
+  match self {
+    :equals(text) => searched.equals(text)
+    :contains(part) => searched.contains(part)
+    :starts_with(prefix) => searched.starts_with(prefix)
+    :ends_with(suffix) => searched.ends_with(suffix)
+    :has_word(word) => searched.has_word(word)
   }
 }
 
@@ -220,7 +243,7 @@ pub fn Recipe.uses_position(self) -> Bool {
 }
 
 // What the last call was given. A path counts as a whole, and has none.
-fn Recipe.operands(self) -> List<Recipe> {
+pub fn Recipe.operands(self) -> List<Recipe> {
   match self {
     :nodes(_) => []
     :boolean(check) => match check {
@@ -232,6 +255,7 @@ fn Recipe.operands(self) -> List<Recipe> {
         :number(amount) => [:nodes(nodes), :number(amount)]
       }
       :compare_words(_, left, right) => [:string(left), :string(right)]
+      :matches(:string(words), _) => [:string(words)]
       :compare(_, left, right) => [:number(left), :number(right)]
       :has_language(words) => [:string(words)]
       :opposite(inner) => [:boolean(inner)]

@@ -3,6 +3,7 @@
 
 import xpath { Axis, Leaf, Problem, Scope }
 import ./recipe { Amount, Check, Pick, Recipe, Selector, Wanted }
+import ./values
 
 pub type Reason =
   | impossible
@@ -10,6 +11,7 @@ pub type Reason =
   | position_without_scope
   | position_below_one
   | not_relative
+  | invalid_word
 
 pub fn reason_for(problem: Problem) -> Reason? {
   match problem {
@@ -18,6 +20,7 @@ pub fn reason_for(problem: Problem) -> Reason? {
     :position_without_scope => :position_without_scope
     :position_below_one(_) => :position_below_one
     :not_relative => :not_relative
+    :invalid_word(_) => :invalid_word
     :invalid_name(_) | :reserved_prefix(_) | :reserved_namespace(_) | :empty_namespace => none
   }
 }
@@ -25,6 +28,7 @@ pub fn reason_for(problem: Problem) -> Reason? {
 // The package has to accept the chain if there are none, and otherwise give one of these.
 pub fn reasons(recipe: Recipe) -> Set<Reason> {
   var judge = Judge {}
+  judge.judge_words(recipe)
   for selector in recipe.selectors() {
     _ = judge.follow(selector, Spot {})
     _ = judge.plain(selector)
@@ -129,6 +133,16 @@ fn Judge.take_step(edit self, from: Spot, axis: Axis, wanted: Wanted) -> Spot {
   Spot { branches: [found] }
 }
 
+// Checks each plain word, apart from those inside a path.
+// allow(may-not-terminate): each call is on a part of the recipe.
+fn Judge.judge_words(edit self, recipe: Recipe) {
+  if recipe is :boolean(:matches(_, :has_word(word))) and not values.words(word).has(word) {
+    @reasons.add(:invalid_word)
+  }
+
+  for operand in recipe.operands() { @judge_words(operand) }
+}
+
 // Checks a path's positions. It returns the same path without `then` or `pick`, and with `within`
 // only for a condition that uses a position.
 // allow(may-not-terminate): each call is on a part of the recipe.
@@ -148,6 +162,7 @@ fn Judge.plain(edit self, selector: Selector) -> Selector {
 }
 
 fn Judge.filtered(edit self, take from: Selector, scope: Scope?, check: Check) -> Selector {
+  @judge_words(:boolean(check))
   for inner in Recipe.boolean(check).selectors() { _ = @plain(inner) }
   if not Recipe.boolean(check).uses_position() { return :filter(from, check) }
 

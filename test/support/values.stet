@@ -43,7 +43,11 @@ pub fn after(text: Str, separator: Str) -> Text {
   text[at + separator.size..]
 }
 
-pub fn normalize_space(text: Str) -> Text { text.words().list().join(" ") }
+pub fn words(text: Str) -> List<Text> {
+  text.split_in(ascii_set(" \t\r\n")).filter(piece => not piece.is_empty()).map(piece => "{piece}")
+}
+
+pub fn normalize_space(text: Str) -> Text { words(text).join(" ") }
 
 pub fn translate(text: Str, from: Str, to: Str) -> Text {
   var out = ""
