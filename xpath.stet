@@ -17,6 +17,7 @@ import ./core/problem
 import ./core/scopes
 import ./core/spacing
 import ./core/tree { Condition, Expr, Operator, Route, Stage, Step, operation }
+import ./core/value_list { ValueList }
 import ./core/writer
 
 // Why a call was refused.

@@ -20,6 +20,14 @@ pub fn String.has_word(self, word: any Textual) -> Boolean fails Problem {
   @spaced_words().contains(" {plain} ")
 }
 
+// True if the text equals one of these values.
+pub fn String.is_one_of(self, values: [Str]) -> Boolean {
+  list = ValueList.of(values)
+
+  // A text that holds the separator could match several values in a row.
+  string(list.joined).contains(@between(list.separator)).and(@contains(list.separator).not())
+}
+
 // No other whitespace is left in the text, so only a space in the word could match there.
 fn String.has_computed_word(self, word: String) -> Boolean {
   is_found = @spaced_words().contains(word.between(" "))

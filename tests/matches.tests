@@ -33,3 +33,20 @@ test "a word may hold any other kind of space" {
   word: Text = each("a\u{a0}b", "a\u{c}b", "\u{2003}")
   expect text_of(attribute("class").string().has_word(word)).ends_with("' {word} ')")
 }
+
+test "a list is one string, whatever its order and repeats" {
+  values = each(["a", "b"].list(), ["b", "a", "b"].list())
+  expect text_of(attribute("v").string().is_one_of(values))
+    == "contains('|a|b|', concat('|', @v, '|')) and not(contains(@v, '|'))"
+}
+
+test "a list needs only two literals if no value holds both kinds of quotation mark" {
+  expect text_of(attribute("v").string().is_one_of(["a'", `b"`, "c'", `d"`]))
+    .starts_with(`contains(concat('|b"|d"|a', "'|c'|"), `)
+}
+
+test "an empty list doesn't excuse what's wrong with the text that's matched" {
+  expect attribute("a").filter(xpath.child("b").string().is_one_of([])) fails :impossible(_)
+  expect attribute("a")
+    .filter(xpath.position().string().is_one_of([])) fails :position_without_scope
+}

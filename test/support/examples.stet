@@ -33,6 +33,7 @@ pub fn add_examples(edit comparison: Comparison) {
 
   add_words(edit comparison)
   add_suffixes(edit comparison)
+  add_lists(edit comparison)
   add_computed_searches(edit comparison)
 }
 
@@ -47,6 +48,16 @@ fn add_suffixes(edit comparison: Comparison) {
   (links, href) = (child("a"), attribute("href"))
   comparison.add_example(xml, links.filter(href.string().ends_with(".pdf")), [2])
   comparison.add_example(xml, links.filter(href.string().ends_with("")), [2, 4, 6, 8, 10])
+}
+
+fn add_lists(edit comparison: Comparison) {
+  xml =
+    `<r><i v="a"/><i v="b"/><i v="a|b"/><i v="a,b"/><i v=""/><i/><i v="s999"/><i v="s1000"/></r>`
+  (items, value) = (child("i"), attribute("v"))
+  thousand = List.filled_by(1000, index => "s{index}")
+  comparison.add_example(xml, items.filter(value.string().is_one_of(["a", "b"])), [2, 4])
+  comparison.add_example(xml, items.filter(value.string().is_one_of(["a|b", ""])), [6, 10, 12])
+  comparison.add_example(xml, items.filter(value.string().is_one_of(thousand)), [13])
 }
 
 fn add_computed_searches(edit comparison: Comparison) {

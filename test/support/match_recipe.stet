@@ -109,6 +109,7 @@ pub fn random_search(edit rng: Rng, strings: [Text]) -> Search {
     :starts_with(text),
     :ends_with(text),
     :has_word(text),
+    :is_one_of(strings.filter(_ => rng.chance(0.7))),
   ])
 }
 

@@ -138,6 +138,7 @@ fn is_match(found: Str, search: Search) -> Bool {
     :starts_with(prefix) => found.starts_with(prefix)
     :ends_with(suffix) => found.ends_with(suffix)
     :has_word(word) => values.words(found).has(word)
+    :is_one_of(list) => list.has(found)
   }
 }
 

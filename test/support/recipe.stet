@@ -52,6 +52,7 @@ pub type Search =
   | starts_with(Text)
   | ends_with(Text)
   | has_word(Text)
+  | is_one_of(List<Text>)
 
 pub type Words =
   | constant(Text)
@@ -186,6 +187,7 @@ fn Search.make_on_string(self, searched: String) -> Boolean {
     :starts_with(prefix) => searched.starts_with(prefix)
     :ends_with(suffix) => searched.ends_with(suffix)
     :has_word(word) => searched.has_word(word)
+    :is_one_of(values) => searched.is_one_of(values)
   }
 }
 
