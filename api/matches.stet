@@ -1,9 +1,10 @@
-// The matches that XPath 1.0 has no function for.
+// The matches that XPath 1.0 has no function or operator for.
 //
 // None of them is written with `=`, since Java may throw an error for that inside `not(…)`.
 
 part of xpath
 
+// Every text ends with the empty string.
 pub fn String.ends_with(self, suffix: any Textual) -> Boolean {
   wanted = suffix.to_string()
 
@@ -38,3 +39,34 @@ fn String.has_computed_word(self, word: String) -> Boolean {
 fn String.spaced_words(self) -> String { @normalize_space().between(" ") }
 
 fn String.between(self, mark: Str) -> String { string(mark).concat(self).concat(mark) }
+
+// Like `equals`, these are true if any one node's own text matches, and so false if there are none.
+pub fn Nodes.contains(self, part: Str) -> Boolean { @any_passes(own_text().contains(part)) }
+
+pub fn Nodes.starts_with(self, prefix: Str) -> Boolean {
+  @any_passes(own_text().starts_with(prefix))
+}
+
+pub fn Nodes.ends_with(self, suffix: Str) -> Boolean { @any_passes(own_text().ends_with(suffix)) }
+
+pub fn Nodes.has_word(self, word: Str) -> Boolean fails Problem {
+  @any_passes(own_text().has_word(word))
+}
+
+pub fn Nodes.is_one_of(self, values: [Str]) -> Boolean { @any_passes(own_text().is_one_of(values)) }
+
+fn own_text() -> String { here().string() }
+
+// The check is a match on `own_text()`, so unlike a filter it suits any kind of node.
+fn Nodes.any_passes(self, take check: Boolean) -> Boolean {
+  if @route is :context { return check }
+
+  condition = Condition { check: check.expr }
+  passed: Route = if writer.miscounts_if_filtered(@route) {
+    :group(@route, [condition])
+  } else {
+    @route.with_condition(condition)
+  }
+
+  Boolean { expr: :call(:boolean, [:nodes(passed)]) }
+}

@@ -32,6 +32,14 @@ fn miscounts_last(condition: Condition, index: Int) -> Bool {
   index > 0 and uses_last(condition.check)
 }
 
+// Java miscounts the last() of `ancestor::*[last()][c]`, but not of `(ancestor::*[last()])[c]`.
+// Only a match on nodes asks this, since a caller's own filter has to keep its text.
+pub fn miscounts_if_filtered(route: Route) -> Bool {
+  route is :walk(_, [.., last])
+    and last.axis is :ancestor | :ancestor_or_self | :preceding | :preceding_sibling
+    and last.conditions.any(condition => uses_last(condition.check))
+}
+
 // A path's own conditions don't count, since they're about that path's nodes.
 // allow(deep-input): it goes only as deep as the caller nested its own calls.
 fn uses_last(expr: Expr) -> Bool {

@@ -94,6 +94,19 @@ const places: List<Place> = [
       "xpath.has_language(it)",
     ],
   },
+
+  // A computed string would be worked out from each node, and not from the one that's being tested.
+  Place {
+    allowed: [:str, :text],
+    calls: [
+      "nodes.contains(it)",
+      "nodes.starts_with(it)",
+      "nodes.ends_with(it)",
+      "nodes.has_word(it)",
+      "nodes.is_one_of([it])",
+      "string.is_one_of([it])",
+    ],
+  },
   Place {
     allowed: [:number, :int, :float],
     calls: [

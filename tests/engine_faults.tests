@@ -81,3 +81,17 @@ test "any other last() stays short" {
   expect text_of(items.first(:overall).filter(child("a").last(:per_parent).exists()))
     == "(//li)[1][a[last()]]"
 }
+
+test "a backward step that counts from the last goes in parentheses before a match" {
+  (above, below) = (here().step(:ancestor, "a"), child("a"))
+  expect above.last(:along_axis).contains("x").build().expression
+    == "boolean((ancestor::a[last()])[contains(., 'x')])"
+
+  expect above.first(:along_axis).contains("x").build().expression
+    == "boolean(ancestor::a[1][contains(., 'x')])"
+
+  expect below.last(:along_axis).contains("x").build().expression
+    == "boolean(a[last()][contains(., 'x')])"
+
+  expect text_of(above.last(:along_axis).filter(below.exists())) == "ancestor::a[last()][a]"
+}

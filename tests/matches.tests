@@ -1,6 +1,6 @@
 // The text of each match. What it yields is left to random_queries.tests and the engines' scripts.
 
-import xpath { Boolean, attribute }
+import xpath { Boolean, attribute, child, here, root }
 
 fn text_of(condition: Boolean) -> Text { condition.build().expression }
 
@@ -26,6 +26,7 @@ test "a plain word that's empty or holds whitespace is refused" {
   word: Text = each("", "big btn", " btn", "btn\t", "a\rb", "\n")
   class = attribute("class").string()
   expect class.has_word(word) fails :invalid_word(word)
+  expect attribute("class").has_word(word) fails :invalid_word(word)
   _ = class.has_word(xpath.string(word))
 }
 
@@ -49,4 +50,21 @@ test "an empty list doesn't excuse what's wrong with the text that's matched" {
   expect attribute("a").filter(xpath.child("b").string().is_one_of([])) fails :impossible(_)
   expect attribute("a")
     .filter(xpath.position().string().is_one_of([])) fails :position_without_scope
+}
+
+test "a match on nodes tests each of them, after the path's own conditions" {
+  expect text_of(child("a").contains("x")) == "boolean(a[contains(., 'x')])"
+  expect text_of(child("a").first(:per_parent).contains("x")) == "boolean(a[1][contains(., 'x')])"
+  expect text_of(child("a").union(attribute("b")).starts_with("x"))
+    == "boolean((a | @b)[starts-with(., 'x')])"
+
+  expect root().child("a").filter(attribute("b").contains("x")).build().expression
+    == "/a[@b[contains(., 'x')]]"
+
+  expect text_of(here().contains("x")) == "contains(., 'x')"
+}
+
+test "a match on an attribute's children is refused" {
+  expect attribute("a").filter(child("b").contains("x")) fails :impossible(:attribute)
+  expect attribute("a").filter(child("b").is_one_of([])) fails :impossible(:attribute)
 }

@@ -2,7 +2,7 @@
 
 import io
 import random
-import xpath { Nodes, Query }
+import xpath { Boolean, Nodes, Query }
 import ./document { Document, pick, random_document }
 import ./fragile_recipe { fragile_recipe }
 import ./match_recipe { match_recipe, text_document }
@@ -44,7 +44,7 @@ pub fn Comparison.add_fragile_queries(edit self) {
     document = random_document(edit rng)
     starts = document.nodes_where(kind => kind is :element)
     @open(document)
-    for _ in 0..400 {
+    for _ in 0..500 {
       recipe = fragile_recipe(edit rng)
       query = recipe.build() catch :inexpressible(_) | :not_relative { continue }
       @add_recipe(document, recipe, query, if rng.chance(0.5) { 1 } else { pick(edit rng, starts) })
@@ -67,8 +67,16 @@ pub fn Comparison.add_matches(edit self) {
 
 // The path is run on the top element, which is node 1. Attributes and text are numbered too.
 pub fn Comparison.add_example(edit self, xml: Str, path: Nodes, expected: List<Int>) {
+  @add_on_top(xml, path.build(), :nodes(expected))
+}
+
+pub fn Comparison.add_check(edit self, xml: Str, check: Boolean, expected: Bool) {
+  @add_on_top(xml, check.build(), :boolean(expected))
+}
+
+fn Comparison.add_on_top(edit self, xml: Str, query: Query, expected: Value) {
   @open_xml(xml, List.filled_by(xml.size, node => node))  // There are fewer nodes than bytes.
-  @add(path.build(), 1, :nodes(expected))
+  @add(query, 1, expected)
 }
 
 fn Comparison.add(edit self, query: Query, context: Int, expected: Value) {

@@ -33,14 +33,18 @@ pub fn add_examples(edit comparison: Comparison) {
 
   add_words(edit comparison)
   add_suffixes(edit comparison)
+  add_text_nodes(edit comparison)
+  add_other_nodes(edit comparison)
   add_lists(edit comparison)
   add_computed_searches(edit comparison)
+  add_matches_with_positions(edit comparison)
 }
 
 fn add_words(edit comparison: Comparison) {
   xml = `<r><a class="btn-primary"/><a class="big&#9;btn"/><a class="BTN"/><a/></r>`
   (links, class) = (child("a"), attribute("class"))
   comparison.add_example(xml, links.filter(class.string().has_word("btn")), [4])
+  comparison.add_example(xml, links.filter(class.has_word("btn")), [4])
 }
 
 fn add_suffixes(edit comparison: Comparison) {
@@ -48,6 +52,25 @@ fn add_suffixes(edit comparison: Comparison) {
   (links, href) = (child("a"), attribute("href"))
   comparison.add_example(xml, links.filter(href.string().ends_with(".pdf")), [2])
   comparison.add_example(xml, links.filter(href.string().ends_with("")), [2, 4, 6, 8, 10])
+  comparison.add_example(xml, links.filter(href.ends_with(".pdf")), [2])
+  comparison.add_example(xml, links.filter(href.ends_with("")), [2, 4, 6, 8])
+}
+
+fn add_text_nodes(edit comparison: Comparison) {
+  (xml, texts) = ("<p>Total: <b>3</b> items left 😀</p>", child(text_node()))
+  comparison.add_check(xml, texts.contains("items"), true)
+  comparison.add_check(xml, texts.ends_with("t 😀"), true)
+  comparison.add_check(xml, texts.string().contains("items"), false)
+  comparison.add_check(xml, texts.contains("Total: items"), false)
+}
+
+fn add_other_nodes(edit comparison: Comparison) {
+  xml = `<r xmlns:n="urn:n"><!--a note--><?run it now?></r>`
+  comparison.add_check(xml, child(xpath.comment()).has_word("note"), true)
+  comparison.add_check(xml, child(xpath.processing_instruction()).starts_with("it"), true)
+  comparison.add_check(xml, here().step(:namespace, xpath.any_name()).ends_with(":n"), true)
+  comparison.add_check(xml, root().contains("note"), false)
+  comparison.add_check(xml, root().is_one_of([""]), true)
 }
 
 fn add_lists(edit comparison: Comparison) {
@@ -58,6 +81,10 @@ fn add_lists(edit comparison: Comparison) {
   comparison.add_example(xml, items.filter(value.string().is_one_of(["a", "b"])), [2, 4])
   comparison.add_example(xml, items.filter(value.string().is_one_of(["a|b", ""])), [6, 10, 12])
   comparison.add_example(xml, items.filter(value.string().is_one_of(thousand)), [13])
+  comparison.add_example(xml, items.filter(value.is_one_of(["a", "b"])), [2, 4])
+  comparison.add_example(xml, items.filter(value.is_one_of(["a|b", ""])), [6, 10])
+  comparison.add_example(xml, items.filter(value.is_one_of([])), [])
+  comparison.add_example(xml, items.filter(value.is_one_of(thousand)), [13])
 }
 
 fn add_computed_searches(edit comparison: Comparison) {
@@ -65,4 +92,17 @@ fn add_computed_searches(edit comparison: Comparison) {
   (whole, key) = (attribute("h").string(), attribute("k").string())
   comparison.add_example(xml, child("t").filter(whole.ends_with(key)), [2, 5, 8, 11])
   comparison.add_example(xml, child("t").filter(whole.has_word(key)), [2])
+}
+
+fn add_matches_with_positions(edit comparison: Comparison) {
+  xml = `<r><ul><li>a</li><li class="on x">b</li><li class="on">c</li></ul>`
+    + `<ul><li class="on">d</li></ul></r>`
+  (items, is_on) = (root().descendant("li"), attribute("class").has_word("on"))
+  comparison.add_example(xml, items.filter(is_on).first(:per_parent), [5, 12])
+  comparison.add_example(xml, items.first(:per_parent).filter(is_on), [12])
+  comparison.add_check(xml, items.first(:per_parent).ends_with("d"), true)
+  comparison.add_check(xml, items.first(:overall).ends_with("d"), false)
+
+  farthest = here().step(:preceding_sibling, "li").last(:along_axis)
+  comparison.add_example(xml, items.filter(farthest.contains("a")), [5, 8])
 }

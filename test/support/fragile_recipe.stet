@@ -5,9 +5,10 @@
 import random { Rng }
 import xpath { Axis, Scope }
 import ./document { names, pick, values }
+import ./match_recipe { random_search }
 import ./recipe { Amount, Check, Operand, Recipe, Selector, Wanted }
 
-type Form = first_of_union | union_operand | filtered_here | last_after_condition
+type Form = first_of_union | union_operand | filtered_here | last_after_condition | match_after_last
 
 pub fn fragile_recipe(edit rng: Rng) -> Recipe {
   var path = random_form(edit rng, 1)
@@ -53,6 +54,13 @@ fn random_form(edit rng: Rng, depth: Int) -> Selector {
       }
 
       :within(path, :overall, from_last(edit rng))
+    }
+    :match_after_last => {
+      axis: Axis = pick(edit rng, [:ancestor, :ancestor_or_self, :preceding_sibling, :child])
+      path: Selector =
+        :within(:step(:here, axis, simple_test(edit rng)), :along_axis, from_last(edit rng))
+      search = random_search(edit rng, ["1", "2", "it's", `'"`])
+      :filter(part(edit rng, depth), :matches(:nodes(dotted(edit rng, path)), search))
     }
   }
 }

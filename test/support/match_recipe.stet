@@ -90,10 +90,11 @@ pub fn match_recipe(edit rng: Rng, document: Document) -> Recipe {
 }
 
 fn random_match(edit rng: Rng, document: Document) -> Check {
-  text: Words = :of_nodes(:string, random_path(edit rng))
+  path = random_path(edit rng)
+  text: Words = :of_nodes(:string, path)
   strings = List.filled_by(4, _ => random_search_string(edit rng, document))
   if rng.chance(0.8) {
-    return :matches(:string(text), random_search(edit rng, strings))
+    return :matches(pick(edit rng, [:string(text), :nodes(path)]), random_search(edit rng, strings))
   }
 
   computed: Words = pick(edit rng, [:of_nodes(:string, attribute("k")), :constant(strings[0])])

@@ -113,6 +113,8 @@ fn holds(document: Document, check: Check, focus: Focus) -> Bool {
       }
     }
     :matches(:string(words), search) => is_match(text(document, words, focus), search)
+    :matches(:nodes(nodes), search) =>
+      texts(document, nodes, focus).any(found => is_match(found, search))
     :compare(comparison, left, right) => {
       (a, b) = (amount(document, left, focus), amount(document, right, focus))
       match comparison {

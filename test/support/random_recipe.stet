@@ -96,6 +96,8 @@ fn random_check(edit rng: Rng, depth: Int, has_scope: Bool) -> Check {
   inner = depth - 1
   match rng.below(if depth == 0 { 9 } else { 18 }) {
     0 | 1 => :exists(operand(edit rng, depth))
+    2 if rng.chance(0.5) =>
+      :matches(:nodes(operand(edit rng, depth)), random_search(edit rng, values))
     2 | 3 => :any_equals(operand(edit rng, depth), random_operand(edit rng, depth, has_scope))
     4 => :any_differs(operand(edit rng, depth), random_operand(edit rng, depth, has_scope))
     5..=7 => {

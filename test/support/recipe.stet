@@ -44,7 +44,7 @@ pub type WordsTest = equals | differs_from | contains | starts_with | ends_with 
 pub type Comparison = equals | differs_from | less_than | at_most | greater_than | at_least
 
 // A match with plain search strings. In `compare_words`, even a constant counts as computed.
-pub type Searched = string(Words)
+pub type Searched = string(Words) | nodes(Selector)
 
 pub type Search =
   | equals(Text)
@@ -167,6 +167,7 @@ fn Check.make(self) -> Boolean {
     :compare_words(:ends_with, left, right) => left.make().ends_with(right.make())
     :compare_words(:has_word, left, right) => left.make().has_word(right.make())
     :matches(:string(words), search) => search.make_on_string(words.make())
+    :matches(:nodes(nodes), search) => search.make_on_nodes(nodes.make())
     :compare(:equals, left, right) => left.make().equals(right.make())
     :compare(:differs_from, left, right) => left.make().differs_from(right.make())
     :compare(:less_than, left, right) => left.make().less_than(right.make())
@@ -181,6 +182,17 @@ fn Check.make(self) -> Boolean {
 }
 
 fn Search.make_on_string(self, searched: String) -> Boolean {
+  match self {
+    :equals(text) => searched.equals(text)
+    :contains(part) => searched.contains(part)
+    :starts_with(prefix) => searched.starts_with(prefix)
+    :ends_with(suffix) => searched.ends_with(suffix)
+    :has_word(word) => searched.has_word(word)
+    :is_one_of(values) => searched.is_one_of(values)
+  }
+}
+
+fn Search.make_on_nodes(self, searched: Nodes) -> Boolean {
   match self {
     :equals(text) => searched.equals(text)
     :contains(part) => searched.contains(part)
@@ -250,7 +262,7 @@ pub fn Recipe.operands(self) -> List<Recipe> {
     :nodes(_) => []
     :boolean(check) => match check {
       :constant(_) => []
-      :exists(nodes) => [:nodes(nodes)]
+      :exists(nodes) | :matches(:nodes(nodes), _) => [:nodes(nodes)]
       :any_equals(nodes, other) | :any_differs(nodes, other) => match other {
         :nodes(others) => [:nodes(nodes), :nodes(others)]
         :string(words) => [:nodes(nodes), :string(words)]
