@@ -6,7 +6,7 @@
 pub module
 
 part api/node_tests, api/nodes, api/positions, api/strings, api/numbers, api/booleans
-part api/matches
+part api/matches, api/match_options
 
 import ./core/joining
 import ./core/leaves { Place }

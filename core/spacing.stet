@@ -2,5 +2,13 @@
 
 const whitespace = ascii_set(" \t\r\n")
 
+pub const no_break_space = "\u{a0}"
+
 // Whether splitting at whitespace could give this as a piece.
 pub fn is_one_word(text: Str) -> Bool { not text.is_empty() and text.find_in(whitespace) is none }
+
+// Trims the text, and turns each run of whitespace and no-break spaces into one space.
+pub fn normalized(text: Str) -> Text {
+  spaced = text.replace(no_break_space, " ")
+  spaced.split_in(whitespace).filter(piece => not piece.is_empty()).join(" ")
+}

@@ -95,7 +95,7 @@ const places: List<Place> = [
     ],
   },
 
-  // A computed string would be worked out from each node, and not from the one that's being tested.
+  // The matches on nodes, lists and the options take no computed string.
   Place {
     allowed: [:str, :text],
     calls: [
@@ -105,6 +105,12 @@ const places: List<Place> = [
       "nodes.has_word(it)",
       "nodes.is_one_of([it])",
       "string.is_one_of([it])",
+      "string.ignoring_spacing().equals(it)",
+      "string.ignoring_spacing().contains(it)",
+      "string.ignoring_spacing().starts_with(it)",
+      "string.ignoring_spacing().ends_with(it)",
+      "string.ignoring_spacing().has_word(it)",
+      "string.ignoring_spacing().is_one_of([it])",
     ],
   },
   Place {

@@ -68,3 +68,16 @@ test "a match on an attribute's children is refused" {
   expect attribute("a").filter(child("b").contains("x")) fails :impossible(:attribute)
   expect attribute("a").filter(child("b").is_one_of([])) fails :impossible(:attribute)
 }
+
+test "ignoring spacing changes the text and the search string alike" {
+  expect text_of(here().ignoring_spacing().equals(" Sign\u{a0}\tin\u{c}\n"))
+    == "not(normalize-space(translate(., '\u{a0}', ' ')) != 'Sign in\u{c}')"
+}
+
+test "a word is judged after its spacing is ignored, and reported as it was given" {
+  class =
+    each(attribute("class").ignoring_spacing(), attribute("class").string().ignoring_spacing())
+  expect text_of(class.has_word("\u{a0}btn ")) == text_of(class.has_word("btn"))
+  word: Text = each("", " \u{a0}", "big\u{a0}btn", " big  btn")
+  expect class.has_word(word) fails :invalid_word(word)
+}

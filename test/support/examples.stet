@@ -34,6 +34,7 @@ pub fn add_examples(edit comparison: Comparison) {
   add_words(edit comparison)
   add_suffixes(edit comparison)
   add_text_nodes(edit comparison)
+  add_options(edit comparison)
   add_other_nodes(edit comparison)
   add_lists(edit comparison)
   add_computed_searches(edit comparison)
@@ -45,6 +46,7 @@ fn add_words(edit comparison: Comparison) {
   (links, class) = (child("a"), attribute("class"))
   comparison.add_example(xml, links.filter(class.string().has_word("btn")), [4])
   comparison.add_example(xml, links.filter(class.has_word("btn")), [4])
+  comparison.add_example(xml, links.filter(class.ignoring_spacing().has_word(" btn ")), [4])
 }
 
 fn add_suffixes(edit comparison: Comparison) {
@@ -62,6 +64,14 @@ fn add_text_nodes(edit comparison: Comparison) {
   comparison.add_check(xml, texts.ends_with("t 😀"), true)
   comparison.add_check(xml, texts.string().contains("items"), false)
   comparison.add_check(xml, texts.contains("Total: items"), false)
+  comparison.add_check(xml, texts.ignoring_spacing().contains("Total: items"), false)
+}
+
+fn add_options(edit comparison: Comparison) {
+  xml = "<r><b> Sign&#160; in&#10;</b><b>SIGN IN</b><b> SIGN  IN</b><b>Signin</b></r>"
+  buttons = child("b")
+  comparison.add_example(xml, buttons.filter(here().equals("Sign in")), [])
+  comparison.add_example(xml, buttons.filter(here().ignoring_spacing().equals("Sign in")), [2])
 }
 
 fn add_other_nodes(edit comparison: Comparison) {

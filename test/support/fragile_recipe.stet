@@ -5,7 +5,7 @@
 import random { Rng }
 import xpath { Axis, Scope }
 import ./document { names, pick, values }
-import ./match_recipe { random_search }
+import ./match_recipe { random_plain_match }
 import ./recipe { Amount, Check, Operand, Recipe, Selector, Wanted }
 
 type Form = first_of_union | union_operand | filtered_here | last_after_condition | match_after_last
@@ -59,8 +59,8 @@ fn random_form(edit rng: Rng, depth: Int) -> Selector {
       axis: Axis = pick(edit rng, [:ancestor, :ancestor_or_self, :preceding_sibling, :child])
       path: Selector =
         :within(:step(:here, axis, simple_test(edit rng)), :along_axis, from_last(edit rng))
-      search = random_search(edit rng, ["1", "2", "it's", `'"`])
-      :filter(part(edit rng, depth), :matches(:nodes(dotted(edit rng, path)), search))
+      check = random_plain_match(edit rng, :nodes(dotted(edit rng, path)), ["1", "2", "it's", `'"`])
+      :filter(part(edit rng, depth), check)
     }
   }
 }

@@ -3,7 +3,7 @@
 
 import random { Rng }
 import ./document { Document, Node, pick }
-import ./recipe { Check, Recipe, Search, Selector, Words }
+import ./recipe { Check, Ignored, Recipe, Search, Searched, Selector, Words }
 
 // The characters in a row are easily taken for each other.
 const lookalikes: List<Text> = [
@@ -94,17 +94,19 @@ fn random_match(edit rng: Rng, document: Document) -> Check {
   text: Words = :of_nodes(:string, path)
   strings = List.filled_by(4, _ => random_search_string(edit rng, document))
   if rng.chance(0.8) {
-    return :matches(pick(edit rng, [:string(text), :nodes(path)]), random_search(edit rng, strings))
+    return random_plain_match(edit rng, pick(edit rng, [:string(text), :nodes(path)]), strings)
   }
 
   computed: Words = pick(edit rng, [:of_nodes(:string, attribute("k")), :constant(strings[0])])
   :compare_words(pick(edit rng, [:ends_with, :has_word]), text, computed)
 }
 
-// Any of the matches, for some of these strings.
-pub fn random_search(edit rng: Rng, strings: [Text]) -> Search {
+// Any of the matches, with any options, for some of these strings.
+pub fn random_plain_match(edit rng: Rng, searched: Searched, strings: [Text]) -> Check {
+  var ignored = Ignored.all.filter(_ => rng.chance(0.5))
+  rng.shuffle(edit ignored)
   text = pick(edit rng, strings)
-  pick(edit rng, [
+  search: Search = pick(edit rng, [
     :equals(text),
     :contains(text),
     :starts_with(text),
@@ -112,6 +114,8 @@ pub fn random_search(edit rng: Rng, strings: [Text]) -> Search {
     :has_word(text),
     :is_one_of(strings.filter(_ => rng.chance(0.7))),
   ])
+
+  :matches(searched, ignored, search)
 }
 
 fn attribute(name: Str) -> Selector { :step(:here, :attribute, :named("", name)) }

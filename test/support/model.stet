@@ -3,7 +3,9 @@
 
 import xpath { Axis, Scope }
 import ./document { Document, named_kind }
-import ./recipe { Amount, Check, Operand, Property, Recipe, Search, Selector, Wanted, Words }
+import ./recipe {
+  Amount, Check, Ignored, Operand, Property, Recipe, Search, Selector, Wanted, Words,
+}
 import ./values { Value, to_number }
 
 // A selected node, and the node that the last step reached it from.
@@ -112,9 +114,10 @@ fn holds(document: Document, check: Check, focus: Focus) -> Bool {
         :has_word => values.words(a).has(b)
       }
     }
-    :matches(:string(words), search) => is_match(text(document, words, focus), search)
-    :matches(:nodes(nodes), search) =>
-      texts(document, nodes, focus).any(found => is_match(found, search))
+    :matches(:string(words), ignored, search) =>
+      is_match(text(document, words, focus), ignored, search)
+    :matches(:nodes(nodes), ignored, search) =>
+      texts(document, nodes, focus).any(found => is_match(found, ignored, search))
     :compare(comparison, left, right) => {
       (a, b) = (amount(document, left, focus), amount(document, right, focus))
       match comparison {
@@ -133,15 +136,26 @@ fn holds(document: Document, check: Check, focus: Focus) -> Bool {
   }
 }
 
-fn is_match(found: Str, search: Search) -> Bool {
+fn is_match(original: Str, ignored: [Ignored], search: Search) -> Bool {
+  found = as_read(original, ignored)
   match search {
-    :equals(wanted) => found == wanted
-    :contains(part) => found.contains(part)
-    :starts_with(prefix) => found.starts_with(prefix)
-    :ends_with(suffix) => found.ends_with(suffix)
-    :has_word(word) => values.words(found).has(word)
-    :is_one_of(list) => list.has(found)
+    :equals(wanted) => found == as_read(wanted, ignored)
+    :contains(part) => found.contains(as_read(part, ignored))
+    :starts_with(prefix) => found.starts_with(as_read(prefix, ignored))
+    :ends_with(suffix) => found.ends_with(as_read(suffix, ignored))
+    :has_word(word) => values.words(found).has(as_read(word, ignored))
+    :is_one_of(list) => list.any(wanted => found == as_read(wanted, ignored))
   }
+}
+
+// A text without the differences that are ignored.
+pub fn as_read(original: Str, ignored: [Ignored]) -> Text {
+  var out: Text = original
+  if ignored.has(:spacing) {
+    out = values.normalize_space(values.translate(out, "\u{a0}", " "))
+  }
+
+  out
 }
 
 // For each of the nodes and each value of the operand, whether they're equal.

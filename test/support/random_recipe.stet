@@ -3,7 +3,7 @@
 import random { Rng }
 import xpath { Axis, Scope }
 import ./document { languages, names, pick, uris, values, xml_uri }
-import ./match_recipe { random_search }
+import ./match_recipe { random_plain_match }
 import ./recipe { Amount, Check, Operand, Recipe, Selector, Wanted, Words }
 
 pub fn random_recipe(edit rng: Rng) -> Recipe {
@@ -96,8 +96,7 @@ fn random_check(edit rng: Rng, depth: Int, has_scope: Bool) -> Check {
   inner = depth - 1
   match rng.below(if depth == 0 { 9 } else { 18 }) {
     0 | 1 => :exists(operand(edit rng, depth))
-    2 if rng.chance(0.5) =>
-      :matches(:nodes(operand(edit rng, depth)), random_search(edit rng, values))
+    2 if rng.chance(0.5) => random_plain_match(edit rng, :nodes(operand(edit rng, depth)), values)
     2 | 3 => :any_equals(operand(edit rng, depth), random_operand(edit rng, depth, has_scope))
     4 => :any_differs(operand(edit rng, depth), random_operand(edit rng, depth, has_scope))
     5..=7 => {
@@ -107,9 +106,7 @@ fn random_check(edit rng: Rng, depth: Int, has_scope: Bool) -> Check {
         random_words(edit rng, depth, has_scope)
       }
 
-      if rng.chance(0.3) {
-        return :matches(:string(words), random_search(edit rng, values))
-      }
+      if rng.chance(0.3) { return random_plain_match(edit rng, :string(words), values) }
 
       :compare_words(pick(edit rng, recipe.WordsTest.all), words, random_words(edit rng, 0, false))
     }

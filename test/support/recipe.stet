@@ -1,6 +1,6 @@
 // A chain of calls as data, so that it can be both made and worked out by the model.
 
-import xpath { Axis, Boolean, Namespace, NodeTest, Nodes, Number, Query, Scope, String }
+import xpath { Axis, Boolean, Matcher, Namespace, NodeTest, Nodes, Number, Query, Scope, String }
 
 pub type Recipe = nodes(Selector) | string(Words) | number(Amount) | boolean(Check)
 
@@ -32,7 +32,7 @@ pub type Check =
   | any_equals(Selector, Operand)
   | any_differs(Selector, Operand)
   | compare_words(WordsTest, Words, Words)
-  | matches(Searched, Search)
+  | matches(Searched, List<Ignored>, Search)
   | compare(Comparison, Amount, Amount)
   | has_language(Words)
   | opposite(Check)
@@ -45,6 +45,7 @@ pub type Comparison = equals | differs_from | less_than | at_most | greater_than
 
 // A match with plain search strings. In `compare_words`, even a constant counts as computed.
 pub type Searched = string(Words) | nodes(Selector)
+pub type Ignored = spacing
 
 pub type Search =
   | equals(Text)
@@ -166,8 +167,9 @@ fn Check.make(self) -> Boolean {
     :compare_words(:starts_with, left, right) => left.make().starts_with(right.make())
     :compare_words(:ends_with, left, right) => left.make().ends_with(right.make())
     :compare_words(:has_word, left, right) => left.make().has_word(right.make())
-    :matches(:string(words), search) => search.make_on_string(words.make())
-    :matches(:nodes(nodes), search) => search.make_on_nodes(nodes.make())
+    :matches(:string(words), [], search) => search.make_on_string(words.make())
+    :matches(:nodes(nodes), [], search) => search.make_on_nodes(nodes.make())
+    :matches(searched, ignored, search) => search.make_on_matcher(searched.make(ignored))
     :compare(:equals, left, right) => left.make().equals(right.make())
     :compare(:differs_from, left, right) => left.make().differs_from(right.make())
     :compare(:less_than, left, right) => left.make().less_than(right.make())
@@ -201,6 +203,32 @@ fn Search.make_on_nodes(self, searched: Nodes) -> Boolean {
     :has_word(word) => searched.has_word(word)
     :is_one_of(values) => searched.is_one_of(values)
   }
+}
+
+fn Search.make_on_matcher(self, searched: Matcher) -> Boolean {
+  match self {
+    :equals(text) => searched.equals(text)
+    :contains(part) => searched.contains(part)
+    :starts_with(prefix) => searched.starts_with(prefix)
+    :ends_with(suffix) => searched.ends_with(suffix)
+    :has_word(word) => searched.has_word(word)
+    :is_one_of(values) => searched.is_one_of(values)
+  }
+}
+
+fn Searched.make(self, ignored: [Ignored]) -> Matcher {
+  var matcher = match (self, ignored[0]) {
+    (:string(words), :spacing) => words.make().ignoring_spacing()
+    (:nodes(nodes), :spacing) => nodes.make().ignoring_spacing()
+  }
+
+  for option in ignored[1..] {
+    matcher = match option {
+      :spacing => matcher.ignoring_spacing()
+    }
+  }
+
+  matcher
 }
 
 fn Words.make(self) -> String {
@@ -262,14 +290,14 @@ pub fn Recipe.operands(self) -> List<Recipe> {
     :nodes(_) => []
     :boolean(check) => match check {
       :constant(_) => []
-      :exists(nodes) | :matches(:nodes(nodes), _) => [:nodes(nodes)]
+      :exists(nodes) | :matches(:nodes(nodes), _, _) => [:nodes(nodes)]
       :any_equals(nodes, other) | :any_differs(nodes, other) => match other {
         :nodes(others) => [:nodes(nodes), :nodes(others)]
         :string(words) => [:nodes(nodes), :string(words)]
         :number(amount) => [:nodes(nodes), :number(amount)]
       }
       :compare_words(_, left, right) => [:string(left), :string(right)]
-      :matches(:string(words), _) => [:string(words)]
+      :matches(:string(words), _, _) => [:string(words)]
       :compare(_, left, right) => [:number(left), :number(right)]
       :has_language(words) => [:string(words)]
       :opposite(inner) => [:boolean(inner)]

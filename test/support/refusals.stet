@@ -2,6 +2,7 @@
 // Like the model, it looks only at the calls, and uses none of the package's code.
 
 import xpath { Axis, Leaf, Problem, Scope }
+import ./model { as_read }
 import ./recipe { Amount, Check, Pick, Recipe, Selector, Wanted }
 import ./values
 
@@ -136,8 +137,9 @@ fn Judge.take_step(edit self, from: Spot, axis: Axis, wanted: Wanted) -> Spot {
 // Checks each plain word, apart from those inside a path.
 // allow(may-not-terminate): each call is on a part of the recipe.
 fn Judge.judge_words(edit self, recipe: Recipe) {
-  if recipe is :boolean(:matches(_, :has_word(word))) and not values.words(word).has(word) {
-    @reasons.add(:invalid_word)
+  if recipe is :boolean(:matches(_, ignored, :has_word(given))) {
+    word = as_read(given, ignored)
+    if not values.words(word).has(word) { @reasons.add(:invalid_word) }
   }
 
   for operand in recipe.operands() { @judge_words(operand) }
