@@ -81,3 +81,16 @@ test "a word is judged after its spacing is ignored, and reported as it was give
   word: Text = each("", " \u{a0}", "big\u{a0}btn", " big  btn")
   expect class.has_word(word) fails :invalid_word(word)
 }
+
+test "ignoring case translates just the letters that are searched for" {
+  expect text_of(attribute("href").ignoring_case().starts_with("Ab:"))
+    == "boolean(@href[starts-with(translate(., 'AB', 'ab'), 'ab:')])"
+
+  expect text_of(attribute("n").string().ignoring_case().contains("12")) == "contains(@n, '12')"
+}
+
+test "an option affects only its own match" {
+  title = attribute("title").string()
+  expect text_of(title.ignoring_case().contains("A").and(title.contains("B")))
+    == "contains(translate(@title, 'A', 'a'), 'a') and contains(@title, 'B')"
+}

@@ -35,8 +35,10 @@ pub fn add_examples(edit comparison: Comparison) {
   add_suffixes(edit comparison)
   add_text_nodes(edit comparison)
   add_options(edit comparison)
+  add_cases_beyond_ascii(edit comparison)
   add_other_nodes(edit comparison)
   add_lists(edit comparison)
+  add_awkward_list(edit comparison)
   add_computed_searches(edit comparison)
   add_matches_with_positions(edit comparison)
 }
@@ -47,6 +49,7 @@ fn add_words(edit comparison: Comparison) {
   comparison.add_example(xml, links.filter(class.string().has_word("btn")), [4])
   comparison.add_example(xml, links.filter(class.has_word("btn")), [4])
   comparison.add_example(xml, links.filter(class.ignoring_spacing().has_word(" btn ")), [4])
+  comparison.add_example(xml, links.filter(class.ignoring_case().has_word("btn")), [4, 6])
 }
 
 fn add_suffixes(edit comparison: Comparison) {
@@ -55,6 +58,7 @@ fn add_suffixes(edit comparison: Comparison) {
   comparison.add_example(xml, links.filter(href.string().ends_with(".pdf")), [2])
   comparison.add_example(xml, links.filter(href.string().ends_with("")), [2, 4, 6, 8, 10])
   comparison.add_example(xml, links.filter(href.ends_with(".pdf")), [2])
+  comparison.add_example(xml, links.filter(href.ignoring_case().ends_with(".pdf")), [2, 6])
   comparison.add_example(xml, links.filter(href.ends_with("")), [2, 4, 6, 8])
 }
 
@@ -72,6 +76,18 @@ fn add_options(edit comparison: Comparison) {
   buttons = child("b")
   comparison.add_example(xml, buttons.filter(here().equals("Sign in")), [])
   comparison.add_example(xml, buttons.filter(here().ignoring_spacing().equals("Sign in")), [2])
+  comparison.add_example(xml, buttons.filter(here().ignoring_case().equals("Sign in")), [4])
+
+  with_both = here().ignoring_case().ignoring_spacing()
+  comparison.add_example(xml, buttons.filter(with_both.equals("Sign in")), [2, 4, 6])
+}
+
+fn add_cases_beyond_ascii(edit comparison: Comparison) {
+  xml = `<r><t>L'ÉTÉ "ΟΔΟΣ"</t><t>STRASSE</t></r>`
+  (texts, in_any_case) = (child("t"), here().ignoring_case())
+  comparison.add_example(xml, texts.filter(in_any_case.equals(`l'été "οδος"`)), [2])
+  comparison.add_example(xml, texts.filter(in_any_case.equals(`l'ete "οδος"`)), [])
+  comparison.add_example(xml, texts.filter(in_any_case.equals("straße")), [])
 }
 
 fn add_other_nodes(edit comparison: Comparison) {
@@ -95,6 +111,28 @@ fn add_lists(edit comparison: Comparison) {
   comparison.add_example(xml, items.filter(value.is_one_of(["a|b", ""])), [6, 10])
   comparison.add_example(xml, items.filter(value.is_one_of([])), [])
   comparison.add_example(xml, items.filter(value.is_one_of(thousand)), [13])
+}
+
+// 1,000 values that have either quotation mark by turns, and between them every character up to
+// U+D7FF that XML allows.
+fn add_awkward_list(edit comparison: Comparison) {
+  var values = List.filled_by(1000, index => "{if index % 2 == 0 { "'" } else { `"` }}k {index}")
+  for code in 0x20..=0xd7ff {
+    char = Char.of(u32(code)) else panic("the surrogates come later")
+    if char is not '\'' | '"' { values[2 + code % 998].push_char(char) }
+  }
+
+  xml = `<r><i>'k 0</i><i>"K 1</i><i> 'k  0</i><i> "K 1</i><i>'k 1</i><i/></r>`
+  items = child("i")
+  for searched in [here(), here().union(child(text_node()))] {
+    (case, spacing) = (searched.ignoring_case(), searched.ignoring_spacing())
+    comparison.add_example(xml, items.filter(searched.is_one_of(values)), [2])
+    comparison.add_example(xml, items.filter(case.is_one_of(values)), [2, 4])
+    comparison.add_example(xml, items.filter(spacing.is_one_of(values)), [2, 6])
+    comparison.add_example(xml, items.filter(case.ignoring_spacing().is_one_of(values)), [
+      2, 4, 6, 8,
+    ])
+  }
 }
 
 fn add_computed_searches(edit comparison: Comparison) {

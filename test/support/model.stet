@@ -1,6 +1,7 @@
 // Works out what a chain of calls should yield, straight from what each call means. It never sees
 // an expression, and rewrites nothing.
 
+import unicode
 import xpath { Axis, Scope }
 import ./document { Document, named_kind }
 import ./recipe {
@@ -155,7 +156,11 @@ pub fn as_read(original: Str, ignored: [Ignored]) -> Text {
     out = values.normalize_space(values.translate(out, "\u{a0}", " "))
   }
 
-  out
+  if not ignored.has(:case) { return out }
+
+  out.char_list()
+    .map(char => if char.utf8_size() == 4 { "{char}" } else { unicode.fold_simple("{char}") })
+    .join("")
 }
 
 // For each of the nodes and each value of the operand, whether they're equal.

@@ -45,7 +45,7 @@ pub type Comparison = equals | differs_from | less_than | at_most | greater_than
 
 // A match with plain search strings. In `compare_words`, even a constant counts as computed.
 pub type Searched = string(Words) | nodes(Selector)
-pub type Ignored = spacing
+pub type Ignored = case | spacing
 
 pub type Search =
   | equals(Text)
@@ -218,12 +218,15 @@ fn Search.make_on_matcher(self, searched: Matcher) -> Boolean {
 
 fn Searched.make(self, ignored: [Ignored]) -> Matcher {
   var matcher = match (self, ignored[0]) {
+    (:string(words), :case) => words.make().ignoring_case()
+    (:nodes(nodes), :case) => nodes.make().ignoring_case()
     (:string(words), :spacing) => words.make().ignoring_spacing()
     (:nodes(nodes), :spacing) => nodes.make().ignoring_spacing()
   }
 
   for option in ignored[1..] {
     matcher = match option {
+      :case => matcher.ignoring_case()
       :spacing => matcher.ignoring_spacing()
     }
   }
