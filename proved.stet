@@ -79,7 +79,36 @@ fn extended(take nodes: Nodes, call: Call) -> Nodes {
   }
 }
 
-pub type Search = any_equals | any_differs | equals | differs_from | contains | starts_with
+pub type Search =
+  | any_equals
+  | any_differs
+  | any_contains
+  | any_starts_with
+  | any_ends_with
+  | equals
+  | differs_from
+  | contains
+  | starts_with
+  | ends_with
+
+fn filtered(start: Nodes, searched: Nodes, search: Search, text: Text) -> Nodes {
+  claim if succeeds { result.has_string(text) }
+
+  condition = match search {
+    :any_equals => searched.equals(text)
+    :any_differs => searched.differs_from(text)
+    :any_contains => searched.contains(text)
+    :any_starts_with => searched.starts_with(text)
+    :any_ends_with => searched.ends_with(text)
+    :equals => searched.string().equals(text)
+    :differs_from => searched.string().differs_from(text)
+    :contains => searched.string().contains(text)
+    :starts_with => searched.string().starts_with(text)
+    :ends_with => searched.string().ends_with(text)
+  }
+
+  start.filter(condition)
+}
 
 // Whatever is done to the path afterward, the expression has a search string in its quoted form.
 pub fn search_is_quoted(
@@ -91,16 +120,7 @@ pub fn search_is_quoted(
 ) -> Query {
   claim if succeeds { has_part(result.expression.bytes, quoted(text.bytes)) }
 
-  condition = match search {
-    :any_equals => searched.equals(text)
-    :any_differs => searched.differs_from(text)
-    :equals => searched.string().equals(text)
-    :differs_from => searched.string().differs_from(text)
-    :contains => searched.string().contains(text)
-    :starts_with => searched.string().starts_with(text)
-  }
-
-  var nodes = start.filter(condition)
+  var nodes = filtered(start, searched, search, text)
   for call in calls {
     invariant nodes.has_string(text)
 

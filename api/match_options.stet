@@ -73,6 +73,8 @@ fn Matcher.standard_form(self, text: Str) -> Text {
 
 // The text that's matched, in its standard form as far as these search strings can tell.
 fn Matcher.standard_text(self, wanted: [Str]) -> String {
+  claim @searched is :string(_) or result.expr.suits_any_node()
+
   var text = match @searched {
     :string(whole) => whole
     :nodes(_) => own_text()
@@ -89,6 +91,8 @@ fn Matcher.standard_text(self, wanted: [Str]) -> String {
 }
 
 fn Matcher.applied(self, take check: Boolean) -> Boolean {
+  proved require @searched is :string(_) or check.expr.suits_any_node()
+
   match @searched {
     :string(_) => check
     :nodes(nodes) => nodes.any_passes(check)

@@ -50,6 +50,10 @@ pub fn String.starts_with(self, prefix: any Textual) -> Boolean {
 }
 
 pub fn String.concat(take self, other: any Textual) -> String {
+  claim if (old self).expr.suits_any_node() and other.to_string().expr.suits_any_node() {
+    result.expr.suits_any_node()
+  }
+
   last = other.to_string().as_argument()
   match @as_argument() {
     :call(:concat, parts) => String { expr: :call(:concat, parts + [last]) }
@@ -101,6 +105,13 @@ pub fn String.build(self) -> Query {
 }
 
 fn call_on_strings(function: tree.Function, take arguments: List<String>) -> Expr {
+  claim if function is not :position | :last
+      and every given in old arguments { given.expr.suits_any_node() } {
+    result.suits_any_node()
+  }
+
+  claim result.mentions() == (old arguments).flat_map(given => given.expr.mentions())
+
   var exprs = List<Expr>()
   for argument in take arguments { exprs.push(argument.as_argument()) }
   :call(function, exprs)

@@ -21,6 +21,11 @@ pub spec fn Expr.looks_inside(self, from: Reach) -> Bool {
   }
 }
 
+// Whether it can be a condition on any path, with no scope.
+pub spec fn Expr.suits_any_node(self) -> Bool {
+  not @needs_position() and not @looks_inside(:attribute)
+}
+
 // Where a route gets to, if nothing is known about its start.
 pub spec fn Route.reach(self) -> Reach { Reach.other.after(self) }
 

@@ -7,6 +7,11 @@ pub const no_break_space = "\u{a0}"
 // Whether splitting at whitespace could give this as a piece.
 pub fn is_one_word(text: Str) -> Bool { not text.is_empty() and text.find_in(whitespace) is none }
 
+// For claims, the words that have to be refused.
+pub spec fn is_empty_or_spaced(word: Str) -> Bool {
+  word.size == 0 or any byte in word.bytes { byte is ' ' | '\t' | '\r' | '\n' }
+}
+
 // Trims the text, and turns each run of whitespace and no-break spaces into one space.
 pub fn normalized(text: Str) -> Text {
   spaced = text.replace(no_break_space, " ")

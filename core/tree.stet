@@ -165,6 +165,7 @@ pub fn operation(take left: Expr, operator: Operator, take right: Expr) -> Expr 
   }
 
   claim result.mentions() == (old left).mentions() + (old right).mentions()
+  claim if (old left).suits_any_node() and (old right).suits_any_node() { result.suits_any_node() }
 
   match take left {
     :operation(earlier, operands) if earlier == operator => :operation(operator, operands + [right])

@@ -5,6 +5,8 @@
 pub data ValueList { joined: Text, separator: Text }
 
 pub fn ValueList.of(values: [Str]) -> ValueList {
+  claim every value in values { not value.contains(result.separator) }
+
   separator = unused_separator(values)
 
   // With the apostrophes last, two literals are enough, unless one value has both kinds of mark.

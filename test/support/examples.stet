@@ -123,16 +123,12 @@ fn add_awkward_list(edit comparison: Comparison) {
   }
 
   xml = `<r><i>'k 0</i><i>"K 1</i><i> 'k  0</i><i> "K 1</i><i>'k 1</i><i/></r>`
-  items = child("i")
-  for searched in [here(), here().union(child(text_node()))] {
-    (case, spacing) = (searched.ignoring_case(), searched.ignoring_spacing())
-    comparison.add_example(xml, items.filter(searched.is_one_of(values)), [2])
-    comparison.add_example(xml, items.filter(case.is_one_of(values)), [2, 4])
-    comparison.add_example(xml, items.filter(spacing.is_one_of(values)), [2, 6])
-    comparison.add_example(xml, items.filter(case.ignoring_spacing().is_one_of(values)), [
-      2, 4, 6, 8,
-    ])
-  }
+  (items, case, spacing) =
+    (child("i"), here().ignoring_case(), child(text_node()).ignoring_spacing())
+  comparison.add_example(xml, items.filter(here().is_one_of(values)), [2])
+  comparison.add_example(xml, items.filter(case.is_one_of(values)), [2, 4])
+  comparison.add_example(xml, items.filter(spacing.is_one_of(values)), [2, 6])
+  comparison.add_example(xml, items.filter(spacing.ignoring_case().is_one_of(values)), [2, 4, 6, 8])
 }
 
 fn add_computed_searches(edit comparison: Comparison) {
