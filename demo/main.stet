@@ -1,6 +1,6 @@
 // Builds a few queries, and prints each with the namespace bindings that it needs.
 
-import xpath { Namespace, Query, attribute, child, root }
+import xpath { Namespace, Query, attribute, child, here, root }
 
 fn main() {
   items = root().descendant("li")
@@ -19,6 +19,11 @@ fn main() {
   atom = Namespace("http://www.w3.org/2005/Atom", "atom")
   has_title = child(atom.name("title")).string().contains(`It's "done"`)
   show("Entries by title", root().descendant(atom.name("entry")).filter(has_title).build())
+
+  links = root().descendant("a")
+  show("Links by class", links.filter(attribute("class").has_word("btn")).build())
+  says_sign_in = here().ignoring_case().ignoring_spacing().equals("Sign in")
+  show("Links by their text, as it's read", links.filter(says_sign_in).build())
 
   _ = items.attribute("id").child("b") catch problem {
     Console.print("An attribute's children\n  refused: {problem}")

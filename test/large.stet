@@ -23,6 +23,9 @@ fn main() -> u8 {
     check("quotation marks", quotation_marks, `concat("'", '"', `, 10 * count + 6),
     check("namespaces", namespaces, "ns:a/ns2:a/", 11 * count - 111_107),
     check("numbered prefixes", numbered_prefixes, "p40001:a/p40002:a/", 739_994),
+    check("list", list, "contains('|a0|a1|", 1_489_070),
+    check("list of separators", list_of_separators, "contains('|-", 4_849_796),
+    check("search with options", search_with_options, "contains(translate(", 2 * count + 74),
     check("nesting", nesting, "not(not(", 5 * depth + 6),
   ]
 
@@ -108,6 +111,22 @@ fn numbered_prefixes() -> xpath.Query {
 
   for index in 1..=half { path = path.child(Namespace("urn:b{index}", "p").name("a")) }
   path.build()
+}
+
+fn list() -> xpath.Query {
+  values = List.filled_by(count, index => " A{index}")
+  here().ignoring_case().ignoring_spacing().is_one_of(values).build()
+}
+
+// These hold every separator that has up to 17 signs.
+fn list_of_separators() -> xpath.Query {
+  numbers = List.filled_by(1 << 17, index => index.to_radix(2, 17))
+  values = numbers.map(digits => "|" + digits.replace("0", "-").replace("1", "+"))
+  here().is_one_of(values).build()
+}
+
+fn search_with_options() -> xpath.Query {
+  here().ignoring_case().ignoring_spacing().contains("A \t".repeat(count)).build()
 }
 
 fn nesting() -> xpath.Query {
