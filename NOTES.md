@@ -27,7 +27,7 @@
 - If a union is inside a condition or a path given to `then`, and the place where that's used is what puts all of its branches on leaves, it's enough that each later step suits one of them.
 - If a union has a branch on an attribute, a refusal names the attribute, and so does `Nodes.leaf`.
 - `http://www.w3.org/2000/xmlns/` is refused as a namespace, before its prefix is looked at.
-- Any `String` counts as computed, even `string("a b")`. As a word, that one matches nothing and isn't refused.
+- Even `string("a b")` counts as computed, and so does a caller's own `Textual` type unless it gives `plain_text`. As a word, it matches nothing and isn't refused.
 - A refused word is reported as it was given, before its spacing was ignored.
 - A match that can't be true, such as one of an empty list, still has its path in the expression. So it needs the same bindings, and is refused in the same places.
 - A search string may hold characters that XML forbids, such as NUL. They're written as they are, and an engine may reject them.
