@@ -17,6 +17,8 @@ pub type Change =
   | continued_from(Nodes)
 
 fn changed(take nodes: Nodes, change: Change) -> Nodes {
+  claim if succeeds and (old nodes).leaf == :attribute { result.leaf == :attribute }
+
   match change {
     :filter(condition) => nodes.filter(condition)
     :filter_within(scope, condition) => nodes.filter_within(scope, condition)
