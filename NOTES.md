@@ -1,7 +1,7 @@
 # Notes
 
 ## Open questions about the spec
-- **Should a match refuse a search string with a character that XML forbids, such as U+0001?** Every match is to give the same answer on both engines, but libxml2 rejects any expression that holds one, and XPath 1.0 has no other way to write it. For now it's written as it is, as `contains` always has: Java gives the right answer, and libxml2 an error and never a wrong answer. Leaving it out of a list would be wrong for an XML 1.1 document, or one built in memory.
+None.
 
 ## Rules that must always hold
 1. Without an option, my search string is matched letter for letter, whatever quotation marks it has. With or without one, nothing that I pass as a string or a name can change the rest of the expression.
@@ -13,8 +13,10 @@
 7. I can't use text, a number or a truth value where nodes are needed, and a number is never mistaken for a position.
 8. The four forms that README.md says are written longer yield the standard's answer on libxml2 2.9 and Java 17, unless the query also meets a fault that it lists. There's one expression for all engines.
 9. A match is true just when comparing the two texts by README.md's rules says so, whatever characters the search strings and the document hold. On nodes, it's true if any one node's own text matches. An option affects only the match that it's asked for.
-10. Every match gives the same answer on both engines, also where the text has emoji. A list of 1,000 values runs on both with their default limits, with any options, so long as no single value holds both kinds of quotation mark.
-11. A query that could be built before the matches were added keeps its text and its bindings. That includes the last overall of a union, and of `@id/ancestor::*`, which stay the engines' faults.
+10. Every match gives the same answer on both engines, also where the text has emoji. The one exception is a search string with a character that XML forbids, such as U+0001: it's written as it is and isn't refused, and libxml2 rejects the expression. A list of 1,000 values runs on both with their default limits, with any options, so long as no single value holds both kinds of quotation mark.
+11. A query that could be built before the matches or `or_else` were added keeps its text and its bindings. That includes the last overall of a union, and of `@id/ancestor::*`, which stay the engines' faults.
+12. From `or_else`, I get all of the first selection's nodes, or, just when it has none, all of the second's. Both are read from the same place, and from one place I never get a mixture. Only whether there's a node counts, and not its text.
+13. Several `or_else` in a row give the first selection that finds anything, however they're grouped.
 
 ## Other rules that a user would notice
 - Any overall condition that uses `last()`, such as `last() - 1`, counts as the last overall for the longer text.
@@ -30,7 +32,6 @@
 - Even `string("a b")` counts as computed, and so does a caller's own `Textual` type unless it gives `plain_text`. As a word, it matches nothing and isn't refused.
 - A refused word is reported as it was given, before its spacing was ignored.
 - A match that can't be true, such as one of an empty list, still has its path in the expression. So it needs the same bindings, and is refused in the same places.
-- A search string may hold characters that XML forbids, such as NUL. They're written as they are, and an engine may reject them.
 - Without an option, strings aren't trimmed or normalized. They're never escaped for XML. A caller who puts an expression in an XML attribute has to escape it.
 - An Int is written with all its digits, but an engine rounds one above 2^53, since XPath's numbers are floats.
 - Infinity and NaN are written as `1 div 0` and `0 div 0`.
@@ -40,3 +41,5 @@
 - A union's branches share their earlier steps only if the same calls made them, apart from preferred prefixes. `(a | b)/c` and `(b | a)/d` can't be counted `:per_parent` together.
 - Only looking inside a leaf is refused as impossible. Other paths that can't match, such as the root's parent, are built.
 - `filter_within` with a condition that uses no position is just `filter`, in any scope.
+- A condition or a position after `or_else` narrows the side that was chosen. It never makes the other side be chosen.
+- A side of `or_else` that can never be chosen, as after `here()`, is still in the expression. So it needs the same bindings, and is refused in the same places.
