@@ -8,6 +8,7 @@ pub module
 part api/node_tests, api/nodes, api/positions, api/strings, api/numbers, api/booleans
 part api/matches, api/match_options
 
+import ./core/falling_back
 import ./core/folding
 import ./core/joining
 import ./core/leaves { Place }

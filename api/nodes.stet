@@ -66,6 +66,12 @@ pub fn Nodes.union(take self, take other: Nodes) -> Nodes {
   nodes_at(@route.with_union(other.route), leaves.after_union(@place, other.place))
 }
 
+// These nodes, or the other's if there are none. Both are read from the same place, so in a
+// condition or in the path given to `then`, the choice is made afresh for each node.
+pub fn Nodes.or_else(take self, other: Nodes) -> Nodes {
+  nodes_at(falling_back.or_else(@route, other.route), leaves.after_union(@place, other.place))
+}
+
 // Follows a path that starts at `here()`, from each of these nodes. If that path has an :overall
 // position, it counts the nodes that were found from one of them.
 pub fn Nodes.then(take self, path: Nodes) -> Nodes fails Problem {

@@ -33,6 +33,7 @@ pub fn join(take base: Route, route: Route) -> Route fails Problem {
       for at, step in steps {
         invariant is_faithful(joined, old base, :walk(start, steps[..at]))
 
+        if step.role is :root { fail :not_relative }
         proof step_is_not_recounted(old base, start, steps, at)
         joined = joined.with_step(step)
       }

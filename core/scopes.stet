@@ -55,9 +55,14 @@ pub fn counts_in_document_order(route: Route) -> Bool {
   claim if result { route.is_one_forward_step() }
 
   ending = as_ending(route) else return false
-  ending.before is :context
+  stays_here(ending.before)
     and ending.step.axis is not :ancestor | :ancestor_or_self | :preceding | :preceding_sibling
     and can_count(ending.step, :along_axis)
+}
+
+// Whether a route is the current node, perhaps behind some gates.
+fn stays_here(route: Route) -> Bool {
+  route is :context or (route is :walk(:context, steps) and steps.all(step => step.is_only_gate()))
 }
 
 // A descendant step is written as `//a` to count under each parent, and as `descendant::a` to count
@@ -105,6 +110,7 @@ fn as_ending(take route: Route) -> Ending? {
     :walk(start, steps) => {
       var earlier = take steps
       step = earlier.pop() else panic("a walk has a step")
+      if step.role is not :own { return none }  // It stands for `here()` or `root()`.
       Ending { before: if earlier.is_empty() { start } else { :walk(start, earlier) }, step }
     }
     :group(inner, conditions) => {

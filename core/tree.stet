@@ -148,7 +148,17 @@ pub data Step {
 
   // If a union was merged into it, the tests that its branches had, without their names.
   branch_tests: List<NodeTest> = [],
+  role: Role = :own,
 }
+
+// Why a step is there. `or_else` adds the last two.
+pub type Role =
+  | own   // The caller asked for it.
+  | gate  // It stays on its node, but only if the other side finds nothing from there.
+  | root  // It goes from a gate to the root, where the caller's path starts.
+
+// It's more than a gate once `then` has put the caller's own conditions on it.
+pub fn Step.is_only_gate(self) -> Bool { @role is :gate and @conditions.size == 1 }
 
 pub type Route =
   | root
@@ -194,6 +204,13 @@ pub fn Route.with_step(take self, take step: Step) -> Route {
   match take self {
     :walk(start, steps) => :walk(start, steps + [step])
     start => :walk(start, [step])
+  }
+}
+
+pub fn Route.with_steps(take self, steps: [Step]) -> Route {
+  match take self {
+    :walk(start, earlier) => :walk(start, earlier + steps)
+    start => :walk(start, steps)
   }
 }
 

@@ -25,8 +25,10 @@ const places: List<Place> = [
     allowed: [:nodes],
     calls: [
       "nodes.union(it)",
+      "nodes.or_else(it)",
       "nodes.then(it)",
       "it.union(nodes)",
+      "it.or_else(nodes)",
       "it.then(nodes)",
       "it.parent()",
       `it.child("a")`,

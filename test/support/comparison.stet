@@ -67,16 +67,16 @@ pub fn Comparison.add_matches(edit self) {
 
 // The path is run on the top element, which is node 1. Attributes and text are numbered too.
 pub fn Comparison.add_example(edit self, xml: Str, path: Nodes, expected: List<Int>) {
-  @add_on_top(xml, path.build(), :nodes(expected))
+  @add_answer(xml, path.build(), 1, :nodes(expected))
 }
 
 pub fn Comparison.add_check(edit self, xml: Str, check: Boolean, expected: Bool) {
-  @add_on_top(xml, check.build(), :boolean(expected))
+  @add_answer(xml, check.build(), 1, :boolean(expected))
 }
 
-fn Comparison.add_on_top(edit self, xml: Str, query: Query, expected: Value) {
+pub fn Comparison.add_answer(edit self, xml: Str, query: Query, context: Int, expected: Value) {
   @open_xml(xml, List.filled_by(xml.size, node => node))  // There are fewer nodes than bytes.
-  @add(query, 1, expected)
+  @add(query, context, expected)
 }
 
 fn Comparison.add(edit self, query: Query, context: Int, expected: Value) {

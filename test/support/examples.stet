@@ -41,6 +41,11 @@ pub fn add_examples(edit comparison: Comparison) {
   add_awkward_list(edit comparison)
   add_computed_searches(edit comparison)
   add_matches_with_positions(edit comparison)
+  add_dates(edit comparison)
+  add_headings(edit comparison)
+  add_labels(edit comparison)
+  add_three_choices(edit comparison)
+  add_rows(edit comparison)
 }
 
 fn add_words(edit comparison: Comparison) {
@@ -149,4 +154,51 @@ fn add_matches_with_positions(edit comparison: Comparison) {
 
   farthest = here().step(:preceding_sibling, "li").last(:along_axis)
   comparison.add_example(xml, items.filter(farthest.contains("a")), [5, 8])
+}
+
+fn add_dates(edit comparison: Comparison) {
+  xml = "<r><e><published>1</published><updated>2</updated></e>"
+    + "<e><published>3</published></e><e/></r>"
+  date = child("updated").or_else(child("published"))
+  comparison.add_answer(xml, date.build(), 2, :nodes([5]))
+  comparison.add_answer(xml, date.string().build(), 2, :string("2"))
+  comparison.add_answer(xml, date.build(), 7, :nodes([8]))
+  comparison.add_answer(xml, date.build(), 10, :nodes([]))
+  comparison.add_example(xml, root().descendant("e").then(date), [5, 8])
+}
+
+fn add_headings(edit comparison: Comparison) {
+  headings = root().descendant("h1").or_else(root().descendant("h2"))
+  comparison.add_example("<r><h2>a</h2><h2>b</h2></r>", headings, [2, 4])
+  comparison.add_example("<r><h2>a</h2><h1/><h2>b</h2></r>", headings, [4])
+
+  xml = "<r><title/><e><h1/></e><e/></r>"
+  own_or_shared = child("h1").or_else(root().descendant("title"))
+  comparison.add_answer(xml, own_or_shared.build(), 3, :nodes([4]))
+  comparison.add_answer(xml, own_or_shared.build(), 5, :nodes([2]))
+}
+
+fn add_labels(edit comparison: Comparison) {
+  xml = `<r><img alt="a" title="b"/><img title="b"/><img alt="" title="b"/><img/></r>`
+  (images, label) = (root().descendant("img"), attribute("alt").or_else(attribute("title")))
+  comparison.add_example(xml, images.filter(label.equals("b")), [5])
+  comparison.add_example(xml, images.filter(label.ignoring_case().equals("B")), [5])
+  comparison.add_example(xml, images.filter(label.exists()), [2, 5, 7])
+}
+
+fn add_three_choices(edit comparison: Comparison) {
+  xml = "<r><e><c>1</c><b>2</b><a>3</a></e><e><c>4</c><b>5</b></e><e><c>6</c></e></r>"
+  (entries, a, b, c) = (root().descendant("e"), child("a"), child("b"), child("c"))
+  comparison.add_example(xml, entries.then(a.or_else(b).or_else(c)), [7, 12, 15])
+  comparison.add_example(xml, entries.then(a.or_else(b.or_else(c))), [7, 12, 15])
+}
+
+fn add_rows(edit comparison: Comparison) {
+  xml = "<r><table><tr><td>h</td></tr><tbody><tr><td>a</td><td>b</td></tr></tbody></table>"
+    + "<table><tr><td>c</td></tr></table></r>"
+  (tables, rows) = (root().descendant("table"), child("tbody").child("tr").or_else(child("tr")))
+  for cells in [tables.then(rows).child("td"), tables.then(rows.child("td"))] {
+    comparison.add_example(xml, cells, [8, 10, 14])
+    comparison.add_answer(xml, cells.count().build(), 1, :number(3.0))
+  }
 }

@@ -1,0 +1,57 @@
+// Says "these nodes, or else those". XPath 1.0 has no way to choose, so it's a union whose second
+// side starts with a gate, which stays shut while the first finds anything:
+// `a | self::node()[not(a)]/b`.
+
+import ./tree { Condition, Route, Step }
+
+pub fn or_else(take first: Route, second: Route) -> Route {
+  rest = gated(second, first)
+  first.with_union(rest)
+}
+
+// Puts a gate at the start of each branch. That leaves at most one node to start from, so every
+// position still counts the same nodes.
+// allow(deep-input): it goes only as deep as the caller nested its own calls.
+fn gated(route: Route, tried: Route) -> Route {
+  match route {
+    :context => :walk(:context, [gate(tried)])
+    :root if starts_at_root(tried) => :walk(:root, [gate(tried)])
+
+    // After a leading slash, the current node would be lost before the gate could use it.
+    :root => :walk(:context, [gate(tried), up_to_root()])
+    :union(branches) => :union(branches.map(branch => gated(branch, tried)))
+    :walk(start, steps) => gated(start, tried).with_steps(steps)
+    :group(inner, conditions) => :group(gated(inner, tried), conditions)
+  }
+}
+
+// Whether a route finds the same nodes wherever it's read from.
+// allow(deep-input): it goes only as deep as the caller nested its own calls.
+fn starts_at_root(route: Route) -> Bool {
+  match route {
+    :root => true
+    :context => false
+    :union(branches) => branches.all(branch => starts_at_root(branch))
+    :walk(start, _) | :group(start, _) => starts_at_root(start)
+  }
+}
+
+// It's a step of its own, since Java misreads a further condition on some of the steps that `then`
+// may put before it.
+fn gate(tried: Route) -> Step {
+  Step { axis: :self, node_test: :any_node, conditions: [finds_nothing(tried)], role: :gate }
+}
+
+fn up_to_root() -> Step {
+  parent: Route = :walk(:context, [Step { axis: :parent, node_test: :any_node }])
+  Step {
+    axis: :ancestor_or_self,
+    node_test: :any_node,
+    conditions: [finds_nothing(parent)],
+    role: :root,
+  }
+}
+
+fn finds_nothing(take route: Route) -> Condition {
+  Condition { check: :call(:not, [:nodes(route)]) }
+}
