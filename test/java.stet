@@ -16,6 +16,7 @@ fn main() -> u8 {
   // By default, Java refuses an expression with more than 10 groups or 100 operators.
   var long = Comparison()
   long.add_fragile_queries()
+  long.add_fallbacks()
   long.save("tmp/java_long_cases.txt")
   without_limits = exec.output("""
     java -Djdk.xml.xpathExprGrpLimit=0 -Djdk.xml.xpathExprOpLimit=0

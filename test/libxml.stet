@@ -17,6 +17,7 @@ fn main() -> u8 {
   if not has_enough(comparison.cases) { return 1 }
   comparison.add_fragile_queries()
   comparison.add_matches()
+  comparison.add_fallbacks()
   add_examples(edit comparison)
 
   comparison.save("tmp/libxml_cases.txt")

@@ -5,6 +5,7 @@ import random
 import xpath { ResultType }
 import /test/support/document { random_document }
 import /test/support/engine
+import /test/support/fallback_recipe { fallback_recipe }
 import /test/support/fragile_recipe { fragile_recipe }
 import /test/support/match_recipe { match_recipe, text_document }
 import /test/support/misreading { misreadings }
@@ -27,8 +28,13 @@ test "an expression is XPath 1.0, and yields what its chain of calls describes" 
   set_time_limit(120s)
   var rng = random.new(each(0..100))
   document = random_document(edit rng)
-  for count in 0..350 {
-    recipe = if count < 300 { random_recipe(edit rng) } else { fragile_recipe(edit rng) }
+  for count in 0..500 {
+    recipe = match count {
+      0..=299 => random_recipe(edit rng)
+      300..=349 => fragile_recipe(edit rng)
+      else => fallback_recipe(edit rng)
+    }
+
     if not refusals.reasons(recipe).is_empty() { continue }
 
     query = recipe.build()
@@ -62,8 +68,8 @@ test "a match is true just when comparing the texts says so" {
 test "a chain of calls is refused just when README.md says so, and for that reason" {
   set_time_limit(120s)
   var rng = random.new(each(100..110)), given = Set<Reason>(), wrong = List<Text>()
-  for _ in 0..10_000 {
-    recipe = random_recipe(edit rng)
+  for count in 0..15_000 {
+    recipe = if count < 10_000 { random_recipe(edit rng) } else { fallback_recipe(edit rng) }
     reasons = refusals.reasons(recipe)
     query = recipe.build() catch problem {
       reason = reason_for(problem) else panic("the names in a recipe are valid")
@@ -81,7 +87,7 @@ test "a chain of calls is refused just when README.md says so, and for that reas
 
 test "an expression has none of the forms that libxml2 or Java misreads" {
   set_time_limit(120s)
-  draw = each(random_recipe, fragile_recipe)
+  draw = each(random_recipe, fragile_recipe, fallback_recipe)
   var rng = random.new(113), misread = List<Text>()
   for _ in 0..10_000 {
     query = draw(edit rng).build() catch _ { continue }
@@ -126,7 +132,7 @@ fn has_needless_long_first(expression: Str) -> Bool {
 
 test "an expression uses each of XPath's abbreviations wherever it can" {
   set_time_limit(120s)
-  draw = each(random_recipe, fragile_recipe)
+  draw = each(random_recipe, fragile_recipe, fallback_recipe)
   var rng = random.new(each(110..113)), long = List<Text>()
   for _ in 0..10_000 {
     query = draw(edit rng).build() catch _ { continue }

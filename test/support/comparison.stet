@@ -4,6 +4,7 @@ import io
 import random
 import xpath { Boolean, Nodes, Query }
 import ./document { Document, pick, random_document }
+import ./fallback_recipe { fallback_recipe }
 import ./fragile_recipe { fragile_recipe }
 import ./match_recipe { match_recipe, text_document }
 import ./model
@@ -47,6 +48,20 @@ pub fn Comparison.add_fragile_queries(edit self) {
     for _ in 0..500 {
       recipe = fragile_recipe(edit rng)
       query = recipe.build() catch :inexpressible(_) | :not_relative { continue }
+      @add_recipe(document, recipe, query, if rng.chance(0.5) { 1 } else { pick(edit rng, starts) })
+    }
+  }
+}
+
+pub fn Comparison.add_fallbacks(edit self) {
+  var rng = random.new(4)
+  for _ in 0..50 {
+    document = random_document(edit rng)
+    starts = document.nodes_where(kind => kind is :element)
+    @open(document)
+    for _ in 0..500 {
+      recipe = fallback_recipe(edit rng)
+      query = recipe.build() catch _ { continue }
       @add_recipe(document, recipe, query, if rng.chance(0.5) { 1 } else { pick(edit rng, starts) })
     }
   }

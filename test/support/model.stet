@@ -39,6 +39,10 @@ fn hits(document: Document, selector: Selector, context: Int) -> List<Hit> {
     :step(start, axis, wanted) =>
       select(document, start, context).flat_map(from => step(document, from, axis, wanted))
     :union(left, right) => hits(document, left, context) + hits(document, right, context)
+    :or_else(first, second) => {
+      found = hits(document, first, context)
+      if found.is_empty() { hits(document, second, context) } else { found }
+    }
     :then(first, second) => {
       var found = Set<Hit>()
       for start in hits(document, first, context) {

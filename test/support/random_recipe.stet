@@ -25,7 +25,7 @@ fn random_selector(edit rng: Rng, depth: Int) -> Selector {
 fn extend(edit rng: Rng, take start: Selector, depth: Int) -> Selector {
   var selector = take start
   for _ in 0..rng.between(1, depth + 1) {
-    selector = match rng.below(if depth == 0 { 4 } else { 11 }) {
+    selector = match rng.below(if depth == 0 { 4 } else { 12 }) {
       0 if rng.chance(0.1) => {
         namespaces: Selector = :step(selector, :namespace, random_wanted(edit rng))
         :step(namespaces, :parent, :any_node)
@@ -44,6 +44,8 @@ fn extend(edit rng: Rng, take start: Selector, depth: Int) -> Selector {
       7 => :filter(selector, random_check(edit rng, depth - 1, rng.chance(0.05)))
       8 if rng.chance(0.1) => :pick(selector, pick(edit rng, Scope.all), :nth(rng.between(-1, 3)))
       8 => :pick(selector, pick(edit rng, Scope.all), pick(edit rng, [:first, :nth(2), :last]))
+      9 if rng.chance(0.5) => :or_else(selector, random_selector(edit rng, depth - 1))
+      9 => :then(selector, :or_else(fork(edit rng), extend(edit rng, :here, depth - 1)))
       else => :within(selector, pick(edit rng, Scope.all), random_check(edit rng, depth - 1, true))
     }
   }

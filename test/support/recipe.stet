@@ -19,6 +19,7 @@ pub type Selector =
   | here
   | step(Selector, Axis, Wanted)
   | union(Selector, Selector)
+  | or_else(Selector, Selector)
   | then(Selector, Selector)
   | filter(Selector, Check)
   | within(Selector, Scope, Check)
@@ -124,6 +125,7 @@ pub fn Selector.make(self) -> Nodes {
     :step(from, :parent, :any_node) => from.make().parent()
     :step(from, axis, wanted) => from.make().step(axis, wanted.make())
     :union(left, right) => left.make().union(right.make())
+    :or_else(first, second) => first.make().or_else(second.make())
     :then(first, second) => first.make().then(second.make())
     :filter(from, check) => from.make().filter(check.make())
     :within(from, scope, check) => from.make().filter_within(scope, check.make())

@@ -59,7 +59,7 @@ fn Judge.follow(edit self, selector: Selector, start: Spot) -> Spot {
     :root => Spot {}
     :here => copy start
     :step(from, axis, wanted) => @take_step(@follow(from, start).tested(), axis, wanted)
-    :union(left, right) => {
+    :union(left, right) | :or_else(left, right) => {
       branches = @follow(left, start).tested().branches + @follow(right, start).tested().branches
       Spot { branches: Set.of(branches).keys() }
     }
@@ -153,6 +153,7 @@ fn Judge.plain(edit self, selector: Selector) -> Selector {
     :root | :here => selector
     :step(from, axis, wanted) => :step(@plain(from), axis, wanted)
     :union(left, right) => :union(@plain(left), @plain(right))
+    :or_else(first, second) => :or_else(@plain(first), @plain(second))
     :then(first, second) => @continued(@plain(first), @plain(second))
     :filter(from, check) => @filtered(@plain(from), none, check)
     :within(from, scope, check) => @filtered(@plain(from), scope, check)
@@ -183,6 +184,7 @@ fn Judge.continued(edit self, first: Selector, second: Selector) -> Selector {
     :here => copy first
     :step(from, axis, wanted) => :step(@continued(first, from), axis, wanted)
     :union(left, right) => :union(@continued(first, left), @continued(first, right))
+    :or_else(left, right) => :or_else(@continued(first, left), @continued(first, right))
     :filter(from, check) => :filter(@continued(first, from), check)
     :within(from, :overall, check) if first is not :root | :here and not is_picked(first) => {
       if not is_one_forward_step(from) { @reasons.add(:inexpressible) }
@@ -199,7 +201,7 @@ data LastStep { before: Selector, axis: Axis, scopes: List<Scope> = [] }
 // allow(may-not-terminate): each call is on a part of the path.
 fn last_step(selector: Selector) -> LastStep? {
   match selector {
-    :root | :here | :within(_, :overall, _) => none
+    :root | :here | :or_else(_, _) | :within(_, :overall, _) => none
     :step(before, axis, _) => LastStep { before, axis }
     :filter(from, _) => last_step(from)
     :within(from, scope, _) => {
