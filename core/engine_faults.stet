@@ -36,8 +36,28 @@ fn miscounts_last(condition: Condition, index: Int) -> Bool {
 // Only a match on nodes asks this, since a caller's own filter has to keep its text.
 pub fn miscounts_if_filtered(route: Route) -> Bool {
   route is :walk(_, [.., last])
-    and last.axis is :ancestor | :ancestor_or_self | :preceding | :preceding_sibling
+    and goes_backward(last)
     and last.conditions.any(condition => uses_last(condition.check))
+}
+
+// Inside a condition or a union, Java miscounts `(@id/ancestor::*)[last()]`, and the same after a
+// self step, unless that first step has parentheses of its own. A caller's own path has to keep its
+// text, so this is only for one that `or_else` put behind a gate or inside it.
+fn loses_last(start: Route, steps: [Step], conditions: [Condition], is_in_gate: Bool) -> Bool {
+  has_risky_start = match (start, steps) {
+    (:context, [first, ..]) =>
+      first.role is :gate or (is_in_gate and first.axis is :self | :attribute)
+    (:group(:context, _), _) => is_in_gate
+    else => false
+  }
+
+  has_risky_start
+    and steps.any(step => goes_backward(step))
+    and conditions.any(condition => uses_last(condition.check))
+}
+
+fn goes_backward(step: Step) -> Bool {
+  step.axis is :ancestor | :ancestor_or_self | :preceding | :preceding_sibling
 }
 
 // A path's own conditions don't count, since they're about that path's nodes.

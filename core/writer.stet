@@ -18,7 +18,7 @@ pub fn write(expr: Expr, result_type: ResultType) -> Query {
   writer.out.into_query(result_type)
 }
 
-type Writer { out: Output = Output.new() }
+type Writer { out: Output = Output.new(), is_in_gate: Bool = false }
 
 // allow(deep-input): it goes only as deep as the caller nested its own calls.
 fn Writer.write_expr(edit self, expr: Expr) {
@@ -136,7 +136,14 @@ fn Writer.write_group(edit self, inner: Route, conditions: [Condition]) {
     if miscounts_last(condition, index) { @out.add("(") }
   }
 
-  @write_in_parentheses(inner)
+  if inner is :walk(start, steps) and loses_last(start, steps, conditions, @is_in_gate) {
+    @out.add("((")
+    @write_walk(start, steps, closes_first: true)
+    @out.add(")")
+  } else {
+    @write_in_parentheses(inner)
+  }
+
   for index, condition in conditions {
     invariant @out.said == old @out.said + inner.mentions() + mentions_in(conditions[..index])
 
@@ -145,7 +152,8 @@ fn Writer.write_group(edit self, inner: Route, conditions: [Condition]) {
   }
 }
 
-fn Writer.write_walk(edit self, start: Route, steps: [Step]) {
+// With `closes_first`, it closes a parenthesis after the start, or after the first step from `.`.
+fn Writer.write_walk(edit self, start: Route, steps: [Step], closes_first: Bool = false) {
   proved require @out.is_between_names()
   claim @out.said == old @out.said + start.mentions() + steps.flat_map(step => step.mentions())
 
@@ -155,6 +163,8 @@ fn Writer.write_walk(edit self, start: Route, steps: [Step]) {
     :union(_) => @write_in_parentheses(start)
     :walk(_, _) | :group(_, _) => @write_route(start)
   }
+
+  if closes_first and start is not :context { @out.add(")") }
 
   var is_at_start = start is :context, is_deep = false
   for index, step in steps {
@@ -174,6 +184,7 @@ fn Writer.write_walk(edit self, start: Route, steps: [Step]) {
     }
 
     @write_step(step)
+    if closes_first and is_at_start { @out.add(")") }
     (is_at_start, is_deep) = (false, false)
   }
 }
@@ -195,7 +206,10 @@ fn Writer.write_step(edit self, step: Step) {
   }
 
   @write_node_test(step.node_test)
+  was_in_gate = @is_in_gate
+  @is_in_gate = was_in_gate or step.role is :gate
   @write_conditions(step.conditions)
+  @is_in_gate = was_in_gate
 }
 
 // Whether a step keeps every node on its axis.

@@ -35,6 +35,19 @@ test "a fallback is written around the engines' faults, as a union is" {
     == "(a | self::node()[not(a)]/b[last()])[position() = 1]"
 }
 
+test "the last overall of a backward step is kept apart from a gate" {
+  (a, above) = (child("a"), here().step(:ancestor, "b"))
+  expect text_of(a.or_else(above.last(:overall)))
+    == "a | ((self::node()[not(a)])/ancestor::b)[last()]"
+
+  expect text_of(a.or_else(above.first(:overall))) == "a | (self::node()[not(a)]/ancestor::b)[1]"
+
+  from_id = attribute("id").then(above).last(:overall)
+  expect text_of(from_id.or_else(a.filter(from_id.exists())))
+    == "(@id/ancestor::b)[last()]"
+      + " | self::node()[not(((@id)/ancestor::b)[last()])]/a[(@id/ancestor::b)[last()]]"
+}
+
 test "both sides' namespaces are bound" {
   query = child(Namespace("urn:a").name("a")).or_else(child(Namespace("urn:b").name("b"))).build()
   expect query.expression == "ns:a | self::node()[not(ns:a)]/ns2:b"

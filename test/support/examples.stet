@@ -46,6 +46,7 @@ pub fn add_examples(edit comparison: Comparison) {
   add_labels(edit comparison)
   add_three_choices(edit comparison)
   add_rows(edit comparison)
+  add_nearest_ancestors(edit comparison)
 }
 
 fn add_words(edit comparison: Comparison) {
@@ -201,4 +202,17 @@ fn add_rows(edit comparison: Comparison) {
     comparison.add_example(xml, cells, [8, 10, 14])
     comparison.add_answer(xml, cells.count().build(), 1, :number(3.0))
   }
+}
+
+fn add_nearest_ancestors(edit comparison: Comparison) {
+  (xml, above) = (`<r><a><b id="1"><c/></b></a></r>`, here().step(:ancestor, xpath.any_name()))
+  parent = child("z").or_else(above.last(:overall))
+  comparison.add_example(xml, root().descendant("c").filter(parent.name().equals("b")), [5])
+
+  (id, inner) = (attribute("id"), child("c"))
+  owner = id.then(above).last(:overall)
+  comparison.add_answer(xml, owner.or_else(inner).build(), 3, :nodes([3]))
+
+  parent_if_marked = here().filter(id.exists()).then(above).last(:overall)
+  comparison.add_answer(xml, parent_if_marked.or_else(inner).build(), 3, :nodes([2]))
 }

@@ -33,6 +33,11 @@ fn side(edit rng: Rng, axis: Axis, depth: Int) -> Selector {
     5 | 6 => step(edit rng, :root, :descendant)
     7 | 8 => step(edit rng, :step(:here, :child, :any_name), axis)
     9 => step(edit rng, :here, random_axis(edit rng))
+    10 if rng.chance(0.5) => {
+      backward: Axis =
+        pick(edit rng, [:ancestor, :ancestor_or_self, :preceding, :preceding_sibling])
+      :pick(step(edit rng, :here, backward), :overall, :last)
+    }
     else => step(edit rng, :here, axis)
   }
 
