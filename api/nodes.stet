@@ -9,6 +9,10 @@ pub type Nodes {
   // The kind of leaf that the path, or one of its branches, is known to end on. If one of
   // them is on an attribute, it's that.
   pub readonly leaf: Leaf?,
+
+  // If the last call was `or_else`, the union of its sides. That finds something just when the
+  // route does, and has no gates, so another `or_else` needn't double the expression.
+  sides: Route? = none,
 }
   claim @route.is_sound()
 
@@ -69,8 +73,13 @@ pub fn Nodes.union(take self, take other: Nodes) -> Nodes {
 // These nodes, or the other's if there are none. Both are read from the same place, so in a
 // condition or in the path given to `then`, the choice is made afresh for each node.
 pub fn Nodes.or_else(take self, other: Nodes) -> Nodes {
-  nodes_at(falling_back.or_else(@route, other.route), leaves.after_union(@place, other.place))
+  tried = @as_tried()
+  route = falling_back.or_else(@route, tried, other.route)
+  place = leaves.after_union(@place, other.place)
+  Nodes { route, place, leaf: place.leaf(), sides: tried.with_union(other.as_tried()) }
 }
+
+fn Nodes.as_tried(self) -> Route { @sides else @route }
 
 // Follows a path that starts at `here()`, from each of these nodes. If that path has an :overall
 // position, it counts the nodes that were found from one of them.

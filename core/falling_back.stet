@@ -4,9 +4,9 @@
 
 import ./tree { Condition, Route, Step }
 
-pub fn or_else(take first: Route, second: Route) -> Route {
-  rest = gated(second, first)
-  first.with_union(rest)
+// `tried` has to find something just when `first` does.
+pub fn or_else(take first: Route, tried: Route, second: Route) -> Route {
+  first.with_union(gated(second, tried))
 }
 
 // Puts a gate at the start of each branch. That leaves at most one node to start from, so every

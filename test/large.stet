@@ -5,6 +5,7 @@ import xpath { Namespace, attribute, child, here }
 
 const count = 200_000
 const depth = 100_000
+const side_count = 1_000
 
 // Each of these takes about a tenth of a second.
 const time_limit = 10s
@@ -26,6 +27,8 @@ fn main() -> u8 {
     check("list", list, "contains('|a0|a1|", 1_489_070),
     check("list of separators", list_of_separators, "contains('|-", 4_849_796),
     check("search with options", search_with_options, "contains(translate(", 2 * count + 74),
+    check("long sides", long_sides, "a/a/", 6 * count + 20),
+    check("sides", sides, "a | self::node()[not(a)]/a | ", 2_018_980),
     check("nesting", nesting, "not(not(", 5 * depth + 6),
   ]
 
@@ -127,6 +130,18 @@ fn list_of_separators() -> xpath.Query {
 
 fn search_with_options() -> xpath.Query {
   here().ignoring_case().ignoring_spacing().contains("A \t".repeat(count)).build()
+}
+
+fn long_sides() -> xpath.Query {
+  var path = here()
+  for _ in 0..count { path = path.child("a") }
+  path.or_else(path).build()
+}
+
+fn sides() -> xpath.Query {
+  var path = child("a")
+  for _ in 1..side_count { path = path.or_else(child("a")) }
+  path.build()
 }
 
 fn nesting() -> xpath.Query {

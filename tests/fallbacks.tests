@@ -13,6 +13,23 @@ test "each branch of the second side starts with a gate" {
   expect text_of(a.or_else(b.child("c").first(:overall))) == "a | (self::node()[not(a)]/b/c)[1]"
 }
 
+test "in a row of fallbacks, each side is written once more for each later side" {
+  (a, b, c) = (child("a"), child("b"), child("c"))
+  expect text_of(a.or_else(b).or_else(c))
+    == "a | self::node()[not(a)]/b | self::node()[not(a | b)]/c"
+
+  expect text_of(a.or_else(b.or_else(c)))
+    == "a | self::node()[not(a)]/b | self::node()[not(a)]/self::node()[not(b)]/c"
+
+  expect text_of(a.or_else(b.or_else(c)).or_else(child("d"))).ends_with("[not(a | b | c)]/d")
+}
+
+test "a fallback that was narrowed is tried as it is" {
+  narrowed = child("a").or_else(child("b")).filter(attribute("x").exists())
+  expect text_of(narrowed.or_else(child("c")))
+    == "(a | self::node()[not(a)]/b)[@x] | self::node()[not((a | self::node()[not(a)]/b)[@x])]/c"
+}
+
 test "the first side is read from the current node, even if the second starts at the root" {
   (own, first, second) = (child("h1"), root().descendant("h1"), root().descendant("h2"))
   expect text_of(first.or_else(second)) == "//h1 | /self::node()[not(//h1)]//h2"
