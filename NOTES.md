@@ -43,3 +43,5 @@ None.
 - `filter_within` with a condition that uses no position is just `filter`, in any scope.
 - A condition or a position after `or_else` narrows the side that was chosen. It never makes the other side be chosen.
 - A side of `or_else` that can never be chosen, as after `here()`, is still in the expression. So it needs the same bindings, and is refused in the same places.
+- A fallback's conditions, up to a `:per_parent` or `:along_axis` position, are judged for leaves when they're added. If a later `then` or `filter` puts its sides on leaves, they only get it refused for an attribute.
+- `first(:along_axis)` and `last(:overall)` are known to give an attribute back after a fallback too, if one side ends in `ancestor-or-self::node()` from it.

@@ -74,9 +74,10 @@ pub fn Nodes.union(take self, take other: Nodes) -> Nodes {
 // condition or in the path given to `then`, the choice is made afresh for each node.
 pub fn Nodes.or_else(take self, other: Nodes) -> Nodes {
   tried = @as_tried()
-  route = falling_back.or_else(@route, tried, other.route)
-  place = leaves.after_union(@place, other.place)
-  Nodes { route, place, leaf: place.leaf(), sides: tried.with_union(other.as_tried()) }
+  sides = tried.with_union(other.as_tried())
+  route: Route = :fallback(@route, falling_back.gated(other.route, tried), scopes.compare(sides))
+  place = leaves.after_fallback(@place, other.place)
+  Nodes { route, place, leaf: place.leaf(), sides }
 }
 
 fn Nodes.as_tried(self) -> Route { @sides else @route }

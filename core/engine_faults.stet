@@ -16,6 +16,8 @@ fn has_branch_from_last(route: Route, is_branch: Bool) -> Bool {
   match route {
     :root | :context | :group(_, _) => false
     :union(branches) => branches.any(branch => has_branch_from_last(branch, is_branch: true))
+    :fallback(first, second, _) =>
+      has_branch_from_last(first, is_branch: true) or has_branch_from_last(second, is_branch: true)
     :walk(start, steps) => {
       last = steps.last_where(step => not is_dot(step))
         else return has_branch_from_last(start, is_branch)

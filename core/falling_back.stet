@@ -4,15 +4,10 @@
 
 import ./tree { Condition, Route, Step }
 
-// `tried` has to find something just when `first` does.
-pub fn or_else(take first: Route, tried: Route, second: Route) -> Route {
-  first.with_union(gated(second, tried))
-}
-
 // Puts a gate at the start of each branch. That leaves at most one node to start from, so every
 // position still counts the same nodes.
 // allow(deep-input): it goes only as deep as the caller nested its own calls.
-fn gated(route: Route, tried: Route) -> Route {
+pub fn gated(route: Route, tried: Route) -> Route {
   match route {
     :context => :walk(:context, [gate(tried)])
     :root if starts_at_root(tried) => :walk(:root, [gate(tried)])
@@ -20,6 +15,7 @@ fn gated(route: Route, tried: Route) -> Route {
     // After a leading slash, the current node would be lost before the gate could use it.
     :root => :walk(:context, [gate(tried), up_to_root()])
     :union(branches) => :union(branches.map(branch => gated(branch, tried)))
+    :fallback(first, second, sides) => :fallback(gated(first, tried), gated(second, tried), sides)
     :walk(start, steps) => gated(start, tried).with_steps(steps)
     :group(inner, conditions) => :group(gated(inner, tried), conditions)
   }
@@ -32,6 +28,7 @@ fn starts_at_root(route: Route) -> Bool {
     :root => true
     :context => false
     :union(branches) => branches.all(branch => starts_at_root(branch))
+    :fallback(first, second, _) => starts_at_root(first) and starts_at_root(second)
     :walk(start, _) | :group(start, _) => starts_at_root(start)
   }
 }

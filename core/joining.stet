@@ -28,6 +28,12 @@ pub fn join(take base: Route, route: Route) -> Route fails Problem {
 
       joined
     }
+    :fallback(first, second, sides) => {
+      // From several places, nodes that are counted together could come from both sides.
+      stays_apart = sides is :parallel or is_at_most_one_node(base)
+      (left, right) = (join(copy base, first), join(base, second))
+      if stays_apart { :fallback(left, right, sides) } else { left.with_union(right) }
+    }
     :walk(start, steps) => {
       var joined = join(base, start)
       for at, step in steps {
@@ -80,6 +86,6 @@ fn is_at_most_one_node(route: Route) -> Bool {
   match route {
     :root | :context => true
     :group(_, conditions) => conditions.any(condition => condition.picked_position() is not none)
-    :union(_) | :walk(_, _) => false
+    :union(_) | :fallback(_, _, _) | :walk(_, _) => false
   }
 }

@@ -24,7 +24,7 @@ pub spec fn is_joined(joined: Route, base: Route, route: Route) -> Bool {
 spec fn follows(joined: Route, base: Route, origin: Route, added: [Stage]) -> Bool {
   match origin {
     :context => joined.continues(base, added)
-    :union(_) => ends_with(joined.applied(), added)
+    :union(_) | :fallback(_, _, _) => ends_with(joined.applied(), added)
     else => false
   }
 }
@@ -35,7 +35,7 @@ spec fn counted_after(base: Route, stages: [Stage]) -> [Stage] {
 
 // From several nodes, an overall position has to start again from each.
 spec fn recounted(stage: Stage) -> Stage {
-  :keep(Condition { check, scope: some(:overall) }) = stage else return stage
+  :keep(Condition { check, scope: some(:overall), is_shared: _ }) = stage else return stage
   :keep(Condition { check, scope: :along_axis })
 }
 
@@ -44,6 +44,7 @@ spec fn can_recount(route: Route) -> Bool {
   match route {
     :root | :context => true
     :union(branches) => every branch in branches { can_recount(branch) }
+    :fallback(first, second, _) => can_recount(first) and can_recount(second)
     :walk(start, _) => can_recount(start)
     :group(inner, conditions) => can_recount(inner)
       and (inner.is_one_forward_step() or every condition in conditions { condition.scope is none })
@@ -59,7 +60,7 @@ spec fn has_one_node(route: Route) -> Bool {
           | :call(:last, _)
           | :operation(:subtract, [:call(:last, _), :number(_)])
     }
-    :union(_) | :walk(_, _) => false
+    :union(_) | :fallback(_, _, _) | :walk(_, _) => false
   }
 }
 

@@ -130,6 +130,8 @@ fn after_condition(from: Place, condition: Condition) -> Place fails Problem {
   }
 
   match from {
+    // It may have been meant for the other side.
+    :on(leaves) if condition.is_shared and leaves.kind is not :attribute => from
     :on(leaves) => {
       check_on(leaves, condition.check)
       from
@@ -154,6 +156,19 @@ pub fn after_union(left: Place, right: Place) -> Place {
     (:on(leaves), _) | (_, :on(leaves)) => :on(Leaves { ..leaves, has_others: true })
     else => :elsewhere
   }
+}
+
+// A position on a fallback is put on each side, so it may still pick an attribute back out of its
+// ancestors.
+pub fn after_fallback(first: Place, second: Place) -> Place {
+  either = after_union(first, second)
+  if either.leaf() == :attribute { return either }
+  if first.rises_from_attribute() { return first }
+  if second.rises_from_attribute() { second } else { either }
+}
+
+fn Place.rises_from_attribute(self) -> Bool {
+  self is :rising_from(Leaves { kind: :attribute, .. })
 }
 
 // Checks a route that continues from a place. `alone` is where it ends by itself. That knows of a
@@ -194,6 +209,8 @@ fn after_route(from: Place, route: Route) -> Place fails Problem {
 
       place
     }
+    :fallback(first, second, _) =>
+      after_fallback(after_route(from, first), after_route(from, second))
     :walk(start, steps) => {
       proof tree.steps_are_possible(start.reach(), steps)
       after_steps(after_route(from, start), steps)

@@ -17,6 +17,7 @@ pub spec fn Route.mentions(self) -> [Mention] {
   match self {
     :root | :context => []
     :union(branches) => branches.flat_map(branch => branch.mentions())
+    :fallback(first, second, _) => first.mentions() + second.mentions()
     :walk(start, steps) => start.mentions() + steps.flat_map(step => step.mentions())
     :group(inner, conditions) => inner.mentions() + mentions_in(conditions)
   }

@@ -5,9 +5,9 @@ part of tree
 // One thing that a path does to its nodes.
 pub spec type Stage = move(Axis, NodeTest) | keep(Condition)
 
-// What a route starts from, which is the root, the current node or a union.
+// What a route starts from, which is the root, the current node, a union or a fallback.
 pub spec fn Route.origin(self) -> Route {
-  claim result is :root | :context | :union(_)
+  claim result is :root | :context | :union(_) | :fallback(_, _, _)
 
   if self is :walk(start, _) | :group(start, _) { start.origin() } else { self }
 }
@@ -15,7 +15,7 @@ pub spec fn Route.origin(self) -> Route {
 // The steps and conditions after that, in the order that XPath applies them.
 pub spec fn Route.applied(self) -> [Stage] {
   match self {
-    :root | :context | :union(_) => []
+    :root | :context | :union(_) | :fallback(_, _, _) => []
     :walk(start, steps) => start.applied() + steps.flat_map(step => step.applied())
     :group(inner, conditions) => inner.applied() + kept(conditions)
   }
@@ -58,7 +58,7 @@ pub spec fn ends_with(all: [Stage], last: [Stage]) -> Bool {
 // Whether each branch is one step from the current node, on this axis.
 pub spec fn Route.is_one_step(self, axis: Axis) -> Bool {
   match self {
-    :root | :context => false
+    :root | :context | :fallback(_, _, _) => false
     :union(branches) => every branch in branches { branch.is_one_step(axis) }
     :walk(start, steps) => start is :context and steps is [step] and step.axis == axis
     :group(inner, _) => inner.is_one_step(axis)

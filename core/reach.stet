@@ -37,6 +37,7 @@ pub spec fn Reach.after(self, route: Route) -> Reach {
       if any branch in branches { @after(branch) is :inside } { return :inside }
       if any branch in branches { @after(branch) is :attribute } { :attribute } else { :other }
     }
+    :fallback(first, second, _) => @after(first).higher(@after(second))
     :walk(start, steps) => @after(start).after_steps(steps)
     :group(inner, conditions) => @after(inner).after_conditions(conditions)
   }
@@ -76,6 +77,11 @@ pub spec fn Reach.after_condition(self, condition: Condition) -> Reach {
 // Where a union of two paths gets to.
 pub spec fn Reach.either(self, other: Reach) -> Reach {
   if @at_most(other) { other.tested() } else { @tested() }
+}
+
+// Where a fallback gets to. Unlike a union's branch, a side may be given a position of its own.
+pub spec fn Reach.higher(self, other: Reach) -> Reach {
+  if @at_most(other) { other } else { self }
 }
 
 // A condition is run on each node by itself.

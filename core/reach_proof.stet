@@ -28,6 +28,10 @@ pub proof fn route_is_monotone(route: Route, low: Reach, high: Reach) {
         route_is_monotone(branch, low, high)
       }
     }
+    :fallback(first, second, _) => {
+      route_is_monotone(first, low, high)
+      route_is_monotone(second, low, high)
+    }
     :walk(start, steps) => {
       route_is_monotone(start, low, high)
       steps_are_monotone(steps, low.after(start), high.after(start))

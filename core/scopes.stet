@@ -4,7 +4,7 @@
 
 import ./problem { Problem }
 import ./tree {
-  Condition, Expr, NodeTest, Reach, Route, Scope, Step, ends_with, operation, same_mentions,
+  Condition, Expr, NodeTest, Reach, Route, Scope, Sides, Step, ends_with, operation, same_mentions,
 }
 
 // Whether an expression depends on position() or last(). Those in a path's own conditions don't
@@ -43,10 +43,45 @@ pub fn with_position(take route: Route, scope: Scope, take check: Expr) -> Route
     return :group(route, [condition])
   }
 
-  var ending = as_ending(route) else fail :inexpressible(scope)
-  if not can_count(ending.step, scope) { fail :inexpressible(scope) }
-  ending.step.conditions.push(condition)
-  ending.before.with_step(ending.step)
+  on_last_step(route, [], scope, condition)
+}
+
+// Puts some plain conditions and then a position on a route's last step. Each side of a fallback
+// gets them all, and its gate is left as it was, so they can't change which side is chosen.
+// allow(deep-input): it goes only as deep as the caller nested its own calls.
+fn on_last_step(
+  take route: Route,
+  plain: [Condition],
+  scope: Scope,
+  take position: Condition,
+) -> Route fails Problem {
+  match take route {
+    :group(inner, conditions) if inner is :fallback(_, _, _) and not has_position(conditions) =>
+      on_last_step(inner, conditions.map(shared) + plain, scope, position)
+    :fallback(first, second, sides) => :fallback(
+      on_last_step(first, plain, scope, shared(position)),
+      on_last_step(second, plain, scope, shared(position)),
+      sides,
+    )
+    other => {
+      var ending = as_ending(other) else fail :inexpressible(scope)
+      if not can_count(ending.step, scope) { fail :inexpressible(scope) }
+      ending.step.conditions.extend(plain)
+      ending.step.conditions.push(position)
+      ending.before.with_step(ending.step)
+    }
+  }
+}
+
+fn shared(condition: Condition) -> Condition { Condition { ..condition, is_shared: true } }
+
+// Compares the sides of some fallbacks, which are given as a union.
+pub fn compare(sides: Route) -> Sides {
+  :union(branches) = sides else return :different
+  first = as_ending(branches[0]) else return :different
+  are_parallel =
+    branches[1..].all(branch => as_ending(branch) is some(next) and next.is_beside(first))
+  if are_parallel { :parallel } else { :different }
 }
 
 // Whether a route is one step from the current node, along which XPath counts in document order.
@@ -106,7 +141,7 @@ fn as_ending(take route: Route) -> Ending? {
   }
 
   match take route {
-    :root | :context => none
+    :root | :context | :fallback(_, _, _) => none
     :walk(start, steps) => {
       var earlier = take steps
       step = earlier.pop() else panic("a walk has a step")
@@ -211,9 +246,12 @@ fn tests_of(endings: [Ending]) -> List<NodeTest> {
   if tests is [:any_node] { [] } else { tests }
 }
 
+fn Ending.is_beside(self, other: Ending) -> Bool {
+  @before.is_same_as(other.before) and @step.axis == other.step.axis
+}
+
 fn can_merge(ending: Ending, first: Ending) -> Bool {
-  ending.before.is_same_as(first.before)
-    and ending.step.axis == first.step.axis
+  ending.is_beside(first)
     and ending.step.axis is not :attribute | :namespace  // `self::a` only matches an element.
     and not has_position(ending.step.conditions)         // `self::a[2]` would count just one node.
 }

@@ -16,6 +16,7 @@ pub spec fn Route.is_sound(self) -> Bool {
   match self {
     :root | :context => true
     :union(branches) => branches.size >= 2 and every branch in branches { branch.is_sound() }
+    :fallback(first, second, _) => first.is_sound() and second.is_sound()
     :walk(start, steps) => start.is_sound() and every step in steps { step.is_sound() }
 
     // `(//a)[1]` counts all of the nodes in the parentheses.

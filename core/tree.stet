@@ -120,7 +120,11 @@ pub type ResultType = nodes | string | number | boolean
 pub type Scope = overall | per_parent | along_axis
 
 // It has a scope exactly if its check uses a position.
-pub data Condition { check: Expr, scope: Scope? = none }
+pub data Condition {
+  check: Expr,
+  scope: Scope? = none,
+  is_shared: Bool = false,  // It was given to a whole fallback, and then put on each side.
+}
 
 // If the condition picks one position, as `position() = 2` does, this returns that number.
 pub fn Condition.picked_position(self) -> read Expr? {
@@ -166,6 +170,16 @@ pub type Route =
   | union(List<Route>)             // It has two or more branches, and none is a union.
   | walk(Route, List<Step>)        // It has at least one step.
   | group(Route, List<Condition>)  // The conditions see the route's nodes as one list.
+
+  // A union whose second side is behind a gate, so each side can count its own positions. Unless
+  // its sides are parallel, it's read from just one place.
+  | fallback(Route, Route, Sides)
+
+// Parallel sides differ only in their last step's test and conditions. So wherever they're read
+// from, a node that the last step starts at can't lead to both.
+pub type Sides = parallel | different
+
+pub fn Route.has_branches(self) -> Bool { self is :union(_) | :fallback(_, _, _) }
 
 // A run of one operator is kept flat, so that a long one doesn't make a deep tree.
 pub fn operation(take left: Expr, operator: Operator, take right: Expr) -> Expr {
@@ -228,7 +242,7 @@ pub fn Route.with_condition(take self, take condition: Condition) -> Route {
   match edit route {
     :walk(_, steps) => steps[steps.size - 1].conditions.push(condition)
     :group(_, conditions) => conditions.push(condition)
-    :root | :context | :union(_) => return :group(route, [condition])
+    :root | :context | :union(_) | :fallback(_, _, _) => return :group(route, [condition])
   }
 
   route

@@ -59,7 +59,7 @@ fn Writer.write_operation(edit self, operator: Operator, operands: [Expr]) {
     invariant index > 0 or @out.is_between_names()
 
     if index > 0 { @out.add(" {operator.spelling} ") }
-    if operand is :nodes(route) and route is :union(_) {
+    if operand is :nodes(route) and route.has_branches() {
       @write_union_operand(route, operator)
       continue
     }
@@ -98,6 +98,11 @@ fn Writer.write_route(edit self, route: Route) {
     :root => @out.add("/")
     :context => @out.add(".")
     :union(branches) => @write_union(branches)
+    :fallback(first, second, _) => {
+      @write_route(first)
+      @out.add(" | ")
+      @write_route(second)
+    }
     :walk(start, steps) => @write_walk(start, steps)
     :group(inner, conditions) => @write_group(inner, conditions)
   }
@@ -160,7 +165,7 @@ fn Writer.write_walk(edit self, start: Route, steps: [Step], closes_first: Bool 
   if loses_first_condition(start, steps) { @out.add("./") }
   match start {
     :root | :context => {}
-    :union(_) => @write_in_parentheses(start)
+    :union(_) | :fallback(_, _, _) => @write_in_parentheses(start)
     :walk(_, _) | :group(_, _) => @write_route(start)
   }
 

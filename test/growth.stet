@@ -6,7 +6,7 @@ import xpath { Nodes, Scope, attribute, child, descendant, here, position }
 const count = 100_000
 const time_limit = 1s
 
-type Start = child | descendant | ancestor | attribute | union | picked
+type Start = child | descendant | ancestor | attribute | union | fallback | picked
 
 type Call =
   | step
@@ -45,6 +45,7 @@ fn long_path(start: Start) -> Nodes {
     :ancestor => here().step(:ancestor, "a")
     :attribute => attribute("a")
     :union => child("a").union(child("b"))
+    :fallback => child("a").or_else(child("b"))
     :picked => child("a").first(:overall)
   }
 

@@ -87,6 +87,43 @@ test "a side's overall position starts again from each node, or is refused" {
   expect text_of(root().then(deep)) == "/a | (/self::node()[not(a)]/b/c)[1]"
 }
 
+test "a position on a fallback counts in the side that was chosen" {
+  (a, b) = (child("a"), child("b"))
+  expect text_of(a.or_else(b).nth(2, :per_parent)) == "a[2] | self::node()[not(a)]/b[2]"
+  expect text_of(a.or_else(b).nth(2, :overall)) == "(a | self::node()[not(a)]/b)[2]"
+  expect text_of(a.or_else(b.union(child("c"))).filter(attribute("x").exists()).last(:per_parent))
+    == "a[@x][last()] | self::node()[not(a)]/*[self::b or self::c][@x][last()]"
+
+  expect a.or_else(here().parent()).first(:per_parent) fails :inexpressible(:per_parent)
+}
+
+test "from several nodes, the sides have to be parallel" {
+  (tables, rows) = (root().descendant("table"), child("tbody").child("tr").or_else(child("tr")))
+  expect text_of(tables.then(child("a").or_else(child("b"))).first(:per_parent))
+    == "//table/a[1] | //table/self::node()[not(a)]/b[1]"
+
+  expect tables.then(rows).first(:per_parent) fails :inexpressible(:per_parent)
+  expect tables.then(rows.first(:per_parent)) succeeds
+  expect tables.first(:overall).then(rows).first(:per_parent) succeeds
+}
+
+test "a position on a fallback can pick an attribute back out of its ancestors" {
+  (rising, other) = (attribute("id").step(:ancestor_or_self, xpath.any_node()), child("a"))
+  either = each(rising.or_else(other), other.or_else(rising))
+  expect either.first(:along_axis).child("b") fails :impossible(:attribute)
+  expect either.last(:along_axis).child("b") succeeds
+}
+
+test "a condition before a position need only suit one side" {
+  content = child(text_node()).or_else(child("b")).filter(attribute("x").exists())
+  expect text_of(child("p").then(content.first(:per_parent)))
+    == "p/text()[@x][1] | p/self::node()[not(text())]/b[@x][1]"
+
+  near = here().step(:self, xpath.any_node()).or_else(here().parent())
+  expect attribute("id")
+    .then(near.filter(child("b").exists()).first(:along_axis)) fails :impossible(:attribute)
+}
+
 test "a gate isn't a step to count along" {
   itself = here().step(:self, "a").or_else(here())
   expect child("e").then(itself).first(:along_axis) fails :inexpressible(:along_axis)

@@ -76,6 +76,7 @@ fn start(edit rng: Rng) -> Selector {
     :pick(elements, :overall, :nth(2)),
     :step(:here, :child, :any_name),
     :step(elements, :attribute, :any_name),
+    :step(elements, :child, :text),
   ])
 }
 
@@ -84,7 +85,10 @@ fn narrowed(edit rng: Rng, take path: Selector) -> Selector {
   match rng.below(4) {
     0 => :filter(path, :exists(step(edit rng, :here, pick(edit rng, [:child, :attribute]))))
     1 => :within(path, scope, :compare(:at_most, :position, :constant(2)))
-    else => :pick(path, scope, pick(edit rng, [:first, :nth(2), :last]))
+
+    // Along a backward axis, Java miscounts the last if another condition follows.
+    2 if scope is not :along_axis => :pick(path, scope, :last)
+    else => :pick(path, scope, pick(edit rng, [:first, :nth(2)]))
   }
 }
 
@@ -110,6 +114,7 @@ fn step(edit rng: Rng, take from: Selector, axis: Axis) -> Selector {
   name = pick(edit rng, names)
   wanted: Wanted = match rng.below(12) {
     0 => :any_name
+    1 if axis is :following_sibling => :text  // Java finds namespace nodes beside an attribute.
     1 => pick(edit rng, [:any_node, :text])
     2..=5 => :local(name)
     else => :named("", name)

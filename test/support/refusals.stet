@@ -52,16 +52,26 @@ fn Spot.tested(self) -> Spot {
   if @has_ancestors { Spot {} } else { self }
 }
 
+fn Spot.along_with(self, other: Spot) -> Spot {
+  Spot { branches: Set.of(@tested().branches + other.tested().branches).keys() }
+}
+
+fn Spot.has_attribute(self) -> Bool { @branches.any(branch => branch.has(:attribute)) }
+
 // Follows a path to see whether it looks inside a leaf, and returns where it ends.
+// `is_counted` says that only conditions come between it and a position that a step has to count.
 // allow(may-not-terminate): each call is on a part of the recipe.
-fn Judge.follow(edit self, selector: Selector, start: Spot) -> Spot {
+fn Judge.follow(edit self, selector: Selector, start: Spot, is_counted: Bool = false) -> Spot {
   match selector {
     :root => Spot {}
     :here => copy start
     :step(from, axis, wanted) => @take_step(@follow(from, start).tested(), axis, wanted)
-    :union(left, right) | :or_else(left, right) => {
-      branches = @follow(left, start).tested().branches + @follow(right, start).tested().branches
-      Spot { branches: Set.of(branches).keys() }
+    :union(left, right) => @follow(left, start).along_with(@follow(right, start))
+    :or_else(first, second) => {
+      sides = [@follow(first, start), @follow(second, start)]
+      either = sides[0].along_with(sides[1])
+      if either.has_attribute() { return either }
+      sides.first_where(side => side.has_attribute()) else either
     }
     :then(first, second) => {
       spot = @follow(first, start)
@@ -70,13 +80,22 @@ fn Judge.follow(edit self, selector: Selector, start: Spot) -> Spot {
       inner.follow(second, spot)
     }
     :filter(from, check) | :within(from, _, check) => {
-      spot = @follow(from, start)
-      @judge_call(spot.tested(), Recipe.boolean(check).selectors())
+      is_on_step = is_counted
+        or (selector is :within(_, :per_parent | :along_axis, _)
+          and Recipe.boolean(check).uses_position())
+      spot = @follow(from, start, is_on_step)
+      is_spared =
+        @is_inside_call and is_on_step and not spot.has_attribute() and ends_in_fallback(from)
+      if not is_spared {
+        @judge_call(spot.tested(), Recipe.boolean(check).selectors())
+      }
+
       picks_leaf = (selector is :within(_, :along_axis, _) and check == Pick.first.as_check())
         or (selector is :within(_, :overall, _) and check == Pick.last.as_check())
       if picks_leaf { Spot { branches: spot.branches } } else { spot.tested() }
     }
-    :pick(from, scope, pick) => @follow(:within(copy from, scope, pick.as_check()), start)
+    :pick(from, scope, pick) =>
+      @follow(:within(copy from, scope, pick.as_check()), start, is_counted)
   }
 }
 
@@ -153,7 +172,7 @@ fn Judge.plain(edit self, selector: Selector) -> Selector {
     :root | :here => selector
     :step(from, axis, wanted) => :step(@plain(from), axis, wanted)
     :union(left, right) => :union(@plain(left), @plain(right))
-    :or_else(first, second) => :or_else(@plain(first), @plain(second))
+    :or_else(first, second) => :or_else(@plain_side(first), @plain_side(second))
     :then(first, second) => @continued(@plain(first), @plain(second))
     :filter(from, check) => @filtered(@plain(from), none, check)
     :within(from, scope, check) => @filtered(@plain(from), scope, check)
@@ -161,6 +180,16 @@ fn Judge.plain(edit self, selector: Selector) -> Selector {
       if pick is :nth(index) and index < 1 { @reasons.add(:position_below_one) }
       @filtered(@plain(from), scope, pick.as_check())
     }
+  }
+}
+
+// A fallback that's been through `then` is no longer part of a row of them.
+fn Judge.plain_side(edit self, side: Selector) -> Selector {
+  plain = @plain(side)
+  if plain is :or_else(_, _) and side is not :or_else(_, _) {
+    :filter(plain, :constant(true))
+  } else {
+    plain
   }
 }
 
@@ -184,9 +213,13 @@ fn Judge.continued(edit self, first: Selector, second: Selector) -> Selector {
     :here => copy first
     :step(from, axis, wanted) => :step(@continued(first, from), axis, wanted)
     :union(left, right) => :union(@continued(first, left), @continued(first, right))
-    :or_else(left, right) => :or_else(@continued(first, left), @continued(first, right))
+    :or_else(left, right) => {
+      (one, other) = (@continued(first, left), @continued(first, right))
+      if is_one_node(first) or are_parallel(second) { return :or_else(one, other) }
+      :union(:union(one, other), :here)  // Nothing can be counted together with `here()`.
+    }
     :filter(from, check) => :filter(@continued(first, from), check)
-    :within(from, :overall, check) if first is not :root | :here and not is_picked(first) => {
+    :within(from, :overall, check) if not is_one_node(first) => {
       if not is_one_forward_step(from) { @reasons.add(:inexpressible) }
       :within(@continued(first, from), :along_axis, check)
     }
@@ -218,8 +251,46 @@ fn last_step(selector: Selector) -> LastStep? {
   }
 }
 
+// Whether all the branches in a row of fallbacks differ only in their last step's test and
+// conditions.
+fn are_parallel(row: Selector) -> Bool {
+  lasts = sides(row).flat_map(side => branches(side)).map(branch => last_step(branch))
+  lasts[0] is some(first)
+    and lasts.all(last => last?.before == first.before and last?.axis == first.axis)
+}
+
+// allow(may-not-terminate): each call is on a part of the path.
+fn sides(row: Selector) -> List<Selector> {
+  if row is :or_else(first, second) { sides(first) + sides(second) } else { [row] }
+}
+
+// allow(may-not-terminate): each call is on a part of the path.
+fn branches(path: Selector) -> List<Selector> {
+  if path is :union(left, right) { branches(left) + branches(right) } else { [path] }
+}
+
+// If a path is a fallback with some conditions, this returns its sides with those conditions. Any
+// position among them has to be one that each side counts by itself.
+// allow(may-not-terminate): each call is on a part of the path.
+fn narrowed_sides(path: Selector) -> List<Selector>? {
+  match path {
+    :or_else(first, second) => [first, second]
+    :filter(from, check) => (try narrowed_sides(from)).map(side => Selector.filter(side, check))
+    :within(from, scope, check) if scope is not :overall =>
+      (try narrowed_sides(from)).map(side => Selector.within(side, scope, check))
+    else => none
+  }
+}
+
+fn ends_in_fallback(path: Selector) -> Bool {
+  var judge = Judge {}
+  narrowed_sides(judge.plain(path)) is not none
+}
+
+// allow(may-not-terminate): each call is on a side of the path.
 fn can_count(selector: Selector, scope: Scope) -> Bool {
   if scope is :overall { return true }
+  if narrowed_sides(selector) is some(both) { return both.all(side => can_count(side, scope)) }
   last = last_step(selector) else return false
   if last.axis is :descendant { return last.scopes.all(earlier => earlier == scope) }
   scope is :along_axis or last.axis is :child | :attribute | :namespace
@@ -232,6 +303,8 @@ fn is_one_forward_step(selector: Selector) -> Bool {
     and axis is not :ancestor | :ancestor_or_self | :preceding | :preceding_sibling
     and can_count(selector, :along_axis)
 }
+
+fn is_one_node(path: Selector) -> Bool { path is :root | :here or is_picked(path) }
 
 // Whether it's a node that was picked :overall, and perhaps filtered afterward.
 // allow(may-not-terminate): each call is on a part of the path.
