@@ -85,9 +85,16 @@ pub fn compare(sides: Route) -> Sides {
 }
 
 // Whether a route is one step from the current node, along which XPath counts in document order.
+// allow(deep-input): it goes only as deep as the caller nested its own calls.
 pub fn counts_in_document_order(route: Route) -> Bool {
   proved require route.is_sound()
   claim if result { route.is_one_forward_step() }
+
+  if route is :fallback(first, second, sides) {
+    return sides is :parallel
+      and counts_in_document_order(first)
+      and counts_in_document_order(second)
+  }
 
   ending = as_ending(route) else return false
   stays_here(ending.before)

@@ -107,6 +107,15 @@ test "from several nodes, the sides have to be parallel" {
   expect tables.first(:overall).then(rows).first(:per_parent) succeeds
 }
 
+test "an overall position on a fallback of single steps starts again from each node" {
+  (entries, a, b) = (child("e"), child("a"), child("b"))
+  expect text_of(entries.then(a.or_else(b).first(:overall)))
+    == "e/a[1] | e/self::node()[not(a)]/b[1]"
+
+  other = each(b.child("c"), descendant("b"), b.first(:overall))
+  expect entries.then(a.or_else(other).first(:overall)) fails :inexpressible(:overall)
+}
+
 test "a position on a fallback can pick an attribute back out of its ancestors" {
   (rising, other) = (attribute("id").step(:ancestor_or_self, xpath.any_node()), child("a"))
   either = each(rising.or_else(other), other.or_else(rising))

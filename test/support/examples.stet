@@ -47,6 +47,7 @@ pub fn add_examples(edit comparison: Comparison) {
   add_three_choices(edit comparison)
   add_rows(edit comparison)
   add_nearest_ancestors(edit comparison)
+  add_fallbacks_with_positions(edit comparison)
 }
 
 fn add_words(edit comparison: Comparison) {
@@ -215,4 +216,15 @@ fn add_nearest_ancestors(edit comparison: Comparison) {
 
   parent_if_marked = here().filter(id.exists()).then(above).last(:overall)
   comparison.add_answer(xml, parent_if_marked.or_else(inner).build(), 3, :nodes([2]))
+}
+
+fn add_fallbacks_with_positions(edit comparison: Comparison) {
+  xml = "<r><e><b/><b/><a/></e><e><b/><b/></e></r>"
+  (entries, either) = (child("e"), child("a").or_else(child("b")))
+  comparison.add_example(xml, entries.then(either).first(:overall), [5])
+  comparison.add_example(xml, entries.then(either).first(:per_parent), [5, 7])
+  comparison.add_example(xml, entries.then(either.last(:overall)), [5, 8])
+
+  // The first entry has no second `a`, but its `a` was still chosen.
+  comparison.add_example(xml, entries.then(either.nth(2, :per_parent)), [8])
 }

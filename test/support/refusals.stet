@@ -68,7 +68,7 @@ fn Judge.follow(edit self, selector: Selector, start: Spot, is_counted: Bool = f
     :step(from, axis, wanted) => @take_step(@follow(from, start).tested(), axis, wanted)
     :union(left, right) => @follow(left, start).along_with(@follow(right, start))
     :or_else(first, second) => {
-      sides = [@follow(first, start), @follow(second, start)]
+      sides = [@follow(first, start, is_counted), @follow(second, start, is_counted)]
       either = sides[0].along_with(sides[1])
       if either.has_attribute() { return either }
       sides.first_where(side => side.has_attribute()) else either
@@ -214,7 +214,7 @@ fn Judge.continued(edit self, first: Selector, second: Selector) -> Selector {
     :step(from, axis, wanted) => :step(@continued(first, from), axis, wanted)
     :union(left, right) => :union(@continued(first, left), @continued(first, right))
     :or_else(left, right) => {
-      (one, other) = (@continued(first, left), @continued(first, right))
+      (one, other) = (@continued(first, left), @continued(behind_gate(first, right), right))
       if is_one_node(first) or are_parallel(second) { return :or_else(one, other) }
       :union(:union(one, other), :here)  // Nothing can be counted together with `here()`.
     }
@@ -226,6 +226,13 @@ fn Judge.continued(edit self, first: Selector, second: Selector) -> Selector {
     :within(from, scope, check) => :within(@continued(first, from), scope, check)
     :then(_, _) | :pick(_, _, _) => panic("the path is plain")
   }
+}
+
+// A second side with no step of its own doesn't count as the step that picked its node.
+fn behind_gate(start: Selector, side: Selector) -> Selector {
+  counts_itself = side is :within(_, _, _) and without_conditions(side) is :here
+  if not counts_itself or not is_picked(start) { return start }
+  :within(:step(start, :self, :any_node), :overall, Pick.first.as_check())
 }
 
 // `scopes` has those of the positions that the step has already.
@@ -299,9 +306,19 @@ fn can_count(selector: Selector, scope: Scope) -> Bool {
 // allow(may-not-terminate): each call is on a part of the path.
 fn is_one_forward_step(selector: Selector) -> Bool {
   if selector is :filter(from, _) | :within(from, :overall, _) { return is_one_forward_step(from) }
+  if narrowed_sides(selector) is some(both) {
+    return are_parallel(without_conditions(selector))
+      and both.all(side => is_one_forward_step(side))
+  }
+
   last_step(selector) is some(LastStep { before: :here, axis, .. })
     and axis is not :ancestor | :ancestor_or_self | :preceding | :preceding_sibling
     and can_count(selector, :along_axis)
+}
+
+// allow(may-not-terminate): each call is on a part of the path.
+fn without_conditions(path: Selector) -> Selector {
+  if path is :filter(from, _) | :within(from, _, _) { without_conditions(from) } else { path }
 }
 
 fn is_one_node(path: Selector) -> Bool { path is :root | :here or is_picked(path) }
