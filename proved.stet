@@ -14,10 +14,19 @@ pub type Change =
   | self_step(NodeTest)
   | union_on_left(Nodes)
   | union_on_right(Nodes)
+  | tried_first(Nodes)
+  | tried_second(Nodes)
   | continued_from(Nodes)
 
 fn changed(take nodes: Nodes, change: Change) -> Nodes {
   claim if succeeds and (old nodes).leaf == :attribute { result.leaf == :attribute }
+  claim every text: Text {
+    if succeeds and (old nodes).has_string(text) { result.has_string(text) }
+  }
+
+  claim every uri: Text {
+    if succeeds and (old nodes).has_namespace(uri) { result.has_namespace(uri) }
+  }
 
   match change {
     :filter(condition) => nodes.filter(condition)
@@ -28,6 +37,8 @@ fn changed(take nodes: Nodes, change: Change) -> Nodes {
     :self_step(test) => nodes.step(:self, test)
     :union_on_left(other) => other.union(nodes)
     :union_on_right(other) => nodes.union(other)
+    :tried_first(other) => nodes.or_else(other)
+    :tried_second(other) => other.or_else(nodes)
     :continued_from(before) => before.then(nodes)
   }
 }

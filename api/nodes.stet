@@ -19,6 +19,7 @@ pub type Nodes {
   // No part of it asks for an attribute's children, and `place` knows if it ends on an attribute.
   claim @route.reach().at_most(@place.reach())
   claim @leaf == @place.leaf()
+  claim if @sides is some(sides) { sides.is_sound() and sides.reach() is not :inside }
 
 fn nodes_at(take route: Route, place: Place) -> Nodes {
   proved require route.is_sound() and route.reach().at_most(place.reach())

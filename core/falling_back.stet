@@ -8,6 +8,10 @@ import ./tree { Condition, Route, Step }
 // position still counts the same nodes.
 // allow(deep-input): it goes only as deep as the caller nested its own calls.
 pub fn gated(route: Route, tried: Route) -> Route {
+  proved require route.is_sound() and tried.is_sound() and tried.reach() is not :inside
+  claim result.is_sound() and result.reach() == route.reach()
+  claim every mention in route.mentions() { result.mentions().has(mention) }
+
   match route {
     :context => :walk(:context, [gate(tried)])
     :root if starts_at_root(tried) => :walk(:root, [gate(tried)])

@@ -21,7 +21,8 @@ pub fn join(take base: Route, route: Route) -> Route fails Problem {
       for at, branch in branches[1..] {
         invariant joined.is_sound() and has_mentions(joined, base, :union(branches[..at + 1]))
         invariant joined.reach().tested().at_most(base.reach().after(route))
-        invariant at == 0 or joined.reach() is not :rising
+        invariant at == 0 or joined is :union(_)
+        invariant has_one_node(base) or every done in branches[..at + 1] { can_recount(done) }
 
         joined = joined.with_union(join(copy base, branch))
       }

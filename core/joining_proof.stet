@@ -15,17 +15,32 @@ spec fn has_mentions(joined: Route, base: Route, route: Route) -> Bool {
 }
 
 // Whether `joined` does what `base` does and then what `route` does, in the same order. Of a route
-// that starts with a union, this only covers what comes after the union.
+// that starts with a union, this only covers what comes after the union. It leaves out the order
+// of a fallback whose overall position has to be put on each side.
 pub spec fn is_joined(joined: Route, base: Route, route: Route) -> Bool {
   (has_one_node(base) or can_recount(route))
-    and follows(joined, base, route.origin(), counted_after(base, route.applied()))
+    and (follows(joined, base, route.origin(), counted_after(base, route.applied()))
+      or (counts_fallback(route) and not has_one_node(base)))
 }
 
 spec fn follows(joined: Route, base: Route, origin: Route, added: [Stage]) -> Bool {
   match origin {
     :context => joined.continues(base, added)
-    :union(_) | :fallback(_, _, _) => ends_with(joined.applied(), added)
+    :union(_) => ends_with(joined.applied(), added) and not joined.ends_in_fallback()
+    :fallback(_, _, _) => ends_with(joined.applied(), added)
     else => false
+  }
+}
+
+spec fn counts_fallback(route: Route) -> Bool {
+  claim if result { route.origin() is :fallback(_, _, _) }
+
+  match route {
+    :walk(start, _) => counts_fallback(start)
+    :group(inner, conditions) => counts_fallback(inner)
+      or (inner is :fallback(_, _, _)
+        and any condition in conditions { condition.scope is not none })
+    :root | :context | :union(_) | :fallback(_, _, _) => false
   }
 }
 
@@ -99,14 +114,19 @@ proof fn step_can_count(
 
   require inner.is_one_forward_step(), is_faithful(joined, base, group)
 
-  claim if inner.origin() is :context { not joined.ends_in_union() }
+  claim if inner.origin() is :context {
+    not joined.ends_in_union() and not joined.ends_in_fallback()
+  }
+
   claim joined.reach()
     .after_condition(Condition { check, scope: :along_axis })
     .at_most(reach.after_condition(Condition { check, scope: :overall }))
 
   if inner.origin() is :context {
     prove every axis: Axis {
-      if inner.is_one_step(axis) { inner.applied().first() is some(:move(_, _)) }
+      if inner.is_one_step(axis) {
+        any stage in inner.applied() { stage is :move(_, _) }
+      }
     } by {
       one_step_moves(inner, axis)
     }
@@ -118,5 +138,8 @@ proof fn step_can_count(
 
 proof fn one_step_moves(route: Route, axis: Axis) {
   require route.is_one_step(axis), route.origin() is :context
-  claim route.applied().size > 0 and route.applied()[0] is :move(_, _)
+  claim any stage in route.applied() { stage is :move(_, _) }
+
+  if route is :walk(_, [.., last]) { prove route.applied().has(:move(last.axis, last.node_test)) }
+  if route is :group(inner, _) { one_step_moves(inner, axis) }
 }

@@ -7,14 +7,14 @@ pub fn Route.is_same_as(self, other: Route) -> Bool {
     @reach() == other.reach() and @mentions() == other.mentions()
   }
 
-  claim if result { (self is :context) == (other is :context) }
+  claim if result { @is_here() == other.is_here() }
 
   self == other or @without_preferences() == other.without_preferences()
 }
 
 // allow(deep-input): it goes only as deep as the caller nested its own calls.
 fn Route.without_preferences(self) -> Route {
-  claim result.mentions() == @mentions() and (result is :context) == (self is :context)
+  claim result.mentions() == @mentions() and result.is_here() == @is_here()
   claim every from: Reach { from.after(result) == from.after(self) }
 
   match self {
@@ -32,6 +32,7 @@ fn Route.without_preferences(self) -> Route {
 fn steps_without_preferences(steps: [Step]) -> List<Step> {
   claim result.flat_map(step => step.mentions()) == steps.flat_map(step => step.mentions())
   claim every from: Reach { from.after_steps(result) == from.after_steps(steps) }
+  claim result.map(step => step.role) == steps.map(step => step.role)
 
   var done = List<Step>()
   for step in steps {

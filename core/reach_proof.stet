@@ -124,6 +124,10 @@ pub proof fn forward_step_does_not_rise(from: Reach, route: Route) {
   claim if route.is_one_forward_step() { from.after(route) is not :rising }
 
   if route is :group(inner, _) { forward_step_does_not_rise(from, inner) }
+  if route is :fallback(first, second, _) {
+    forward_step_does_not_rise(from, first)
+    forward_step_does_not_rise(from, second)
+  }
 }
 
 pub proof fn conditions_never_leave(from: Reach, conditions: [Condition]) {

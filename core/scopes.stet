@@ -55,9 +55,30 @@ fn on_last_step(
   scope: Scope,
   take position: Condition,
 ) -> Route fails Problem {
+  proved require route.is_sound() and position.is_sound()
+  proved require position.scope == scope and scope is not :overall
+  proved require every condition in plain { condition.is_sound() and condition.scope is none }
+  claim if succeeds { result.is_sound() }
+  claim if succeeds {
+    result.reach()
+      .at_most((old route).reach().after_conditions(plain).after_condition(old position))
+  }
+
+  claim if succeeds {
+    same_mentions(
+      result.mentions(),
+      (old route).mentions() + tree.mentions_in(plain) + (old position).check.mentions(),
+    )
+  }
+
+  claim if succeeds and plain.is_empty() { result.continues_with(old route, old position) }
+  claim if succeeds and ((old position).is_shared or (old route).ends_in_fallback()) {
+    result.ends_each_side_with(shared(old position))
+  }
+
   match take route {
     :group(inner, conditions) if inner is :fallback(_, _, _) and not has_position(conditions) =>
-      on_last_step(inner, conditions.map(shared) + plain, scope, position)
+      on_last_step(inner, all_shared(conditions) + plain, scope, position)
     :fallback(first, second, sides) => :fallback(
       on_last_step(first, plain, scope, shared(position)),
       on_last_step(second, plain, scope, shared(position)),
@@ -75,8 +96,22 @@ fn on_last_step(
 
 fn shared(condition: Condition) -> Condition { Condition { ..condition, is_shared: true } }
 
+fn all_shared(conditions: [Condition]) -> List<Condition> {
+  claim result == conditions.map(shared)
+  claim tree.mentions_in(result) == tree.mentions_in(conditions)
+  claim every from: Reach {
+    from.after_conditions(result) == from.after_conditions(conditions)
+  }
+
+  var done = List<Condition>()
+  for condition in conditions { done.push(shared(condition)) }
+  done
+}
+
 // Compares the sides of some fallbacks, which are given as a union.
 pub fn compare(sides: Route) -> Sides {
+  proved require sides.is_sound()
+
   :union(branches) = sides else return :different
   first = as_ending(branches[0]) else return :different
   are_parallel =
@@ -133,7 +168,7 @@ fn as_ending(take route: Route) -> Ending? {
     ending.is_sound() and ending.reach().at_most((old route).reach())
   }
 
-  claim if result is some(ending) and ending.before is :context {
+  claim if result is some(ending) and ending.before.is_here() {
     (old route).is_one_step(ending.step.axis)
   }
 
@@ -177,7 +212,7 @@ fn merge(branches: [Route]) -> Ending? {
   proved require every branch in branches { branch.is_sound() }
   claim if result is some(ending) { ending.is_sound() }
   claim if result is some(ending) { ending.reach().at_most(Route.union(branches).reach()) }
-  claim if result is some(ending) and ending.before is :context {
+  claim if result is some(ending) and ending.before.is_here() {
     every branch in branches { branch.is_one_step(ending.step.axis) }
   }
 
@@ -195,7 +230,7 @@ fn merge(branches: [Route]) -> Ending? {
     invariant every index, ending in endings {
       ending.is_sound()
         and ending.reach().at_most(branches[index].reach())
-        and if ending.before is :context { branches[index].is_one_step(ending.step.axis) }
+        and if ending.before.is_here() { branches[index].is_one_step(ending.step.axis) }
     }
 
     endings.push(try as_ending(branch))

@@ -19,9 +19,10 @@ pub spec fn Route.is_sound(self) -> Bool {
     :fallback(first, second, _) => first.is_sound() and second.is_sound()
     :walk(start, steps) => start.is_sound() and every step in steps { step.is_sound() }
 
-    // `(//a)[1]` counts all of the nodes in the parentheses.
+    // `(//a)[1]` counts all of the nodes in the parentheses, and never one side of a fallback.
     :group(inner, conditions) => inner.is_sound() and every condition in conditions {
-      condition.is_sound() and condition.scope is none | some(:overall)
+      condition.is_sound()
+        and (condition.scope is none or (condition.scope == :overall and not condition.is_shared))
     }
   }
 }

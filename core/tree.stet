@@ -222,6 +222,10 @@ pub fn Route.with_step(take self, take step: Step) -> Route {
 }
 
 pub fn Route.with_steps(take self, steps: [Step]) -> Route {
+  claim if (old self).is_sound() and every step in steps { step.is_sound() } { result.is_sound() }
+  claim result.reach() == (old self).reach().after_steps(steps)
+  claim result.mentions() == (old self).mentions() + steps.flat_map(step => step.mentions())
+
   match take self {
     :walk(start, earlier) => :walk(start, earlier + steps)
     start => :walk(start, steps)
