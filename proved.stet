@@ -2,6 +2,7 @@
 
 import ./core/output { binds, has_part }
 import ./core/quoting { quoted }
+import ./core/tree { Document }
 import ./xpath { Axis, Boolean, Namespace, NodeTest, Nodes, Query, Scope }
 
 // The calls that narrow or widen some nodes, or lead up to them, but don't move away from them.
@@ -164,4 +165,15 @@ pub fn namespace_is_bound(
   }
 
   nodes.build()
+}
+
+// However three fallbacks are grouped, the answer is one whole side and never a mixture, and no
+// earlier side finds anything.
+pub fn three_in_a_row(a: Nodes, b: Nodes, c: Nodes, groups_first_two: Bool) -> Nodes {
+  claim every document: Document, from: Int {
+    spec sides = [a.finds(document, from), b.finds(document, from), c.finds(document, from)]
+    result.finds(document, from) == (sides.first_where(side => not side.is_empty()) else [])
+  }
+
+  if groups_first_two { a.or_else(b).or_else(c) } else { a.or_else(b.or_else(c)) }
 }

@@ -20,6 +20,7 @@ pub type Nodes {
   claim @route.reach().at_most(@place.reach())
   claim @leaf == @place.leaf()
   claim if @sides is some(sides) { sides.is_sound() and sides.reach() is not :inside }
+  claim if @sides is some(sides) { falling_back.finds_together(sides, @route) }
 
 fn nodes_at(take route: Route, place: Place) -> Nodes {
   proved require route.is_sound() and route.reach().at_most(place.reach())
@@ -74,6 +75,12 @@ pub fn Nodes.union(take self, take other: Nodes) -> Nodes {
 // These nodes, or the other's if there are none. Both are read from the same place, so in a
 // condition or in the path given to `then`, the choice is made afresh for each node.
 pub fn Nodes.or_else(take self, other: Nodes) -> Nodes {
+  claim every document: tree.Document, from: Int {
+    spec first = (old self).finds(document, from)
+    result.finds(document, from)
+      == if first.is_empty() { other.finds(document, from) } else { first }
+  }
+
   tried = @as_tried()
   sides = tried.with_union(other.as_tried())
   route: Route = :fallback(@route, falling_back.gated(other.route, tried), scopes.compare(sides))
@@ -154,3 +161,8 @@ pub fn Nodes.build(self) -> Query {
 // For claims: whether a path was given this string, or a name in this namespace.
 pub spec fn Nodes.has_string(self, text: Text) -> Bool { @route.mentions().has(:string(text)) }
 pub spec fn Nodes.has_namespace(self, uri: Text) -> Bool { @route.mentions().has(:namespace(uri)) }
+
+// For claims: the nodes that a path finds from one node of a document.
+internal spec fn Nodes.finds(self, document: tree.Document, from: Int) -> [Int] {
+  @route.finds(document, from)
+}

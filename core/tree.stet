@@ -1,6 +1,6 @@
 // An expression before it's written as text.
 
-part preferences, order, soundness, reach, reach_proof, mentions
+part preferences, order, soundness, reach, reach_proof, mentions, finding
 
 import ./names { Name }
 import ./namespaces { Namespace }
@@ -225,6 +225,20 @@ pub fn Route.with_steps(take self, steps: [Step]) -> Route {
   claim if (old self).is_sound() and every step in steps { step.is_sound() } { result.is_sound() }
   claim result.reach() == (old self).reach().after_steps(steps)
   claim result.mentions() == (old self).mentions() + steps.flat_map(step => step.mentions())
+  claim every document: Document, from: Int {
+    result.finds(document, from) == walked(document, (old self).finds(document, from), steps)
+  }
+
+  prove every document: Document, from: Int {
+    if self is :walk(start, earlier) {
+      walked(document, start.finds(document, from), earlier + steps)
+        == walked(document, @finds(document, from), steps)
+    }
+  } by {
+    if self is :walk(start, earlier) {
+      steps_are_appended(document, start.finds(document, from), earlier, steps)
+    }
+  }
 
   match take self {
     :walk(start, earlier) => :walk(start, earlier + steps)
@@ -257,6 +271,10 @@ pub fn Route.with_union(take self, take other: Route) -> Route {
   claim if (old self).is_sound() and (old other).is_sound() { result.is_sound() }
   claim result.reach() == (old self).reach().either((old other).reach())
   claim result.mentions() == (old self).mentions() + (old other).mentions()
+  claim every document: Document, from: Int {
+    result.finds(document, from)
+      == (old self).finds(document, from) + (old other).finds(document, from)
+  }
 
   :union(@branches() + other.branches())
 }
