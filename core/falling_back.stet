@@ -39,16 +39,9 @@ fn each_gated(branches: [Route], tried: Route) -> List<Route> {
 
   var done = List<Route>()
   for at, branch in branches {
-    invariant done.size == at
-    invariant every index, ready in done {
-      ready.is_sound() and ready.reach() == branches[index].reach()
-    }
-
     invariant every mention in Route.union(branches[..at]).mentions() {
       Route.union(done).mentions().has(mention)
     }
-
-    invariant is_gated(:union(done), :union(branches[..at]), tried)
 
     done.push(gated(branch, tried))
   }

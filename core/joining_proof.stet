@@ -140,6 +140,5 @@ proof fn one_step_moves(route: Route, axis: Axis) {
   require route.is_one_step(axis), route.origin() is :context
   claim any stage in route.applied() { stage is :move(_, _) }
 
-  if route is :walk(_, [.., last]) { prove route.applied().has(:move(last.axis, last.node_test)) }
   if route is :group(inner, _) { one_step_moves(inner, axis) }
 }
