@@ -20,6 +20,9 @@ fn main() {
   has_title = child(atom.name("title")).string().contains(`It's "done"`)
   show("Entries by title", root().descendant(atom.name("entry")).filter(has_title).build())
 
+  date = child(atom.name("updated")).or_else(child(atom.name("published")))
+  show("Each entry's date", root().descendant(atom.name("entry")).then(date).build())
+
   links = root().descendant("a")
   show("Links by class", links.filter(attribute("class").has_word("btn")).build())
   says_sign_in = here().ignoring_case().ignoring_spacing().equals("Sign in")

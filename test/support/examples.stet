@@ -193,6 +193,11 @@ fn add_three_choices(edit comparison: Comparison) {
   (entries, a, b, c) = (root().descendant("e"), child("a"), child("b"), child("c"))
   comparison.add_example(xml, entries.then(a.or_else(b).or_else(c)), [7, 12, 15])
   comparison.add_example(xml, entries.then(a.or_else(b.or_else(c))), [7, 12, 15])
+
+  // README.md says that Java's default limits allow this many.
+  var nine = child("x1")
+  for name in ["x2", "x3", "x4", "x5", "x6", "a", "b", "c"] { nine = nine.or_else(child(name)) }
+  comparison.add_example(xml, entries.then(nine), [7, 12, 15])
 }
 
 fn add_rows(edit comparison: Comparison) {
