@@ -48,6 +48,8 @@ pub fn add_examples(edit comparison: Comparison) {
   add_rows(edit comparison)
   add_nearest_ancestors(edit comparison)
   add_fallbacks_with_positions(edit comparison)
+  add_inherited_attributes(edit comparison)
+  add_repeated_lasts(edit comparison)
 }
 
 fn add_words(edit comparison: Comparison) {
@@ -232,4 +234,24 @@ fn add_fallbacks_with_positions(edit comparison: Comparison) {
 
   // The first entry has no second `a`, but its `a` was still chosen.
   comparison.add_example(xml, entries.then(either.nth(2, :per_parent)), [8])
+}
+
+fn add_inherited_attributes(edit comparison: Comparison) {
+  xml = `<r lang="en"><d lang="fr"><p k="x">1</p></d><p k="y">2</p></r>`
+  paragraphs = root().descendant("p")
+  inherited = here().step(:ancestor, xpath.any_name()).attribute("lang").last(:overall)
+  comparison.add_example(xml, paragraphs.filter(inherited.equals("fr")), [5])
+  comparison.add_example(xml, paragraphs.filter(inherited.starts_with("f")), [5])
+  comparison.add_example(xml, paragraphs.filter(inherited.equals("en")), [8])
+
+  or_key = inherited.or_else(attribute("k"))
+  comparison.add_answer(xml, or_key.build(), 5, :nodes([4]))
+  comparison.add_answer(xml, or_key.build(), 8, :nodes([2]))
+}
+
+fn add_repeated_lasts(edit comparison: Comparison) {
+  xml = "<r><a/><b/><p/></r>"
+  nearest = here().filter(xpath.boolean(true)).step(:preceding, xpath.any_name()).last(:overall)
+  comparison.add_answer(xml, nearest.last(:overall).build(), 4, :nodes([3]))
+  comparison.add_answer(xml, nearest.union(child("z")).first(:overall).build(), 4, :nodes([3]))
 }
