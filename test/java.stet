@@ -17,6 +17,7 @@ fn main() -> u8 {
   var long = Comparison()
   long.add_fragile_queries()
   long.add_fallbacks()
+  long.add_lasts()
   long.save("tmp/java_long_cases.txt")
   without_limits = exec.output("""
     java -Djdk.xml.xpathExprGrpLimit=0 -Djdk.xml.xpathExprOpLimit=0

@@ -18,6 +18,7 @@ fn main() -> u8 {
   comparison.add_fragile_queries()
   comparison.add_matches()
   comparison.add_fallbacks()
+  comparison.add_lasts()
   add_examples(edit comparison)
 
   comparison.save("tmp/libxml_cases.txt")

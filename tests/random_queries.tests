@@ -7,6 +7,7 @@ import /test/support/document { random_document }
 import /test/support/engine
 import /test/support/fallback_recipe { fallback_recipe }
 import /test/support/fragile_recipe { fragile_recipe }
+import /test/support/last_recipe { last_recipe }
 import /test/support/match_recipe { match_recipe, text_document }
 import /test/support/misreading { misreadings }
 import /test/support/model
@@ -28,11 +29,12 @@ test "an expression is XPath 1.0, and yields what its chain of calls describes" 
   set_time_limit(120s)
   var rng = random.new(each(0..100))
   document = random_document(edit rng)
-  for count in 0..500 {
+  for count in 0..550 {
     recipe = match count {
       0..=299 => random_recipe(edit rng)
       300..=349 => fragile_recipe(edit rng)
-      else => fallback_recipe(edit rng)
+      350..=499 => fallback_recipe(edit rng)
+      else => last_recipe(edit rng)
     }
 
     if not refusals.reasons(recipe).is_empty() { continue }
@@ -87,7 +89,7 @@ test "a chain of calls is refused just when README.md says so, and for that reas
 
 test "an expression has none of the forms that libxml2 or Java misreads" {
   set_time_limit(120s)
-  draw = each(random_recipe, fragile_recipe, fallback_recipe)
+  draw = each(random_recipe, fragile_recipe, fallback_recipe, last_recipe)
   var rng = random.new(113), misread = List<Text>()
   for _ in 0..10_000 {
     query = draw(edit rng).build() catch _ { continue }
@@ -132,7 +134,7 @@ fn has_needless_long_first(expression: Str) -> Bool {
 
 test "an expression uses each of XPath's abbreviations wherever it can" {
   set_time_limit(120s)
-  draw = each(random_recipe, fragile_recipe, fallback_recipe)
+  draw = each(random_recipe, fragile_recipe, fallback_recipe, last_recipe)
   var rng = random.new(each(110..113)), long = List<Text>()
   for _ in 0..10_000 {
     query = draw(edit rng).build() catch _ { continue }

@@ -6,6 +6,7 @@ import xpath { Boolean, Nodes, Query }
 import ./document { Document, pick, random_document }
 import ./fallback_recipe { fallback_recipe }
 import ./fragile_recipe { fragile_recipe }
+import ./last_recipe { last_recipe }
 import ./match_recipe { match_recipe, text_document }
 import ./model
 import ./recipe { Recipe }
@@ -53,14 +54,19 @@ pub fn Comparison.add_fragile_queries(edit self) {
   }
 }
 
-pub fn Comparison.add_fallbacks(edit self) {
-  var rng = random.new(4)
+pub fn Comparison.add_fallbacks(edit self) { @add_drawn(fallback_recipe, seed: 4) }
+
+pub fn Comparison.add_lasts(edit self) { @add_drawn(last_recipe, seed: 5) }
+
+// It draws 25,000 chains of calls, and keeps those that aren't refused.
+fn Comparison.add_drawn(edit self, draw: fn(edit random.Rng) -> Recipe, seed: Int) {
+  var rng = random.new(seed)
   for _ in 0..50 {
     document = random_document(edit rng)
     starts = document.nodes_where(kind => kind is :element)
     @open(document)
     for _ in 0..500 {
-      recipe = fallback_recipe(edit rng)
+      recipe = draw(edit rng)
       query = recipe.build() catch _ { continue }
       @add_recipe(document, recipe, query, if rng.chance(0.5) { 1 } else { pick(edit rng, starts) })
     }

@@ -9,7 +9,12 @@ import ./recipe { Check, Recipe, Selector, Wanted }
 
 pub fn fallback_recipe(edit rng: Rng) -> Recipe {
   axis = random_axis(edit rng)
-  var path = fallback(edit rng, axis, 2)
+  anywhere(edit rng, fallback(edit rng, axis, 2), axis)
+}
+
+// A query that has this path in some place. The sides that it's given mostly end on this axis.
+pub fn anywhere(edit rng: Rng, take given: Selector, axis: Axis) -> Recipe {
+  var path = take given
   for _ in 0..rng.below(4) { path = surround(edit rng, path, axis) }
   match rng.below(10) {
     0 => :number(:count(path))

@@ -157,18 +157,18 @@ fn simple_path(edit rng: Rng) -> Selector {
   if rng.chance(0.15) { :filter(step, simple_check(edit rng)) } else { step }
 }
 
-fn simple_test(edit rng: Rng) -> Wanted {
+pub fn simple_test(edit rng: Rng) -> Wanted {
   name = pick(edit rng, names)
   pick(edit rng, [:any_name, :named("", name), :local(name)])
 }
 
-fn simple_check(edit rng: Rng) -> Check {
+pub fn simple_check(edit rng: Rng) -> Check {
   exists: Check = :exists(:step(:here, pick(edit rng, [:child, :attribute]), simple_test(edit rng)))
   if rng.chance(0.3) { :opposite(exists) } else { exists }
 }
 
 // A condition that depends on how many nodes there are.
-fn from_last(edit rng: Rng) -> Check {
+pub fn from_last(edit rng: Rng) -> Check {
   next_to_last: Amount = :calculate(:minus, :last, :constant(1))
   is_last: Check = :compare(:equals, :position, :last)
   pick(edit rng, [

@@ -1,13 +1,32 @@
 // Says from an expression's text whether libxml2 2.9 or Java 17 may misread it, in one of the ways
 // that the package avoids. So those are caught on a machine that has neither engine.
 
+import xpath { Axis }
 import ./reader { Term }
 
-pub type Misreading = branch_cut_short | operand_as_branch | condition_ignored | last_of_all
+pub type Misreading =
+  | branch_cut_short
+  | operand_as_branch
+  | condition_ignored
+  | last_of_all
+  | last_lost
+
+// What's around a term. Parentheses inside a condition still count as a condition.
+type Around = nothing | parentheses | condition
+
+pub fn misreadings(term: Term) -> List<Misreading> { misreadings_in(:nothing, term) }
 
 // allow(may-not-terminate): each call is on a part of the term.
-pub fn misreadings(term: Term) -> List<Misreading> {
-  var found = parts(term).flat_map(part => misreadings(part))
+fn misreadings_in(around: Around, term: Term) -> List<Misreading> {
+  var found = match term {
+    :filter(from, conditions) | :step(from, _, _, conditions) => {
+      is_enclosed = term is :filter(_, _) and around is :nothing
+      misreadings_in(if is_enclosed { :parentheses } else { around }, from)
+        + conditions.flat_map(condition => misreadings_in(:condition, condition))
+    }
+    else => parts(term).flat_map(part => misreadings_in(around, part))
+  }
+
   if term is :filter(inner, [:number(picked), ..])
       and picked == 1.0
       and branches(inner) is [_, _, ..]
@@ -26,11 +45,46 @@ pub fn misreadings(term: Term) -> List<Misreading> {
     found.push(:condition_ignored)
   }
 
-  if term is :filter(_, conditions) and conditions[1..].any(condition => calls_last(condition)) {
+  if term is :filter(_, conditions) and conditions.find_last_where(calls_last) is some(1..) {
     found.push(:last_of_all)
   }
 
+  if around is not :nothing
+      and term is :filter(inner, [condition, ..])
+      and calls_last(condition)
+      and walks_backward_lazily(inner)
+      and not (around is :condition and ends_backward(inner)) {  // README.md lists that one.
+    found.push(:last_lost)
+  }
+
   found
+}
+
+// Whether Java hands on a path's nodes as it finds them along a backward axis, with no sorting.
+// allow(may-not-terminate): each call is on a part of the term.
+fn walks_backward_lazily(term: Term) -> Bool {
+  match term {
+    :filter(inner, _) => walks_backward_lazily(inner)
+    :step(from, :self | :attribute, _, _) =>
+      from is :step(:context, axis, _, _) and is_backward(axis) or walks_backward_lazily(from)
+    :step(from, axis, _, _) => is_backward(axis) and from is not :context and stays_near(from)
+    else => false
+  }
+}
+
+// allow(may-not-terminate): each call is on a part of the term.
+fn stays_near(term: Term) -> Bool {
+  term is :context or (term is :step(from, :self | :attribute, _, _) and stays_near(from))
+}
+
+// allow(may-not-terminate): each call is on a part of the term.
+fn ends_backward(term: Term) -> Bool {
+  if term is :filter(inner, _) { return ends_backward(inner) }
+  term is :step(_, axis, _, _) and is_backward(axis)
+}
+
+fn is_backward(axis: Axis) -> Bool {
+  axis is :ancestor | :ancestor_or_self | :preceding | :preceding_sibling
 }
 
 fn parts(term: Term) -> List<Term> {
@@ -47,7 +101,7 @@ fn parts(term: Term) -> List<Term> {
 // allow(may-not-terminate): each call is on a part of the term.
 fn branches(term: Term) -> List<Term> {
   match term {
-    :step(from, :self, :kind("node"), []) => branches(from)
+    :step(from, :self, :kind("node"), []) | :filter(from, []) => branches(from)
     :binary("|", left, right) => branches(left) + branches(right)
     else => [term]
   }

@@ -11,7 +11,7 @@ pub type Term =
   | call(Text, List<Term>)
   | root
   | context
-  | filter(Term, List<Term>)
+  | filter(Term, List<Term>)  // It has no conditions if it's just a path's start in parentheses.
   | step(Term, Axis, Test, List<Term>)
 
 pub type Test =
@@ -137,7 +137,11 @@ fn Reader.path(edit self) -> Term fails SyntaxError {
   } else {
     primary = @primary()
     conditions = @conditions()
-    if conditions.is_empty() { primary } else { :filter(primary, conditions) }
+    if conditions.is_empty() and @peek() is not :symbol("/" | "//") {
+      primary
+    } else {
+      :filter(primary, conditions)
+    }
   }
 
   while @peek() is :symbol("/" | "//") {
