@@ -1,7 +1,7 @@
 # Notes
 
 ## Open questions about the spec
-None.
+- Should `a[(@id/ancestor::*)[last()]]` be mended too? Java loses that last node just as it did the nearest ancestor's attribute, and the same parentheses would cure it. But README.md already listed it, and the owner asked for other faults to stay and for other queries to keep their text. So it's still short, and still wrong. To mend it, take the exception out of `counts_on_copy`.
 
 ## Rules that must always hold
 1. Without an option, my search string is matched letter for letter, whatever quotation marks it has. With or without one, nothing that I pass as a string or a name can change the rest of the expression.
@@ -11,10 +11,10 @@ None.
 5. Every prefix in the expression comes with a binding to the namespace that I meant, and there are no other bindings.
 6. A path that asks for an attribute's children is refused, whatever it's in a union with.
 7. I can't use text, a number or a truth value where nodes are needed, and a number is never mistaken for a position.
-8. The four forms that README.md says are written longer yield the standard's answer on libxml2 2.9 and Java 17, unless the query also meets a fault that it lists. There's one expression for all engines.
+8. The forms that README.md says are written longer yield the standard's answer on libxml2 2.9 and Java 17, wherever they stand, unless the query also meets a fault or a limit that it lists. There's one expression for all engines.
 9. A match is true just when comparing the two texts by README.md's rules says so, whatever characters the search strings and the document hold. On nodes, it's true if any one node's own text matches. An option affects only the match that it's asked for.
 10. Every match gives the same answer on both engines, also where the text has emoji. The one exception is a search string with a character that XML forbids, such as U+0001: it's written as it is and isn't refused, and libxml2 rejects the expression. A list of 1,000 values runs on both with their default limits, with any options, so long as no single value holds both kinds of quotation mark.
-11. A query that could be built before the matches or `or_else` were added keeps its text and its bindings. That includes the last overall of a union, and of `@id/ancestor::*`, which stay the engines' faults.
+11. Every query keeps its bindings, and keeps its text unless it has a form that README.md says is written longer. So the faults that README.md lists stay the engines', such as libxml2's on the last overall of a union, and Java's on that of `@id/ancestor::*` in a condition.
 12. From `or_else`, I get all of the first selection's nodes, or, just when it has none, all of the second's. Both are read from the same place, and from one place I never get a mixture. Only whether there's a node counts, and not its text.
 13. Several `or_else` in a row give the first selection that finds anything, however they're grouped.
 

@@ -42,14 +42,38 @@ pub fn miscounts_if_filtered(route: Route) -> Bool {
     and last.conditions.any(condition => uses_last(condition.check))
 }
 
-// Inside a condition or a union, Java miscounts `(@id/ancestor::*)[last()]`, and the same after a
-// self step, unless that first step has parentheses of its own. A caller's own path has to keep its
-// text, so this is only for one that `or_else` put behind a gate or inside it.
-fn loses_last(start: Route, steps: [Step], conditions: [Condition], is_in_gate: Bool) -> Bool {
+// For the last() of `(path)[last()]`, Java keeps the path's nodes in a list, unless all of that is
+// itself in parentheses or in a condition. There it counts them on a copy of the half-read path.
+fn counts_on_copy(inner: Route, conditions: [Condition], enclosure: Enclosure) -> Bool {
+  match conditions.count(condition => uses_last(condition.check)) {
+    0 => false
+    1 => match enclosure {
+      :nothing => false
+      :parentheses | :gate => true
+
+      // `a[(@id/ancestor::*)[last()]]` has to keep its text, so README.md lists it as a fault.
+      :condition => not ends_backward(inner)
+    }
+    else => true  // `miscounts_last` puts all but the final one in parentheses.
+  }
+}
+
+// Such a copy uses up the backward step of `ancestor::*/@lang` or `@id/ancestor::*`, so the path
+// loses its later nodes. It doesn't if that step is the whole path, or if Java has sorted the
+// path's nodes, as it does with any other step that moves. Parentheses around the first step see to
+// one or the other.
+fn is_spoiled_by_copy(start: Route, steps: [Step]) -> Bool {
+  has_other_step = start is :group(:context, _) or (start is :context and steps.size > 1)
+  has_other_step
+    and steps.count(step => not stays_near(step)) == 1
+    and steps.any(step => goes_backward(step) and step.role is :own)
+}
+
+// A path that `or_else` put behind a gate or inside it gets those parentheses more freely.
+fn loses_last(start: Route, steps: [Step], conditions: [Condition], enclosure: Enclosure) -> Bool {
   has_risky_start = match (start, steps) {
-    (:context, [first, ..]) =>
-      first.role is :gate or (is_in_gate and first.axis is :self | :attribute)
-    (:group(:context, _), _) => is_in_gate
+    (:context, [first, ..]) => first.role is :gate or (enclosure is :gate and stays_near(first))
+    (:group(:context, _), _) => enclosure is :gate
     else => false
   }
 
@@ -57,6 +81,10 @@ fn loses_last(start: Route, steps: [Step], conditions: [Condition], is_in_gate: 
     and steps.any(step => goes_backward(step))
     and conditions.any(condition => uses_last(condition.check))
 }
+
+fn ends_backward(route: Route) -> Bool { route is :walk(_, [.., last]) and goes_backward(last) }
+
+fn stays_near(step: Step) -> Bool { step.axis is :self | :attribute }
 
 fn goes_backward(step: Step) -> Bool {
   step.axis is :ancestor | :ancestor_or_self | :preceding | :preceding_sibling

@@ -18,7 +18,17 @@ pub fn write(expr: Expr, result_type: ResultType) -> Query {
   writer.out.into_query(result_type)
 }
 
-type Writer { out: Output = Output.new(), is_in_gate: Bool = false }
+type Writer { out: Output = Output.new(), enclosure: Enclosure = :nothing }
+
+// What's around the part that's being written. Of several, it's the one that comes last here.
+type Enclosure = nothing | parentheses | condition | gate
+
+// Returns the enclosure that has to be put back afterward.
+fn Writer.enter(edit self, inner: Enclosure) -> Enclosure {
+  outer = @enclosure
+  if Int(inner) > Int(outer) { @enclosure = inner }
+  outer
+}
 
 // allow(deep-input): it goes only as deep as the caller nested its own calls.
 fn Writer.write_expr(edit self, expr: Expr) {
@@ -90,7 +100,9 @@ fn Writer.write_union_operand(edit self, union: Route, operator: Operator) {
   if needs_nodes { @out.add("/.") }
 }
 
-fn Writer.write_route(edit self, route: Route) {
+// `is_copied` says that Java counts the route's nodes on a copy of it, as `counts_on_copy`
+// explains.
+fn Writer.write_route(edit self, route: Route, is_copied: Bool = false) {
   proved require @out.is_between_names()
   claim @out.said == old @out.said + route.mentions()
 
@@ -103,8 +115,13 @@ fn Writer.write_route(edit self, route: Route) {
       @out.add(" | ")
       @write_route(second)
     }
-    :walk(start, steps) => @write_walk(start, steps)
-    :group(inner, conditions) => @write_group(inner, conditions)
+    :walk(start, steps) => @write_walk(
+      start,
+      steps,
+      closes_first: is_copied and is_spoiled_by_copy(start, steps),
+      is_start_copied: is_copied and steps.all(step => stays_near(step)),
+    )
+    :group(inner, conditions) => @write_group(inner, conditions, is_copied)
   }
 }
 
@@ -120,15 +137,17 @@ fn Writer.write_union(edit self, branches: [Route]) {
   }
 }
 
-fn Writer.write_in_parentheses(edit self, route: Route) {
+fn Writer.write_in_parentheses(edit self, route: Route, is_copied: Bool = false) {
   claim @out.said == old @out.said + route.mentions()
 
   @out.add("(")
-  @write_route(route)
+  outer = @enter(:parentheses)
+  @write_route(route, is_copied)
+  @enclosure = outer
   @out.add(")")
 }
 
-fn Writer.write_group(edit self, inner: Route, conditions: [Condition]) {
+fn Writer.write_group(edit self, inner: Route, conditions: [Condition], is_copied: Bool) {
   claim @out.said == old @out.said + inner.mentions() + mentions_in(conditions)
 
   if inner is :context {
@@ -141,12 +160,12 @@ fn Writer.write_group(edit self, inner: Route, conditions: [Condition]) {
     if miscounts_last(condition, index) { @out.add("(") }
   }
 
-  if inner is :walk(start, steps) and loses_last(start, steps, conditions, @is_in_gate) {
-    @out.add("((")
-    @write_walk(start, steps, closes_first: true)
+  if inner is :walk(start, steps) and loses_last(start, steps, conditions, @enclosure) {
+    @out.add("(")
+    @write_walk(start, steps, closes_first: true, is_start_copied: false)
     @out.add(")")
   } else {
-    @write_in_parentheses(inner)
+    @write_in_parentheses(inner, is_copied or counts_on_copy(inner, conditions, @enclosure))
   }
 
   for index, condition in conditions {
@@ -157,16 +176,23 @@ fn Writer.write_group(edit self, inner: Route, conditions: [Condition]) {
   }
 }
 
-// With `closes_first`, it closes a parenthesis after the start, or after the first step from `.`.
-fn Writer.write_walk(edit self, start: Route, steps: [Step], closes_first: Bool = false) {
+// With `closes_first`, it puts parentheses around the start, or around the first step from `.`.
+fn Writer.write_walk(
+  edit self,
+  start: Route,
+  steps: [Step],
+  closes_first: Bool,
+  is_start_copied: Bool,
+) {
   proved require @out.is_between_names()
   claim @out.said == old @out.said + start.mentions() + steps.flat_map(step => step.mentions())
 
+  if closes_first { @out.add("(") }
   if loses_first_condition(start, steps) { @out.add("./") }
   match start {
     :root | :context => {}
-    :union(_) | :fallback(_, _, _) => @write_in_parentheses(start)
-    :walk(_, _) | :group(_, _) => @write_route(start)
+    :union(_) | :fallback(_, _, _) => @write_in_parentheses(start, is_start_copied)
+    :walk(_, _) | :group(_, _) => @write_route(start, is_start_copied)
   }
 
   if closes_first and start is not :context { @out.add(")") }
@@ -211,10 +237,9 @@ fn Writer.write_step(edit self, step: Step) {
   }
 
   @write_node_test(step.node_test)
-  was_in_gate = @is_in_gate
-  @is_in_gate = was_in_gate or step.role is :gate
+  outer = @enter(if step.role is :gate { :gate } else { :condition })
   @write_conditions(step.conditions)
-  @is_in_gate = was_in_gate
+  @enclosure = outer
 }
 
 // Whether a step keeps every node on its axis.
@@ -272,11 +297,13 @@ fn Writer.write_condition(edit self, condition: Condition, in_full: Bool = false
   claim @out.said == old @out.said + condition.check.mentions()
 
   @out.add("[")
+  outer = @enter(:condition)
   if not in_full and condition.picked_position() is some(picked) {
     @write_expr(picked)
   } else {
     @write_expr(condition.check)
   }
 
+  @enclosure = outer
   @out.add("]")
 }

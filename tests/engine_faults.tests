@@ -82,6 +82,38 @@ test "any other last() stays short" {
     == "(//li)[1][a[last()]]"
 }
 
+test "a backward path's first step goes in parentheses where Java would lose its last overall" {
+  above = here().step(:ancestor, "a")
+  inherited = above.attribute("lang").last(:overall)
+  expect text_of(child("p").filter(inherited.exists())) == "p[((ancestor::a)/@lang)[last()]]"
+  expect text_of(inherited.union(child("b")).parent()) == "(((ancestor::a)/@lang)[last()] | b)/.."
+
+  first_two = above.attribute("lang").filter_within(:overall, position().at_most(2))
+  expect text_of(child("p").filter(first_two.step(:self, any_node()).last(:overall).exists()))
+    == "p[(((ancestor::a)/@lang)[position() <= 2]/.)[last()]]"
+
+  from_here = here().filter(child("c").exists()).then(above)
+  expect text_of(from_here.last(:overall).last(:overall))
+    == "(((self::node()[c])/ancestor::a)[last()])[last()]"
+}
+
+test "other backward paths stay short" {
+  above = here().step(:ancestor, "a")
+  inherited = above.attribute("lang").last(:overall)
+  expect text_of(inherited.parent()) == "(ancestor::a/@lang)[last()]/.."
+  expect text_of(inherited.union(child("b"))) == "(ancestor::a/@lang)[last()] | b"
+
+  (path, text) = each(
+    (above.last(:overall), "(ancestor::a)[last()]"),
+    (above.attribute("lang").first(:overall), "(ancestor::a/@lang)[1]"),
+    (above.child("b").last(:overall), "(ancestor::a/b)[last()]"),
+    (above.parent().attribute("lang").last(:overall), "(ancestor::a/../@lang)[last()]"),
+    (attribute("id").then(above).last(:overall), "(@id/ancestor::a)[last()]"),
+  )
+
+  expect text_of(child("p").filter(path.exists())) == "p[{text}]"
+}
+
 test "a backward step that counts from the last goes in parentheses before a match" {
   (above, below) = (here().step(:ancestor, "a"), child("a"))
   expect above.last(:along_axis).contains("x").build().expression
