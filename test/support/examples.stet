@@ -50,6 +50,8 @@ pub fn add_examples(edit comparison: Comparison) {
   add_fallbacks_with_positions(edit comparison)
   add_inherited_attributes(edit comparison)
   add_repeated_lasts(edit comparison)
+  add_nearest_headings(edit comparison)
+  add_all_but_the_last(edit comparison)
 }
 
 fn add_words(edit comparison: Comparison) {
@@ -254,4 +256,25 @@ fn add_repeated_lasts(edit comparison: Comparison) {
   nearest = here().filter(xpath.boolean(true)).step(:preceding, xpath.any_name()).last(:overall)
   comparison.add_answer(xml, nearest.last(:overall).build(), 4, :nodes([3]))
   comparison.add_answer(xml, nearest.union(child("z")).first(:overall).build(), 4, :nodes([3]))
+}
+
+fn add_nearest_headings(edit comparison: Comparison) {
+  (h1, h2) = (here().step(:preceding_sibling, "h1"), here().step(:preceding_sibling, "h2"))
+  (paragraphs, heading) = (root().descendant("p"), h1.or_else(h2).last(:overall))
+
+  xml = `<r><h2>a</h2><p k="x">1</p><h2>b</h2><p k="y">2</p><h2>c</h2><p k="z">3</p></r>`
+  comparison.add_example(xml, paragraphs.filter(heading.equals("c")), [14])
+  comparison.add_answer(xml, heading.or_else(attribute("k")).build(), 14, :nodes([12]))
+
+  with_both = "<r><h2>a</h2><p>1</p><h1>b</h1><h2>c</h2><p>2</p></r>"
+  comparison.add_example(with_both, paragraphs.filter(heading.equals("b")), [10])
+  comparison.add_example(with_both, paragraphs.filter(heading.equals("c")), [])
+}
+
+fn add_all_but_the_last(edit comparison: Comparison) {
+  around =
+    here().step(:ancestor_or_self, "s").or_else(here().step(:ancestor_or_self, xpath.any_name()))
+  outer = around.filter_within(:overall, position().differs_from(xpath.last_position()))
+  parents = outer.or_else(here()).parent()
+  comparison.add_answer("<r><d><d><p/></d></d></r>", parents.build(), 4, :nodes([0, 1, 2]))
 }
