@@ -10,11 +10,13 @@ import ./recipe { Check, Recipe, Selector, Wanted }
 
 pub fn last_recipe(edit rng: Rng) -> Recipe {
   var path = backward_path(edit rng)
-  path = if rng.chance(0.2) {
+  path = match rng.below(10) {
     // Inside a condition, Java still loses the last of this, unless it's counted twice.
-    :within(path, :overall, from_last(edit rng))
-  } else {
-    onward(edit rng, path)
+    0 => :within(path, :overall, from_last(edit rng))
+    1..=4 => onward(edit rng, path)
+    5 | 6 => onward(edit rng, with_other_sides(edit rng, path))
+    7 => with_other_sides(edit rng, onward(edit rng, path))
+    else => with_other_sides(edit rng, path)
   }
 
   if rng.chance(0.2) {
@@ -30,6 +32,28 @@ pub fn last_recipe(edit rng: Rng) -> Recipe {
   }
 
   anywhere(edit rng, path, :child)
+}
+
+// Makes a path one of the two or three sides of a fallback or a union.
+fn with_other_sides(edit rng: Rng, take given: Selector) -> Selector {
+  var path = take given
+  for _ in 0..rng.between(1, 2) {
+    other: Selector = match rng.below(4) {
+      0 => :step(:here, :child, :named("", "missing"))
+      1 => onward(edit rng, :here)
+      else => backward_path(edit rng)
+    }
+
+    path = pick(edit rng, [
+      :or_else(other, path),
+      :or_else(other, path),
+      :or_else(path, other),
+      :union(other, path),
+    ])
+  }
+
+  // A fallback that `then` has followed may have become a union.
+  if rng.chance(0.2) { :then(:step(:here, :self, :any_name), path) } else { path }
 }
 
 // It ends in a backward step, which mostly starts from one node.

@@ -65,6 +65,7 @@ fn misreadings_in(around: Around, term: Term) -> List<Misreading> {
 fn walks_backward_lazily(term: Term) -> Bool {
   match term {
     :filter(inner, _) => walks_backward_lazily(inner)
+    :binary("|", left, right) => walks_backward_lazily(left) or walks_backward_lazily(right)
     :step(from, :self | :attribute, _, _) =>
       from is :step(:context, axis, _, _) and is_backward(axis) or walks_backward_lazily(from)
     :step(from, axis, _, _) => is_backward(axis) and from is not :context and stays_near(from)
