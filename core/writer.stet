@@ -109,11 +109,11 @@ fn Writer.write_route(edit self, route: Route, is_copied: Bool = false) {
   match route {
     :root => @out.add("/")
     :context => @out.add(".")
-    :union(branches) => @write_union(branches)
+    :union(branches) => @write_union(branches, is_copied)
     :fallback(first, second, _) => {
-      @write_route(first)
+      @write_route(first, is_copied)
       @out.add(" | ")
-      @write_route(second)
+      @write_route(second, is_copied)
     }
     :walk(start, steps) => @write_walk(
       start,
@@ -125,7 +125,7 @@ fn Writer.write_route(edit self, route: Route, is_copied: Bool = false) {
   }
 }
 
-fn Writer.write_union(edit self, branches: [Route]) {
+fn Writer.write_union(edit self, branches: [Route], is_copied: Bool) {
   proved require @out.is_between_names()
   claim @out.said == old @out.said + branches.flat_map(branch => branch.mentions())
 
@@ -133,7 +133,7 @@ fn Writer.write_union(edit self, branches: [Route]) {
     invariant index > 0 or @out.is_between_names()
 
     if index > 0 { @out.add(" | ") }
-    @write_route(branch)
+    @write_route(branch, is_copied)
   }
 }
 

@@ -65,6 +65,20 @@ test "the last overall of a backward step is kept apart from a gate" {
       + " | self::node()[not(((@id)/ancestor::b)[last()])]/a[(@id/ancestor::b)[last()]]"
 }
 
+test "where Java would lose a fallback's last overall, a gate before a backward step is closed off" {
+  (h1, h2) = (here().step(:ancestor, "h1"), here().step(:ancestor, "h2"))
+  heading = h1.or_else(h2).last(:overall)
+  expect text_of(child("p").filter(heading.exists()))
+    == "p[(ancestor::h1 | (self::node()[not(ancestor::h1)])/ancestor::h2)[last()]]"
+
+  expect text_of(heading) == "(ancestor::h1 | self::node()[not(ancestor::h1)]/ancestor::h2)[last()]"
+  expect text_of(child("p").filter(h1.union(h2).last(:overall).exists()))
+    == "p[(ancestor::h1 | ancestor::h2)[last()]]"
+
+  expect text_of(child("p").filter(h1.or_else(root()).last(:overall).exists()))
+    == "p[(ancestor::h1 | self::node()[not(ancestor::h1)]/ancestor-or-self::node()[not(..)])[last()]]"
+}
+
 test "both sides' namespaces are bound" {
   query = child(Namespace("urn:a").name("a")).or_else(child(Namespace("urn:b").name("b"))).build()
   expect query.expression == "ns:a | self::node()[not(ns:a)]/ns2:b"

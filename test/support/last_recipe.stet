@@ -38,9 +38,10 @@ pub fn last_recipe(edit rng: Rng) -> Recipe {
 fn with_other_sides(edit rng: Rng, take given: Selector) -> Selector {
   var path = take given
   for _ in 0..rng.between(1, 2) {
-    other: Selector = match rng.below(4) {
-      0 => :step(:here, :child, :named("", "missing"))
-      1 => onward(edit rng, :here)
+    other: Selector = match rng.below(8) {
+      0 | 1 => :step(:here, :child, :named("", "missing"))
+      2 | 3 => onward(edit rng, :here)
+      4 => :root
       else => backward_path(edit rng)
     }
 

@@ -68,6 +68,12 @@ fn walks_backward_lazily(term: Term) -> Bool {
     :binary("|", left, right) => walks_backward_lazily(left) or walks_backward_lazily(right)
     :step(from, :self | :attribute, _, _) =>
       from is :step(:context, axis, _, _) and is_backward(axis) or walks_backward_lazily(from)
+
+    // This finds just the root, so there are no later nodes to lose.
+    :step(_, :ancestor_or_self, _, [
+      :call("not", [:step(:context, :parent, :kind("node"), [])]),
+      ..,
+    ]) => false
     :step(from, axis, _, _) => is_backward(axis) and from is not :context and stays_near(from)
     else => false
   }
