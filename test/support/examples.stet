@@ -52,6 +52,7 @@ pub fn add_examples(edit comparison: Comparison) {
   add_repeated_lasts(edit comparison)
   add_nearest_headings(edit comparison)
   add_all_but_the_last(edit comparison)
+  add_names(edit comparison)
 }
 
 fn add_words(edit comparison: Comparison) {
@@ -277,4 +278,20 @@ fn add_all_but_the_last(edit comparison: Comparison) {
   outer = around.filter_within(:overall, position().differs_from(xpath.last_position()))
   parents = outer.or_else(here()).parent()
   comparison.add_answer("<r><d><d><p/></d></d></r>", parents.build(), 4, :nodes([0, 1, 2]))
+}
+
+fn add_names(edit comparison: Comparison) {
+  xml = "<r><s><a><x/></a></s><a><y/></a></r>"
+  inside = root().descendant("a").child(xpath.any_name())
+  comparison.add_answer(xml, inside.name().build(), 1, :string("x"))
+  comparison.add_answer(xml, inside.local_name().build(), 1, :string("x"))
+
+  missing = root().descendant("z").child(xpath.any_name())
+  comparison.add_answer(xml, missing.name().build(), 1, :string(""))
+
+  with_uris = `<r><s><a><x xmlns="urn:x"/></a></s><a><y xmlns="urn:y"/></a></r>`
+  comparison.add_answer(with_uris, inside.namespace_uri().build(), 1, :string("urn:x"))
+
+  first_element = xpath.descendant(xpath.any_name())
+  comparison.add_answer("<r>text<a/></r>", first_element.name().build(), 1, :string("a"))
 }
