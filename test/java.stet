@@ -18,6 +18,7 @@ fn main() -> u8 {
   long.add_fragile_queries()
   long.add_fallbacks()
   long.add_lasts()
+  long.add_names()
   long.save("tmp/java_long_cases.txt")
   without_limits = exec.output("""
     java -Djdk.xml.xpathExprGrpLimit=0 -Djdk.xml.xpathExprOpLimit=0

@@ -19,6 +19,7 @@ fn main() -> u8 {
   comparison.add_matches()
   comparison.add_fallbacks()
   comparison.add_lasts()
+  comparison.add_names()
   add_examples(edit comparison)
 
   comparison.save("tmp/libxml_cases.txt")

@@ -9,6 +9,7 @@ import ./fragile_recipe { fragile_recipe }
 import ./last_recipe { last_recipe }
 import ./match_recipe { match_recipe, text_document }
 import ./model
+import ./name_recipe { name_recipe }
 import ./recipe { Recipe }
 import ./values { Value }
 
@@ -57,6 +58,8 @@ pub fn Comparison.add_fragile_queries(edit self) {
 pub fn Comparison.add_fallbacks(edit self) { @add_drawn(fallback_recipe, seed: 4) }
 
 pub fn Comparison.add_lasts(edit self) { @add_drawn(last_recipe, seed: 5) }
+
+pub fn Comparison.add_names(edit self) { @add_drawn(name_recipe, seed: 6) }
 
 // It draws 25,000 chains of calls, and keeps those that aren't refused.
 fn Comparison.add_drawn(edit self, draw: fn(edit random.Rng) -> Recipe, seed: Int) {

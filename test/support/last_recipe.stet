@@ -45,12 +45,11 @@ fn with_other_sides(edit rng: Rng, take given: Selector) -> Selector {
       else => backward_path(edit rng)
     }
 
-    path = pick(edit rng, [
-      :or_else(other, path),
-      :or_else(other, path),
-      :or_else(path, other),
-      :union(other, path),
-    ])
+    path = match rng.below(4) {
+      0 | 1 => :or_else(other, path)
+      2 => :or_else(path, other)
+      else => :union(other, path)
+    }
   }
 
   // A fallback that `then` has followed may have become a union.

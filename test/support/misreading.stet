@@ -10,6 +10,7 @@ pub type Misreading =
   | condition_ignored
   | last_of_all
   | last_lost
+  | name_of_another
 
 // What's around a term. Parentheses inside a condition still count as a condition.
 type Around = nothing | parentheses | condition
@@ -57,7 +58,20 @@ fn misreadings_in(around: Around, term: Term) -> List<Misreading> {
     found.push(:last_lost)
   }
 
+  if term is :call("name" | "local-name" | "namespace-uri", [path])
+      and path is :step(_, _, :name(none, "*") | :kind("node"), [])
+      and has_plain_descent(path) {
+    found.push(:name_of_another)
+  }
+
   found
+}
+
+// Whether a path goes to descendants, with no condition from there on that could pick one of them.
+// allow(may-not-terminate): each call is on a part of the term.
+fn has_plain_descent(term: Term) -> Bool {
+  term is :step(from, axis, _, [])
+    and (axis is :descendant | :descendant_or_self or has_plain_descent(from))
 }
 
 // Whether Java hands on a path's nodes as it finds them along a backward axis, with no sorting.
