@@ -117,3 +117,62 @@ fn loses_first_condition(start: Route, steps: [Step]) -> Bool {
 }
 
 fn finds_descendants(step: Step) -> Bool { step.axis is :descendant | :descendant_or_self }
+
+// For a name, Java reads the first node that it comes across as it follows a path's steps. It only
+// puts them in document order if the path is in parentheses.
+fn names_another_node(function: Function, route: Route) -> Bool {
+  if function is not :name | :local_name | :namespace_uri { return false }
+  :walk(start, steps) = route else return false
+  if settles_answer(steps[steps.size - 1].node_test, function) { return false }
+
+  // Java looks this up in an index, which is in document order.
+  if start is :root | :context
+      and steps is [Step { axis: :descendant, node_test: :named_in(_, _), conditions: [], .. }] {
+    return false
+  }
+
+  is_one = start is :group(:context, _) or joining.is_at_most_one_node(start)
+  var order: Order = if is_one { :one_node } else { :sorted }
+  for step in steps {
+    order = if order is :one_node and finds_one(step) {
+      :one_node
+    } else {
+      order_after(order, step.axis)
+    }
+  }
+
+  order is :unknown
+}
+
+// Whether all the nodes that pass a test give the same answer.
+fn settles_answer(node_test: NodeTest, function: Function) -> Bool {
+  match node_test {
+    :named(_) | :text | :comment | :processing_instruction(some(_)) => true
+    :named_in(_, _) => function is not :name  // A document may use several prefixes for one URI.
+    :named_in_any_namespace(_) => function is :local_name
+    :any_name_in(_) | :any_name | :any_node | :processing_instruction(none) => false
+  }
+}
+
+// How Java comes across a path's nodes. In `one_level`, they're sorted and all equally deep.
+type Order = one_node | one_level | sorted | unknown
+
+// Java takes `//*` one parent at a time, or else skips its test, so descendants are never trusted.
+table order_after(order: Order, axis: Axis) -> Order {
+  :unknown                | _                                        => :unknown
+  _                       | :descendant or :descendant_or_self       => :unknown
+  :one_node or :one_level | :self or :parent or :child               => :one_level
+  :one_node or :one_level | :attribute or :namespace                 => :one_level
+  :one_node               | :following_sibling or :preceding_sibling => :one_level
+  :one_node               | _                                        => :sorted
+  _                       | :self or :attribute                      => :sorted
+  _                       | _                                        => :unknown
+}
+
+// Whether a step finds at most one node from each that it starts at.
+fn finds_one(step: Step) -> Bool {
+  step.axis is :self | :parent
+    or (step.axis is :attribute and step.node_test is :named(_) | :named_in(_, _))
+    or (not is_double_slash(step)
+      and step.conditions.any(condition => condition.picked_position() is not none))
+}

@@ -81,7 +81,7 @@ fn join_group(take base: Route, inner: Route, conditions: [Condition]) -> Route 
   joined
 }
 
-fn is_at_most_one_node(route: Route) -> Bool {
+pub fn is_at_most_one_node(route: Route) -> Bool {
   claim result == has_one_node(route)
 
   match route {

@@ -2,10 +2,11 @@
 
 part engine_faults
 
+import ./joining
 import ./names
 import ./output { Output, Query }
 import ./tree {
-  Condition, Expr, Function, NodeTest, Operator, ResultType, Route, Step, mentions_in,
+  Axis, Condition, Expr, Function, NodeTest, Operator, ResultType, Route, Step, mentions_in,
 }
 
 pub fn write(expr: Expr, result_type: ResultType) -> Query {
@@ -55,7 +56,12 @@ fn Writer.write_call(edit self, function: Function, arguments: [Expr]) {
     invariant index > 0 or @out.is_between_names()
 
     if index > 0 { @out.add(", ") }
-    @write_expr(argument)
+    if argument is :nodes(route) and names_another_node(function, route) {
+      @write_in_parentheses(route)
+      @out.add("[1]")
+    } else {
+      @write_expr(argument)
+    }
   }
 
   @out.add(")")

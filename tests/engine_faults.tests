@@ -1,6 +1,6 @@
 // The forms that are written longer for libxml2 and Java, and those like them that stay short.
 
-import xpath { Nodes, any_node, attribute, child, here, last_position, position, root }
+import xpath { Nodes, any_name, any_node, attribute, child, here, last_position, position, root }
 
 fn text_of(path: Nodes) -> Text { path.build().expression }
 
@@ -126,4 +126,39 @@ test "a backward step that counts from the last goes in parentheses before a mat
     == "boolean(a[last()][contains(., 'x')])"
 
   expect text_of(above.last(:along_axis).filter(below.exists())) == "ancestor::a[last()][a]"
+}
+
+test "a name is asked of the first overall, where Java might come across another node sooner" {
+  inside = root().descendant("a").child(any_name())
+  expect inside.name().build().expression == "name((//a/*)[1])"
+  expect inside.local_name().build().expression == "local-name((//a/*)[1])"
+  expect inside.namespace_uri().build().expression == "namespace-uri((//a/*)[1])"
+  expect here().descendant(any_name()).name().build().expression == "name((.//*)[1])"
+  expect inside.string().build().expression == "string(//a/*)"
+
+  prefixed = root().descendant("a").child(xpath.Namespace("urn:b").name("b"))
+  expect prefixed.name().build().expression == "name((//a/ns:b)[1])"
+  expect prefixed.local_name().build().expression == "local-name(//a/ns:b)"
+}
+
+test "any other name stays short" {
+  (all, above) = (root().descendant("a"), here().step(:ancestor, any_name()))
+  path = each(
+    here(),
+    here().parent(),
+    child(any_name()).child(any_name()).attribute(any_name()),
+    child(any_name()).parent(),
+    attribute("id").then(above),
+    above.attribute(any_name()),
+    above.first(:along_axis).child(any_name()),
+    all,
+    all.child("b"),
+    all.child(any_name()).first(:overall),
+    all.first(:overall).child(any_name()),
+    all.child(any_name()).union(above),
+    root().descendant(xpath.Namespace("urn:b").name("b")),
+    here().descendant(any_name()).first(:along_axis),
+  )
+
+  expect path.name().build().expression == "name({text_of(path)})"
 }
