@@ -53,6 +53,7 @@ pub fn add_examples(edit comparison: Comparison) {
   add_nearest_headings(edit comparison)
   add_all_but_the_last(edit comparison)
   add_names(edit comparison)
+  add_entities(edit comparison)
 }
 
 fn add_words(edit comparison: Comparison) {
@@ -294,4 +295,16 @@ fn add_names(edit comparison: Comparison) {
 
   first_element = xpath.descendant(xpath.any_name())
   comparison.add_answer("<r>text<a/></r>", first_element.name().build(), 1, :string("a"))
+}
+
+// Its document type is node 1.
+pub const with_entity =
+  `<!DOCTYPE r [<!ENTITY co "Acme">]><r><t>&co; Ltd</t><u>a<![CDATA[b]]>c</u></r>`
+
+fn add_entities(edit comparison: Comparison) {
+  companies = root().descendant("t").filter(here().equals("Acme Ltd"))
+  comparison.add_answer(with_entity, companies.build(), 0, :nodes([3]))
+
+  with_letters = root().descendant("u").filter(child(text_node()).contains("abc"))
+  comparison.add_answer(with_entity, with_letters.build(), 0, :nodes([5]))
 }
