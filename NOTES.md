@@ -12,11 +12,12 @@
 6. A path that asks for an attribute's children is refused, whatever it's in a union with.
 7. I can't use text, a number or a truth value where nodes are needed, and a number is never mistaken for a position.
 8. The forms that README.md says are written longer yield the standard's answer on libxml2 2.9 and Java 17, wherever they stand, unless the query also meets a fault or a limit that it lists. There's one expression for all engines.
-9. A match is true just when comparing the two texts by README.md's rules says so, whatever characters the search strings and the document hold. On nodes, it's true if any one node's own text matches. An option affects only the match that it's asked for.
-10. Every match gives the same answer on both engines, also where the text has emoji. The one exception is a search string with a character that XML forbids, such as U+0001: it's written as it is and isn't refused, and libxml2 rejects the expression. A list of 1,000 values runs on both with their default limits, with any options, so long as no single value holds both kinds of quotation mark.
+9. A match is true just when comparing the two texts by README.md's rules says so, whatever characters the search strings and the document hold. On nodes, it's true if any one node's own text matches. An option affects only the match that it's asked for. An engine's fault that README.md lists is an exception.
+10. Every match gives the same answer on both engines, also where the text has emoji. One exception is a fault that README.md lists. The other is a search string with a character that XML forbids, such as U+0001: it's written as it is and isn't refused, and libxml2 rejects the expression. A list of 1,000 values runs on both with their default limits, with any options, so long as no single value holds both kinds of quotation mark.
 11. Every query keeps its bindings, and keeps its text unless it has a form that README.md says is written longer. So the faults that README.md lists stay the engines', such as libxml2's on the last overall of a union, and Java's on that of `@id/ancestor::*` in a condition.
-12. From `or_else`, I get all of the first selection's nodes, or, just when it has none, all of the second's. Both are read from the same place, and from one place I never get a mixture. Only whether there's a node counts, and not its text.
-13. Several `or_else` in a row give the first selection that finds anything, however they're grouped.
+12. From `or_else`, I get all of the first selection's nodes, or, just when it has none, all of the second's. Both are read from the same place, and from one place I never get a mixture. Only whether there's a node counts, and not its text. An engine's fault that README.md lists is an exception.
+13. Several `or_else` in a row give the first selection that finds anything, however they're grouped, with the same exception.
+14. The answers in these rules are promised for a document whose entities are expanded and whose CDATA is merged into the text around it. No expression is written differently for any other.
 
 ## Other rules that a user would notice
 - Any overall condition that uses `last()`, such as `last() - 1`, counts as the last overall for the longer text.

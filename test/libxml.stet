@@ -5,7 +5,7 @@ import exec
 import random
 import ./support/comparison { Case, Comparison }
 import ./support/document { pick, random_document }
-import ./support/examples { add_examples }
+import ./support/examples { add_examples, add_whole_texts }
 import ./support/random_recipe { random_recipe }
 
 const document_count = 100
@@ -24,7 +24,15 @@ fn main() -> u8 {
 
   comparison.save("tmp/libxml_cases.txt")
   output = exec.output("python3 test/support/libxml.py tmp/libxml_cases.txt")
-  if output == "skipped\n" or comparison.agrees_with(output.lines()) { 0 } else { 1 }
+  if output == "skipped\n" { return 0 }
+
+  var whole_texts = Comparison()
+  add_whole_texts(edit whole_texts)
+  whole_texts.save("tmp/libxml_whole_texts.txt")
+  unexpanded = exec.output("python3 test/support/libxml.py tmp/libxml_whole_texts.txt --unexpanded")
+
+  results = [comparison.agrees_with(output.lines()), whole_texts.agrees_with(unexpanded.lines())]
+  if results.all(agrees => agrees) { 0 } else { 1 }
 }
 
 fn add_random_queries(edit comparison: Comparison) {

@@ -162,3 +162,9 @@ test "any other name stays short" {
 
   expect path.name().build().expression == "name({text_of(path)})"
 }
+
+test "a comparison is written the same, however the document will be parsed" {
+  all = root().descendant("t")
+  expect text_of(all.filter(here().equals("Acme Ltd"))) == "//t[. = 'Acme Ltd']"
+  expect text_of(all.filter(here().string().equals("Acme Ltd"))) == "//t[string(.) = 'Acme Ltd']"
+}

@@ -28,6 +28,7 @@ public class Evaluate {
   public static void main(String[] arguments) throws Exception {
     var parsers = DocumentBuilderFactory.newInstance();
     parsers.setNamespaceAware(true);
+    parsers.setCoalescing(true);
     var parser = parsers.newDocumentBuilder();
     var engine = XPathFactory.newInstance().newXPath();
     var out = new PrintStream(System.out, false, UTF_8);

@@ -54,6 +54,7 @@ pub fn add_examples(edit comparison: Comparison) {
   add_all_but_the_last(edit comparison)
   add_names(edit comparison)
   add_entities(edit comparison)
+  add_whole_texts(edit comparison)
 }
 
 fn add_words(edit comparison: Comparison) {
@@ -298,8 +299,7 @@ fn add_names(edit comparison: Comparison) {
 }
 
 // Its document type is node 1.
-pub const with_entity =
-  `<!DOCTYPE r [<!ENTITY co "Acme">]><r><t>&co; Ltd</t><u>a<![CDATA[b]]>c</u></r>`
+const with_entity = `<!DOCTYPE r [<!ENTITY co "Acme">]><r><t>&co; Ltd</t><u>a<![CDATA[b]]>c</u></r>`
 
 fn add_entities(edit comparison: Comparison) {
   companies = root().descendant("t").filter(here().equals("Acme Ltd"))
@@ -307,4 +307,12 @@ fn add_entities(edit comparison: Comparison) {
 
   with_letters = root().descendant("u").filter(child(text_node()).contains("abc"))
   comparison.add_answer(with_entity, with_letters.build(), 0, :nodes([5]))
+}
+
+// README.md says that libxml2 gets these right even if nothing was expanded or merged.
+pub fn add_whole_texts(edit comparison: Comparison) {
+  for (text, count) in [("Acme Ltd", 1.0), ("abc", 1.0), (" Ltd", 0.0), ("a", 0.0)] {
+    found = root().descendant(xpath.any_name()).filter(here().string().equals(text))
+    comparison.add_answer(with_entity, found.count().build(), 0, :number(count))
+  }
 }

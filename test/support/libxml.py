@@ -6,6 +6,7 @@
 An expression is percent-encoded, since its strings may hold tabs and line breaks.
 For each query, this prints what it yields, as Value.describe does.
 The numbers stand for the document's nodes, in order, apart from its namespace nodes.
+Documents are parsed as README.md says, unless --unexpanded follows the file's name.
 """
 import math
 import os
@@ -38,6 +39,8 @@ class Result(Structure):
 
 ELEMENT, DOCUMENT = 1, 9
 BOOLEAN, NUMBER, STRING = 2, 3, 4
+XML_PARSE_NOENT, XML_PARSE_NOCDATA = 1 << 1, 1 << 14
+OPTIONS = 0 if "--unexpanded" in sys.argv[2:] else XML_PARSE_NOENT | XML_PARSE_NOCDATA
 try:
     library = CDLL("libxml2.so.2")
 except OSError:
@@ -53,7 +56,7 @@ def declare(name, result, *parameters):
     return function
 
 
-parse = declare("xmlParseDoc", c_void_p, c_char_p)
+parse = declare("xmlReadDoc", c_void_p, c_char_p, c_char_p, c_char_p, c_int)
 new_context = declare("xmlXPathNewContext", c_void_p, c_void_p)
 free_context = declare("xmlXPathFreeContext", None, c_void_p)
 bind = declare("xmlXPathRegisterNs", c_int, c_void_p, c_char_p, c_char_p)
@@ -100,6 +103,7 @@ with open(sys.argv[1], "rb") as lines:
     for line in lines:
         kind, *fields = line.rstrip(b"\n").split(b"\t")
         if kind == b"document":
-            nodes = dict(zip(map(int, fields[1].split()), in_order(parse(fields[0]))))
+            document = parse(fields[0], None, None, OPTIONS)
+            nodes = dict(zip(map(int, fields[1].split()), in_order(document)))
         else:
             print(answer(nodes, *fields))
