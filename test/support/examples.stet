@@ -55,6 +55,7 @@ pub fn add_examples(edit comparison: Comparison) {
   add_names(edit comparison)
   add_entities(edit comparison)
   add_whole_texts(edit comparison)
+  add_negated_comparisons(edit comparison)
 }
 
 fn add_words(edit comparison: Comparison) {
@@ -315,4 +316,10 @@ pub fn add_whole_texts(edit comparison: Comparison) {
     found = root().descendant(xpath.any_name()).filter(here().string().equals(text))
     comparison.add_answer(with_entity, found.count().build(), 0, :number(count))
   }
+}
+
+fn add_negated_comparisons(edit comparison: Comparison) {
+  either = child("a").or_else(child("b").filter(attribute("k").equals("x").not()))
+  comparison.add_example(`<r><b k="y"/><b k="x"/><b/></r>`, either, [2, 6])
+  comparison.add_example(`<r><b k="y"/><a/></r>`, either, [4])
 }
