@@ -19,6 +19,7 @@ fn main() -> u8 {
   long.add_fallbacks()
   long.add_lasts()
   long.add_names()
+  long.add_comparing_sides()
   long.save("tmp/java_long_cases.txt")
   without_limits = exec.output("""
     java -Djdk.xml.xpathExprGrpLimit=0 -Djdk.xml.xpathExprOpLimit=0

@@ -20,6 +20,7 @@ fn main() -> u8 {
   comparison.add_fallbacks()
   comparison.add_lasts()
   comparison.add_names()
+  comparison.add_comparing_sides()
   add_examples(edit comparison)
 
   comparison.save("tmp/libxml_cases.txt")

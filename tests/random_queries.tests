@@ -3,6 +3,7 @@
 
 import random
 import xpath { ResultType }
+import /test/support/comparing_recipe { comparing_recipe }
 import /test/support/document { random_document }
 import /test/support/engine
 import /test/support/fallback_recipe { fallback_recipe }
@@ -30,13 +31,14 @@ test "an expression is XPath 1.0, and yields what its chain of calls describes" 
   set_time_limit(120s)
   var rng = random.new(each(0..100))
   document = random_document(edit rng)
-  for count in 0..600 {
+  for count in 0..650 {
     recipe = match count {
       0..=299 => random_recipe(edit rng)
       300..=349 => fragile_recipe(edit rng)
       350..=499 => fallback_recipe(edit rng)
       500..=549 => last_recipe(edit rng)
-      else => name_recipe(edit rng)
+      550..=599 => name_recipe(edit rng)
+      else => comparing_recipe(edit rng)
     }
 
     if not refusals.reasons(recipe).is_empty() { continue }
@@ -91,7 +93,8 @@ test "a chain of calls is refused just when README.md says so, and for that reas
 
 test "an expression has none of the forms that libxml2 or Java misreads" {
   set_time_limit(120s)
-  draw = each(random_recipe, fragile_recipe, fallback_recipe, last_recipe, name_recipe)
+  draw =
+    each(random_recipe, fragile_recipe, fallback_recipe, last_recipe, name_recipe, comparing_recipe)
   var rng = random.new(113), misread = List<Text>()
   for _ in 0..10_000 {
     query = draw(edit rng).build() catch _ { continue }
@@ -136,7 +139,8 @@ fn has_needless_long_first(expression: Str) -> Bool {
 
 test "an expression uses each of XPath's abbreviations wherever it can" {
   set_time_limit(120s)
-  draw = each(random_recipe, fragile_recipe, fallback_recipe, last_recipe, name_recipe)
+  draw =
+    each(random_recipe, fragile_recipe, fallback_recipe, last_recipe, name_recipe, comparing_recipe)
   var rng = random.new(each(110..113)), long = List<Text>()
   for _ in 0..10_000 {
     query = draw(edit rng).build() catch _ { continue }

@@ -3,6 +3,7 @@
 import io
 import random
 import xpath { Boolean, Nodes, Query }
+import ./comparing_recipe { comparing_recipe }
 import ./document { Document, pick, random_document }
 import ./fallback_recipe { fallback_recipe }
 import ./fragile_recipe { fragile_recipe }
@@ -60,6 +61,8 @@ pub fn Comparison.add_fallbacks(edit self) { @add_drawn(fallback_recipe, seed: 4
 pub fn Comparison.add_lasts(edit self) { @add_drawn(last_recipe, seed: 5) }
 
 pub fn Comparison.add_names(edit self) { @add_drawn(name_recipe, seed: 6) }
+
+pub fn Comparison.add_comparing_sides(edit self) { @add_drawn(comparing_recipe, seed: 7) }
 
 // It draws 25,000 chains of calls, and keeps those that aren't refused.
 fn Comparison.add_drawn(edit self, draw: fn(edit random.Rng) -> Recipe, seed: Int) {

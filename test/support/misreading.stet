@@ -11,6 +11,7 @@ pub type Misreading =
   | last_of_all
   | last_lost
   | name_of_another
+  | comparison_misread
 
 // What's around a term. Parentheses inside a condition still count as a condition.
 type Around = nothing | parentheses | condition
@@ -64,7 +65,20 @@ fn misreadings_in(around: Around, term: Term) -> List<Misreading> {
     found.push(:name_of_another)
   }
 
+  if term is :binary("|", first, :step(from, _, _, conditions))
+      and from == :step(:context, :self, :kind("node"), [:call("not", [first])])  // That's a gate.
+      and conditions.any(condition => condition is :call(_, _) and has_bare_comparison(condition)) {
+    found.push(:comparison_misread)
+  }
+
   found
+}
+
+// Whether it's a comparison other than `!=`, with nothing but calls around it.
+// allow(may-not-terminate): each call is on a part of the term.
+fn has_bare_comparison(term: Term) -> Bool {
+  term is :binary("=" | "<" | "<=" | ">" | ">=", _, _)
+    or (term is :call(_, arguments) and arguments.any(argument => has_bare_comparison(argument)))
 }
 
 // Whether a path goes to descendants, with no condition from there on that could pick one of them.
