@@ -18,6 +18,7 @@
 12. From `or_else`, I get all of the first selection's nodes, or, just when it has none, all of the second's. Both are read from the same place, and from one place I never get a mixture. Only whether there's a node counts, and not its text. An engine's fault that README.md lists is an exception.
 13. Several `or_else` in a row give the first selection that finds anything, however they're grouped, with the same exception.
 14. The answers in these rules are promised for a document whose entities are expanded and whose CDATA is merged into the text around it. No expression is written differently for any other.
+15. A fallback whose sides each run alone runs too, within Java's limits on size.
 
 ## Other rules that a user would notice
 - Any overall condition that uses `last()`, such as `last() - 1`, counts as the last overall for the longer text.

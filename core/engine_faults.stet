@@ -176,3 +176,49 @@ fn finds_one(step: Step) -> Bool {
     or (not is_double_slash(step)
       and step.conditions.any(condition => condition.picked_position() is not none))
 }
+
+// As it compiles a path, Java inspects the first few conditions for a position. If it meets a
+// comparison inside a call, it reads on from the start of the whole expression, and may throw. It
+// doesn't look inside an `or`.
+// allow(deep-input): it goes only as deep as the caller nested its own calls.
+fn derails_inspection(expr: Expr) -> Bool {
+  claim terminates
+
+  match expr {
+    :call(_, parts) => parts.any(part => is_inspected_comparison(part) or derails_inspection(part))
+    :operation(_, parts) =>
+      is_inspected_comparison(expr) and parts.any(part => derails_inspection(part))
+    :nodes(_) | :string(_) | :number(_) => false
+  }
+}
+
+fn is_inspected_comparison(expr: Expr) -> Bool {
+  expr is :operation(:equal | :less | :at_most | :greater | :at_least, _)
+}
+
+// The inspection skips a path of one step, and ends after a start in parentheses.
+fn inspects_first_step(start: Route, steps: [Step]) -> Bool {
+  match start {
+    :context => steps is not [only] or is_double_slash(only)
+    :root | :group(:context, _) => true
+    :union(_) | :fallback(_, _, _) | :walk(_, _) | :group(_, _) => false
+  }
+}
+
+fn inspects_next_step(step: Step) -> Bool {
+  step.node_test is :any_node and (step.axis is :self | :child or finds_descendants(step))
+}
+
+// Whether a route has a gate that isn't a `:fallback`'s own. That's all that's left to tell a
+// fallback by, once `then` has turned it into a plain union.
+// allow(deep-input): it goes only as deep as the caller nested its own calls.
+fn has_loose_gate(route: Route) -> Bool {
+  claim terminates
+
+  match route {
+    :root | :context => false
+    :union(branches) => branches.any(branch => has_loose_gate(branch))
+    :fallback(inner, _, _) | :group(inner, _) => has_loose_gate(inner)
+    :walk(start, steps) => steps.any(step => step.role is :gate) or has_loose_gate(start)
+  }
+}

@@ -19,7 +19,13 @@ pub fn write(expr: Expr, result_type: ResultType) -> Query {
   writer.out.into_query(result_type)
 }
 
-type Writer { out: Output = Output.new(), enclosure: Enclosure = :nothing }
+type Writer {
+  out: Output = Output.new(),
+  enclosure: Enclosure = :nothing,
+
+  // A path's outermost union settles this for those inside it, so that each is searched just once.
+  is_in_fallback: Bool? = none,
+}
 
 // What's around the part that's being written. Of several, it's the one that comes last here.
 type Enclosure = nothing | parentheses | condition | gate
@@ -117,9 +123,11 @@ fn Writer.write_route(edit self, route: Route, is_copied: Bool = false) {
     :context => @out.add(".")
     :union(branches) => @write_union(branches, is_copied)
     :fallback(first, second, _) => {
+      was_in_fallback = replace(edit @is_in_fallback, true)
       @write_route(first, is_copied)
       @out.add(" | ")
       @write_route(second, is_copied)
+      @is_in_fallback = was_in_fallback
     }
     :walk(start, steps) => @write_walk(
       start,
@@ -135,12 +143,16 @@ fn Writer.write_union(edit self, branches: [Route], is_copied: Bool) {
   proved require @out.is_between_names()
   claim @out.said == old @out.said + branches.flat_map(branch => branch.mentions())
 
+  was_in_fallback = @is_in_fallback
+  @is_in_fallback = was_in_fallback else branches.any(branch => has_loose_gate(branch))
   for index, branch in branches {
     invariant index > 0 or @out.is_between_names()
 
     if index > 0 { @out.add(" | ") }
     @write_route(branch, is_copied)
   }
+
+  @is_in_fallback = was_in_fallback
 }
 
 fn Writer.write_in_parentheses(edit self, route: Route, is_copied: Bool = false) {
@@ -159,7 +171,7 @@ fn Writer.write_group(edit self, inner: Route, conditions: [Condition], is_copie
   if inner is :context {
     @out.add_axis(:self)  // XPath 1.0 allows no condition after ".".
     @out.add("node()")
-    return @write_conditions(conditions)
+    return @write_conditions(conditions, is_inspected: true)
   }
 
   for index, condition in conditions {
@@ -178,7 +190,11 @@ fn Writer.write_group(edit self, inner: Route, conditions: [Condition], is_copie
     invariant @out.said == old @out.said + inner.mentions() + mentions_in(conditions[..index])
 
     if miscounts_last(condition, index) { @out.add(")") }
-    @write_condition(condition, in_full: index == 0 and is_cut_short(inner, condition))
+    @write_condition(
+      condition,
+      is_inspected: true,
+      in_full: index == 0 and is_cut_short(inner, condition),
+    )
   }
 }
 
@@ -204,6 +220,7 @@ fn Writer.write_walk(
   if closes_first and start is not :context { @out.add(")") }
 
   var is_at_start = start is :context, is_deep = false
+  var is_inspected = inspects_first_step(start, steps)
   for index, step in steps {
     invariant not is_at_start or @out.is_between_names()
     invariant @out.said
@@ -220,13 +237,14 @@ fn Writer.write_walk(
       @out.add("/")
     }
 
-    @write_step(step)
+    @write_step(step, is_inspected)
     if closes_first and is_at_start { @out.add(")") }
     (is_at_start, is_deep) = (false, false)
+    is_inspected = is_inspected and inspects_next_step(step)
   }
 }
 
-fn Writer.write_step(edit self, step: Step) {
+fn Writer.write_step(edit self, step: Step, is_inspected: Bool) {
   proved require @out.is_between_names()
   claim @out.said == old @out.said + step.mentions()
 
@@ -244,7 +262,7 @@ fn Writer.write_step(edit self, step: Step) {
 
   @write_node_test(step.node_test)
   outer = @enter(if step.role is :gate { :gate } else { :condition })
-  @write_conditions(step.conditions)
+  @write_conditions(step.conditions, is_inspected)
   @enclosure = outer
 }
 
@@ -293,23 +311,35 @@ fn Writer.write_node_test(edit self, node_test: NodeTest) {
   }
 }
 
-fn Writer.write_conditions(edit self, conditions: [Condition]) {
+fn Writer.write_conditions(edit self, conditions: [Condition], is_inspected: Bool) {
   claim @out.said == old @out.said + mentions_in(conditions)
 
-  for condition in conditions { @write_condition(condition) }
+  for condition in conditions { @write_condition(condition, is_inspected) }
 }
 
-fn Writer.write_condition(edit self, condition: Condition, in_full: Bool = false) {
+// `is_inspected` says that Java may look through it, as `derails_inspection` explains.
+fn Writer.write_condition(
+  edit self,
+  condition: Condition,
+  is_inspected: Bool,
+  in_full: Bool = false,
+) {
   claim @out.said == old @out.said + condition.check.mentions()
 
   @out.add("[")
-  outer = @enter(:condition)
+  (outer, was_in_fallback) = (@enter(:condition), @is_in_fallback)
+  if was_in_fallback == false { @is_in_fallback = none }  // Its paths haven't been searched.
   if not in_full and condition.picked_position() is some(picked) {
     @write_expr(picked)
   } else {
     @write_expr(condition.check)
   }
 
-  @enclosure = outer
+  // Outside a fallback, such a condition has to keep its text, so README.md lists it as a fault.
+  if was_in_fallback == true and is_inspected and derails_inspection(condition.check) {
+    @out.add(" or false()")
+  }
+
+  (@enclosure, @is_in_fallback) = (outer, was_in_fallback)
   @out.add("]")
 }

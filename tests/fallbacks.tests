@@ -79,6 +79,30 @@ test "where Java would lose a fallback's last overall, a gate before a backward 
     == "p[(ancestor::h1 | self::node()[not(ancestor::h1)]/ancestor-or-self::node()[not(..)])[last()]]"
 }
 
+test "a comparison inside a call is kept from Java's inspection, on either side" {
+  (a, is_other) = (child("a"), attribute("k").equals("x").not())
+  (b, deep) = (child("b").filter(is_other), descendant("b").filter(is_other))
+  expect text_of(a.or_else(b)) == "a | self::node()[not(a)]/b[not(@k = 'x') or false()]"
+  expect text_of(deep.or_else(a))
+    == ".//b[not(@k = 'x') or false()] | self::node()[not(.//b[not(@k = 'x') or false()])]/a"
+
+  // These sides aren't parallel, so `then` makes a union of them.
+  anywhere = here().step(:descendant_or_self, xpath.any_node())
+  expect text_of(anywhere.then(b.or_else(a.child("c"))))
+    == ".//b[not(@k = 'x') or false()] | .//self::node()[not(b[not(@k = 'x')])]/a/c"
+}
+
+test "other comparisons stay short" {
+  (a, is_x) = (child("a"), attribute("k").equals("x"))
+  (b, deep) = (child("b").filter(is_x.not()), descendant("b").filter(is_x.not()))
+  expect text_of(a.or_else(child("b").filter(is_x))) == "a | self::node()[not(a)]/b[@k = 'x']"
+  expect text_of(b.or_else(a)) == "b[not(@k = 'x')] | self::node()[not(b[not(@k = 'x')])]/a"
+  expect text_of(a.or_else(a.then(b))) == "a | self::node()[not(a)]/a/b[not(@k = 'x')]"
+  expect text_of(a.or_else(a).filter(is_x.not())) == "(a | self::node()[not(a)]/a)[not(@k = 'x')]"
+  expect text_of(a.or_else(a).union(deep)) == "a | self::node()[not(a)]/a | .//b[not(@k = 'x')]"
+  expect text_of(a.union(deep)) == "a | .//b[not(@k = 'x')]"
+}
+
 test "both sides' namespaces are bound" {
   query = child(Namespace("urn:a").name("a")).or_else(child(Namespace("urn:b").name("b"))).build()
   expect query.expression == "ns:a | self::node()[not(ns:a)]/ns2:b"
