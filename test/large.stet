@@ -29,6 +29,10 @@ fn main() -> u8 {
     check("search with options", search_with_options, "contains(translate(", 2 * count + 74),
     check("long sides", long_sides, "a/a/", 6 * count + 20),
     check("sides", sides, "a | self::node()[not(a)]/a | ", 2_018_980),
+    check("nested unions", nested_unions, "a | (a | (a | ", 8 * depth - 1),
+    check("long backward path", long_backward_path, "a[((ancestor::a)/././", 2 * count + 26),
+    check("name of a long path", name_of_long_path, "name((.//*/*/*/", 2 * count + 15),
+    check("deep comparison", deep_comparison, "a | self::node()[not(a)]/a[not(", 5 * depth + 44),
     check("nesting", nesting, "not(not(", 5 * depth + 6),
   ]
 
@@ -142,6 +146,30 @@ fn sides() -> xpath.Query {
   var path = child("a")
   for _ in 1..side_count { path = path.or_else(child("a")) }
   path.build()
+}
+
+fn nested_unions() -> xpath.Query {
+  var path = child("a")
+  for _ in 0..depth { path = child("a").union(path.child("b")) }
+  path.build()
+}
+
+fn long_backward_path() -> xpath.Query {
+  var path = here().step(:ancestor, "a")
+  for _ in 0..count { path = path.step(:self, xpath.any_node()) }
+  child("a").filter(path.last(:overall).exists()).build()
+}
+
+fn name_of_long_path() -> xpath.Query {
+  var path = xpath.descendant(xpath.any_name())
+  for _ in 0..count { path = path.child(xpath.any_name()) }
+  path.name().build()
+}
+
+fn deep_comparison() -> xpath.Query {
+  var condition = here().equals(1)
+  for _ in 0..depth { condition = condition.not() }
+  child("a").or_else(child("a").filter(condition)).build()
 }
 
 fn nesting() -> xpath.Query {
