@@ -22,6 +22,8 @@
 
 ## Other rules that a user would notice
 - Any overall condition that uses `last()`, such as `last() - 1`, counts as the last overall for the longer text.
+- The name of a path stays short if Java can only come across its nodes in document order, as in `name(*/*)`, `name(ancestor::*/@*)`, `name(descendant::*[1])` and `name(//ns:a)`.
+- For `or false()`, a fallback's sides include the steps that `then` repeats before them, and the conditions that a position takes onto them. A condition on the whole fallback isn't part of them. If `then` has made the fallback a plain union, the other branches that it's joined with are.
 - A union is written longer on either side of an operator, even where Java would have read it rightly, as in `(a | b)/. = 'x'`.
 - `descendant-or-self::node()[c]` gets a `./` in front before descendants, however it was made, since `then` can make it from a condition on `here()`.
 - The spec's "older syntax" is XPath 1.0. It allows `(a | b)/c`, so that is kept as it is.
