@@ -65,6 +65,12 @@ test "the last overall of a backward step is kept apart from a gate" {
       + " | self::node()[not(((@id)/ancestor::b)[last()])]/a[(@id/ancestor::b)[last()]]"
 }
 
+test "a gate is closed off even where the same path stays short in a condition" {
+  last = here().step(:ancestor, "b").child("c").last(:overall)
+  expect text_of(child("a").or_else(last)) == "a | ((self::node()[not(a)])/ancestor::b/c)[last()]"
+  expect text_of(root().descendant("p").filter(last.exists())) == "//p[(ancestor::b/c)[last()]]"
+}
+
 test "where Java would lose a fallback's last overall, a gate before a backward step is closed off" {
   (h1, h2) = (here().step(:ancestor, "h1"), here().step(:ancestor, "h2"))
   heading = h1.or_else(h2).last(:overall)
@@ -90,6 +96,24 @@ test "a comparison inside a call is kept from Java's inspection, on either side"
   anywhere = here().step(:descendant_or_self, xpath.any_node())
   expect text_of(anywhere.then(b.or_else(a.child("c"))))
     == ".//b[not(@k = 'x') or false()] | .//self::node()[not(b[not(@k = 'x')])]/a/c"
+}
+
+test "so is one in a fallback that's in a condition, in a branch of a plain union" {
+  either = child("a").or_else(child("b").filter(attribute("k").equals("x").not()))
+  expect text_of(root().descendant("e").filter(either.exists()).union(child("z")))
+    == "//e[a | self::node()[not(a)]/b[not(@k = 'x') or false()]] | z"
+}
+
+test "so is a comparison of the position" {
+  later = child("b").filter_within(:per_parent, xpath.position().equals(1).not())
+  expect text_of(child("a").or_else(later))
+    == "a | self::node()[not(a)]/b[not(position() = 1) or false()]"
+}
+
+test "the name of a fallback stays short" {
+  all = root().descendant("a")
+  expect all.child("z").or_else(all.child(xpath.any_name())).name().build().expression
+    == "name(//a/z | /self::node()[not(//a/z)]//a/*)"
 }
 
 test "other comparisons stay short" {

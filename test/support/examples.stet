@@ -56,6 +56,11 @@ pub fn add_examples(edit comparison: Comparison) {
   add_entities(edit comparison)
   add_whole_texts(edit comparison)
   add_negated_comparisons(edit comparison)
+  add_match_on_inherited_attribute(edit comparison)
+  add_last_below_ancestors(edit comparison)
+  add_negated_comparison_in_condition(edit comparison)
+  add_negated_position(edit comparison)
+  add_name_of_fallback(edit comparison)
 }
 
 fn add_words(edit comparison: Comparison) {
@@ -322,4 +327,36 @@ fn add_negated_comparisons(edit comparison: Comparison) {
   either = child("a").or_else(child("b").filter(attribute("k").equals("x").not()))
   comparison.add_example(`<r><b k="y"/><b k="x"/><b/></r>`, either, [2, 6])
   comparison.add_example(`<r><b k="y"/><a/></r>`, either, [4])
+}
+
+fn add_match_on_inherited_attribute(edit comparison: Comparison) {
+  xml = `<r lang="en"><d lang="FR"><p>1</p><p lang="de">2</p></d><p>3</p></r>`
+  inherited = here().step(:ancestor, xpath.any_name()).attribute("lang").last(:overall)
+  is_listed = attribute("lang").or_else(inherited).ignoring_case().is_one_of(["fr", "it"])
+  comparison.add_example(xml, root().descendant("p").filter(is_listed), [5])
+}
+
+fn add_last_below_ancestors(edit comparison: Comparison) {
+  xml = "<r><b><c>1</c><b><c>2</c><p/></b></b></r>"
+  last = here().step(:ancestor, "b").child("c").last(:overall)
+  comparison.add_answer(xml, child("a").or_else(last).build(), 8, :nodes([6]))
+  comparison.add_example(xml, root().descendant("p").filter(last.exists()), [8])
+}
+
+fn add_negated_comparison_in_condition(edit comparison: Comparison) {
+  xml = `<r><e><b k="x"/></e><e><b k="y"/></e><e><a/></e></r>`
+  either = child("a").or_else(child("b").filter(attribute("k").equals("x").not()))
+  entries = root().descendant("e").filter(either.exists())
+  comparison.add_example(xml, entries.union(child("z")), [5, 8])
+}
+
+fn add_negated_position(edit comparison: Comparison) {
+  later = child("b").filter_within(:per_parent, position().equals(1).not())
+  comparison.add_example("<r><b>1</b><b>2</b><b>3</b></r>", child("a").or_else(later), [4, 6])
+}
+
+fn add_name_of_fallback(edit comparison: Comparison) {
+  all = root().descendant("a")
+  name = all.child("z").or_else(all.child(xpath.any_name())).name()
+  comparison.add_answer("<r><s><a><x/></a></s><a><y/></a></r>", name.build(), 1, :string("x"))
 }
