@@ -44,16 +44,13 @@ pub fn miscounts_if_filtered(route: Route) -> Bool {
 
 // For the last() of `(path)[last()]`, Java keeps the path's nodes in a list, unless all of that is
 // itself in parentheses or in a condition. There it counts them on a copy of the half-read path.
-fn counts_on_copy(inner: Route, conditions: [Condition], enclosure: Enclosure) -> Bool {
+fn counts_on_copy(inner: Route, conditions: [Condition], around: Surroundings) -> Bool {
   match conditions.count(condition => uses_last(condition.check)) {
     0 => false
-    1 => match enclosure {
-      :nothing => false
-      :parentheses | :gate => true
 
-      // `a[(@id/ancestor::*)[last()]]` has to keep its text, so README.md lists it as a fault.
-      :condition => not ends_backward(inner)
-    }
+    // `a[(@id/ancestor::*)[last()]]` has to keep its text, so README.md lists it as a fault.
+    1 if around.is_in_condition and not around.is_in_gate => not ends_backward(inner)
+    1 => around.is_in_parentheses or around.is_in_condition
     else => true  // `miscounts_last` puts all but the final one in parentheses.
   }
 }
@@ -70,10 +67,10 @@ fn is_spoiled_by_copy(start: Route, steps: [Step]) -> Bool {
 }
 
 // A path that `or_else` put behind a gate or inside it gets those parentheses more freely.
-fn loses_last(start: Route, steps: [Step], conditions: [Condition], enclosure: Enclosure) -> Bool {
+fn loses_last(start: Route, steps: [Step], conditions: [Condition], around: Surroundings) -> Bool {
   has_risky_start = match (start, steps) {
-    (:context, [first, ..]) => first.role is :gate or (enclosure is :gate and stays_near(first))
-    (:group(:context, _), _) => enclosure is :gate
+    (:context, [first, ..]) => first.role is :gate or (around.is_in_gate and stays_near(first))
+    (:group(:context, _), _) => around.is_in_gate
     else => false
   }
 
@@ -177,6 +174,13 @@ fn finds_one(step: Step) -> Bool {
       and step.conditions.any(condition => condition.picked_position() is not none))
 }
 
+// Java may throw on such a condition anywhere, unless it ends in `or false()`. Only a fallback's
+// sides get that, since each has to run if it runs alone. Elsewhere it's a listed fault, and rule 9
+// in NOTES.md says that those aren't written around.
+fn throws_in_fallback(condition: Condition, around: Surroundings) -> Bool {
+  around.is_in_fallback and around.is_inspected and derails_inspection(condition.check)
+}
+
 // As it compiles a path, Java inspects the first few conditions for a position. If it meets a
 // comparison inside a call, it reads on from the start of the whole expression, and may throw. It
 // doesn't look inside an `or`.
@@ -207,18 +211,4 @@ fn inspects_first_step(start: Route, steps: [Step]) -> Bool {
 
 fn inspects_next_step(step: Step) -> Bool {
   step.node_test is :any_node and (step.axis is :self | :child or finds_descendants(step))
-}
-
-// Whether a route has a gate that isn't a `:fallback`'s own. That's all that's left to tell a
-// fallback by, once `then` has turned it into a plain union.
-// allow(deep-input): it goes only as deep as the caller nested its own calls.
-fn has_loose_gate(route: Route) -> Bool {
-  claim terminates
-
-  match route {
-    :root | :context => false
-    :union(branches) => branches.any(branch => has_loose_gate(branch))
-    :fallback(inner, _, _) | :group(inner, _) => has_loose_gate(inner)
-    :walk(start, steps) => steps.any(step => step.role is :gate) or has_loose_gate(start)
-  }
 }

@@ -1,6 +1,6 @@
 // Writes a tree in XPath 1.0's abbreviated syntax.
 
-part engine_faults
+part surroundings, engine_faults
 
 import ./joining
 import ./names
@@ -15,44 +15,28 @@ pub fn write(expr: Expr, result_type: ResultType) -> Query {
   claim output.says(result, expr.mentions()) and result.result_type == result_type
 
   var writer = Writer {}
-  writer.write_expr(expr)
+  writer.write_expr(expr, Surroundings {})
   writer.out.into_query(result_type)
 }
 
-type Writer {
-  out: Output = Output.new(),
-  enclosure: Enclosure = :nothing,
-
-  // A path's outermost union settles this for those inside it, so that each is searched just once.
-  is_in_fallback: Bool? = none,
-}
-
-// What's around the part that's being written. Of several, it's the one that comes last here.
-type Enclosure = nothing | parentheses | condition | gate
-
-// Returns the enclosure that has to be put back afterward.
-fn Writer.enter(edit self, inner: Enclosure) -> Enclosure {
-  outer = @enclosure
-  if Int(inner) > Int(outer) { @enclosure = inner }
-  outer
-}
+type Writer { out: Output = Output.new() }
 
 // allow(deep-input): it goes only as deep as the caller nested its own calls.
-fn Writer.write_expr(edit self, expr: Expr) {
+fn Writer.write_expr(edit self, expr: Expr, around: Surroundings) {
   proved require @out.is_between_names()
   claim @out.said == old @out.said + expr.mentions()
   claim terminates
 
   match expr {
-    :nodes(route) => @write_route(route)
+    :nodes(route) => @write_route(route, around)
     :string(text) => @out.add_string(text)
     :number(digits) => @out.add(digits)
-    :call(function, arguments) => @write_call(function, arguments)
-    :operation(operator, operands) => @write_operation(operator, operands)
+    :call(function, arguments) => @write_call(function, arguments, around)
+    :operation(operator, operands) => @write_operation(operator, operands, around)
   }
 }
 
-fn Writer.write_call(edit self, function: Function, arguments: [Expr]) {
+fn Writer.write_call(edit self, function: Function, arguments: [Expr], around: Surroundings) {
   proved require @out.is_between_names()
   claim @out.said == old @out.said + arguments.flat_map(argument => argument.mentions())
 
@@ -63,17 +47,17 @@ fn Writer.write_call(edit self, function: Function, arguments: [Expr]) {
 
     if index > 0 { @out.add(", ") }
     if argument is :nodes(route) and names_another_node(function, route) {
-      @write_in_parentheses(route)
+      @write_in_parentheses(route, around)
       @out.add("[1]")
     } else {
-      @write_expr(argument)
+      @write_expr(argument, around)
     }
   }
 
   @out.add(")")
 }
 
-fn Writer.write_operation(edit self, operator: Operator, operands: [Expr]) {
+fn Writer.write_operation(edit self, operator: Operator, operands: [Expr], around: Surroundings) {
   proved require @out.is_between_names()
   claim @out.said == old @out.said + operands.flat_map(operand => operand.mentions())
 
@@ -82,7 +66,7 @@ fn Writer.write_operation(edit self, operator: Operator, operands: [Expr]) {
 
     if index > 0 { @out.add(" {operator.spelling} ") }
     if operand is :nodes(route) and route.has_branches() {
-      @write_union_operand(route, operator)
+      @write_union_operand(route, operator, around)
       continue
     }
 
@@ -96,105 +80,105 @@ fn Writer.write_operation(edit self, operator: Operator, operands: [Expr]) {
     }
 
     if is_wrapped { @out.add("(") }
-    @write_expr(operand)
+    @write_expr(operand, around)
     if is_wrapped { @out.add(")") }
   }
 }
 
 // Java doesn't mark where a union ends, so in `(a | b) = c` it takes c for one more branch. It does
 // mark the end of a call or a path. The last operand needs that too, as in `c = (a | b) and d`.
-fn Writer.write_union_operand(edit self, union: Route, operator: Operator) {
+fn Writer.write_union_operand(edit self, union: Route, operator: Operator, around: Surroundings) {
   claim @out.said == old @out.said + union.mentions()
 
   needs_nodes = operator is not :both | :either
   if not needs_nodes { @out.add("boolean") }
-  @write_in_parentheses(union)
+  @write_in_parentheses(union, around)
   if needs_nodes { @out.add("/.") }
 }
 
 // `is_copied` says that Java counts the route's nodes on a copy of it, as `counts_on_copy`
 // explains.
-fn Writer.write_route(edit self, route: Route, is_copied: Bool = false) {
+fn Writer.write_route(edit self, route: Route, around: Surroundings, is_copied: Bool = false) {
   proved require @out.is_between_names()
   claim @out.said == old @out.said + route.mentions()
 
   match route {
     :root => @out.add("/")
     :context => @out.add(".")
-    :union(branches) => @write_union(branches, is_copied)
+    :union(branches) => @write_union(branches, around.in_union(branches), is_copied)
     :fallback(first, second, _) => {
-      was_in_fallback = replace(edit @is_in_fallback, true)
-      @write_route(first, is_copied)
+      @write_route(first, around.in_fallback(), is_copied)
       @out.add(" | ")
-      @write_route(second, is_copied)
-      @is_in_fallback = was_in_fallback
+      @write_route(second, around.in_fallback(), is_copied)
     }
     :walk(start, steps) => @write_walk(
       start,
       steps,
+      around,
       closes_first: is_copied and is_spoiled_by_copy(start, steps),
       is_start_copied: is_copied and steps.all(step => stays_near(step)),
     )
-    :group(inner, conditions) => @write_group(inner, conditions, is_copied)
+    :group(inner, conditions) => @write_group(inner, conditions, around, is_copied)
   }
 }
 
-fn Writer.write_union(edit self, branches: [Route], is_copied: Bool) {
+fn Writer.write_union(edit self, branches: [Route], around: Surroundings, is_copied: Bool) {
   proved require @out.is_between_names()
   claim @out.said == old @out.said + branches.flat_map(branch => branch.mentions())
 
-  was_in_fallback = @is_in_fallback
-  @is_in_fallback = was_in_fallback else branches.any(branch => has_loose_gate(branch))
   for index, branch in branches {
     invariant index > 0 or @out.is_between_names()
 
     if index > 0 { @out.add(" | ") }
-    @write_route(branch, is_copied)
+    @write_route(branch, around, is_copied)
   }
-
-  @is_in_fallback = was_in_fallback
 }
 
-fn Writer.write_in_parentheses(edit self, route: Route, is_copied: Bool = false) {
+fn Writer.write_in_parentheses(
+  edit self,
+  route: Route,
+  around: Surroundings,
+  is_copied: Bool = false,
+) {
   claim @out.said == old @out.said + route.mentions()
 
   @out.add("(")
-  outer = @enter(:parentheses)
-  @write_route(route, is_copied)
-  @enclosure = outer
+  @write_route(route, around.in_parentheses(), is_copied)
   @out.add(")")
 }
 
-fn Writer.write_group(edit self, inner: Route, conditions: [Condition], is_copied: Bool) {
+fn Writer.write_group(
+  edit self,
+  inner: Route,
+  conditions: [Condition],
+  around: Surroundings,
+  is_copied: Bool,
+) {
   claim @out.said == old @out.said + inner.mentions() + mentions_in(conditions)
 
   if inner is :context {
     @out.add_axis(:self)  // XPath 1.0 allows no condition after ".".
     @out.add("node()")
-    return @write_conditions(conditions, is_inspected: true)
+    return @write_conditions(conditions, around)
   }
 
   for index, condition in conditions {
     if miscounts_last(condition, index) { @out.add("(") }
   }
 
-  if inner is :walk(start, steps) and loses_last(start, steps, conditions, @enclosure) {
+  if inner is :walk(start, steps) and loses_last(start, steps, conditions, around) {
     @out.add("(")
-    @write_walk(start, steps, closes_first: true, is_start_copied: false)
+    @write_walk(start, steps, around, closes_first: true, is_start_copied: false)
     @out.add(")")
   } else {
-    @write_in_parentheses(inner, is_copied or counts_on_copy(inner, conditions, @enclosure))
+    @write_in_parentheses(inner, around, is_copied or counts_on_copy(inner, conditions, around))
   }
 
   for index, condition in conditions {
     invariant @out.said == old @out.said + inner.mentions() + mentions_in(conditions[..index])
 
     if miscounts_last(condition, index) { @out.add(")") }
-    @write_condition(
-      condition,
-      is_inspected: true,
-      in_full: index == 0 and is_cut_short(inner, condition),
-    )
+    @write_condition(condition, around, in_full: index == 0 and is_cut_short(inner, condition))
   }
 }
 
@@ -203,6 +187,7 @@ fn Writer.write_walk(
   edit self,
   start: Route,
   steps: [Step],
+  around: Surroundings,
   closes_first: Bool,
   is_start_copied: Bool,
 ) {
@@ -213,14 +198,14 @@ fn Writer.write_walk(
   if loses_first_condition(start, steps) { @out.add("./") }
   match start {
     :root | :context => {}
-    :union(_) | :fallback(_, _, _) => @write_in_parentheses(start, is_start_copied)
-    :walk(_, _) | :group(_, _) => @write_route(start, is_start_copied)
+    :union(_) | :fallback(_, _, _) => @write_in_parentheses(start, around, is_start_copied)
+    :walk(_, _) | :group(_, _) => @write_route(start, around, is_start_copied)
   }
 
   if closes_first and start is not :context { @out.add(")") }
 
   var is_at_start = start is :context, is_deep = false
-  var is_inspected = inspects_first_step(start, steps)
+  var at_step = around.at_first_step(start, steps)
   for index, step in steps {
     invariant not is_at_start or @out.is_between_names()
     invariant @out.said
@@ -237,14 +222,14 @@ fn Writer.write_walk(
       @out.add("/")
     }
 
-    @write_step(step, is_inspected)
+    @write_step(step, at_step)
     if closes_first and is_at_start { @out.add(")") }
     (is_at_start, is_deep) = (false, false)
-    is_inspected = is_inspected and inspects_next_step(step)
+    at_step = at_step.after_step(step)
   }
 }
 
-fn Writer.write_step(edit self, step: Step, is_inspected: Bool) {
+fn Writer.write_step(edit self, step: Step, around: Surroundings) {
   proved require @out.is_between_names()
   claim @out.said == old @out.said + step.mentions()
 
@@ -261,9 +246,7 @@ fn Writer.write_step(edit self, step: Step, is_inspected: Bool) {
   }
 
   @write_node_test(step.node_test)
-  outer = @enter(if step.role is :gate { :gate } else { :condition })
-  @write_conditions(step.conditions, is_inspected)
-  @enclosure = outer
+  @write_conditions(step.conditions, around.in_step(step))
 }
 
 // Whether a step keeps every node on its axis.
@@ -311,35 +294,28 @@ fn Writer.write_node_test(edit self, node_test: NodeTest) {
   }
 }
 
-fn Writer.write_conditions(edit self, conditions: [Condition], is_inspected: Bool) {
+fn Writer.write_conditions(edit self, conditions: [Condition], around: Surroundings) {
   claim @out.said == old @out.said + mentions_in(conditions)
 
-  for condition in conditions { @write_condition(condition, is_inspected) }
+  for condition in conditions { @write_condition(condition, around) }
 }
 
-// `is_inspected` says that Java may look through it, as `derails_inspection` explains.
+// With `in_full`, `[position() = 1]` isn't shortened to `[1]`.
 fn Writer.write_condition(
   edit self,
   condition: Condition,
-  is_inspected: Bool,
+  around: Surroundings,
   in_full: Bool = false,
 ) {
   claim @out.said == old @out.said + condition.check.mentions()
 
   @out.add("[")
-  (outer, was_in_fallback) = (@enter(:condition), @is_in_fallback)
-  if was_in_fallback == false { @is_in_fallback = none }  // Its paths haven't been searched.
   if not in_full and condition.picked_position() is some(picked) {
-    @write_expr(picked)
+    @write_expr(picked, around.in_condition())
   } else {
-    @write_expr(condition.check)
+    @write_expr(condition.check, around.in_condition())
   }
 
-  // Outside a fallback, such a condition has to keep its text, so README.md lists it as a fault.
-  if was_in_fallback == true and is_inspected and derails_inspection(condition.check) {
-    @out.add(" or false()")
-  }
-
-  (@enclosure, @is_in_fallback) = (outer, was_in_fallback)
+  if throws_in_fallback(condition, around) { @out.add(" or false()") }
   @out.add("]")
 }
