@@ -88,7 +88,7 @@ fn Nodes.any_passes(self, take check: Boolean) -> Boolean {
   if @route is :context { return check }
 
   condition = Condition { check: check.expr }
-  passed: Route = if writer.miscounts_if_filtered(@route) {
+  passed: Route = if writer.misreads_further_condition(@route) {
     :group(@route, [condition])
   } else {
     @route.with_condition(condition)

@@ -1,4 +1,5 @@
 // Finds the forms that libxml2 2.9 or Java 17 misreads, which the writer then spells another way.
+// One more is in lost_nodes.stet.
 
 part of writer
 
@@ -30,58 +31,18 @@ fn has_branch_from_last(route: Route, is_branch: Bool) -> Bool {
 
 // In `(a)[b][last()]`, Java counts all that's in the parentheses, whether or not it passed `[b]`.
 // So the earlier conditions have to go inside them. `index` says how many of those there are.
-fn miscounts_last(condition: Condition, index: Int) -> Bool {
+fn counts_rejected_nodes(condition: Condition, index: Int) -> Bool {
   index > 0 and uses_last(condition.check)
 }
 
 // Java miscounts the last() of `ancestor::*[last()][c]`, but not of `(ancestor::*[last()])[c]`.
-// Only a match on nodes asks this, since a caller's own filter has to keep its text.
-pub fn miscounts_if_filtered(route: Route) -> Bool {
+// Only a match on nodes asks this, since the caller didn't write its condition. With a caller's own
+// filter it's a listed fault, and rule 9 in NOTES.md says that those aren't written around.
+pub fn misreads_further_condition(route: Route) -> Bool {
   route is :walk(_, [.., last])
     and goes_backward(last)
     and last.conditions.any(condition => uses_last(condition.check))
 }
-
-// For the last() of `(path)[last()]`, Java keeps the path's nodes in a list, unless all of that is
-// itself in parentheses or in a condition. There it counts them on a copy of the half-read path.
-fn counts_on_copy(inner: Route, conditions: [Condition], around: Surroundings) -> Bool {
-  match conditions.count(condition => uses_last(condition.check)) {
-    0 => false
-
-    // `a[(@id/ancestor::*)[last()]]` has to keep its text, so README.md lists it as a fault.
-    1 if around.is_in_condition and not around.is_in_gate => not ends_backward(inner)
-    1 => around.is_in_parentheses or around.is_in_condition
-    else => true  // `miscounts_last` puts all but the final one in parentheses.
-  }
-}
-
-// Such a copy uses up the backward step of `ancestor::*/@lang` or `@id/ancestor::*`, so the path
-// loses its later nodes. It doesn't if that step is the whole path, or if Java has sorted the
-// path's nodes, as it does with any other step that moves. Parentheses around the first step see to
-// one or the other.
-fn is_spoiled_by_copy(start: Route, steps: [Step]) -> Bool {
-  has_other_step = start is :group(:context, _) or (start is :context and steps.size > 1)
-  has_other_step
-    and steps.count(step => not stays_near(step)) == 1
-    and steps.any(step => goes_backward(step) and step.role is :own)
-}
-
-// A path that `or_else` put behind a gate or inside it gets those parentheses more freely.
-fn loses_last(start: Route, steps: [Step], conditions: [Condition], around: Surroundings) -> Bool {
-  has_risky_start = match (start, steps) {
-    (:context, [first, ..]) => first.role is :gate or (around.is_in_gate and stays_near(first))
-    (:group(:context, _), _) => around.is_in_gate
-    else => false
-  }
-
-  has_risky_start
-    and steps.any(step => goes_backward(step))
-    and conditions.any(condition => uses_last(condition.check))
-}
-
-fn ends_backward(route: Route) -> Bool { route is :walk(_, [.., last]) and goes_backward(last) }
-
-fn stays_near(step: Step) -> Bool { step.axis is :self | :attribute }
 
 fn goes_backward(step: Step) -> Bool {
   step.axis is :ancestor | :ancestor_or_self | :preceding | :preceding_sibling

@@ -14,6 +14,7 @@ type Surroundings {
   // These are about one path, so they start afresh for the paths inside its conditions.
   is_in_union: Bool = false,
   is_inspected: Bool = true,  // Java may look through a condition here. See `derails_inspection`.
+  counting: Counting = Counting {},
 }
 
 fn Surroundings.in_parentheses(self) -> Surroundings {
@@ -21,17 +22,33 @@ fn Surroundings.in_parentheses(self) -> Surroundings {
 }
 
 fn Surroundings.in_condition(self) -> Surroundings {
-  Surroundings { ..self, is_in_condition: true, is_in_union: false, is_inspected: true }
+  Surroundings {
+    is_in_parentheses: @is_in_parentheses,
+    is_in_condition: true,
+    is_in_gate: @is_in_gate,
+    is_in_fallback: @is_in_fallback,
+  }
 }
 
-fn Surroundings.in_fallback(self) -> Surroundings { Surroundings { ..self, is_in_fallback: true } }
+fn Surroundings.in_fallback(self) -> Surroundings {
+  Surroundings { ..self, is_in_fallback: true, counting: @counting.in_branch() }
+}
 
 // A union may be a fallback that `then` has followed. The search of a path's outermost union covers
 // those inside it, and repeating it for each would make deep nesting slow.
 fn Surroundings.in_union(self, branches: [Route]) -> Surroundings {
   is_in_fallback =
     @is_in_fallback or (not @is_in_union and branches.any(branch => has_loose_gate(branch)))
-  Surroundings { ..self, is_in_union: true, is_in_fallback }
+  Surroundings { ..self, is_in_union: true, is_in_fallback, counting: @counting.in_branch() }
+}
+
+fn Surroundings.in_group(self, inner: Route, conditions: [Condition]) -> Surroundings {
+  Surroundings { ..self, counting: counting_in_group(inner, conditions, self) }
+}
+
+// In what a path's steps start from.
+fn Surroundings.in_start(self, steps: [Step]) -> Surroundings {
+  Surroundings { ..self, counting: @counting.in_start(steps) }
 }
 
 fn Surroundings.at_first_step(self, start: Route, steps: [Step]) -> Surroundings {

@@ -1,6 +1,6 @@
 // Writes a tree in XPath 1.0's abbreviated syntax.
 
-part surroundings, engine_faults
+part surroundings, engine_faults, lost_nodes
 
 import ./joining
 import ./names
@@ -96,33 +96,25 @@ fn Writer.write_union_operand(edit self, union: Route, operator: Operator, aroun
   if needs_nodes { @out.add("/.") }
 }
 
-// `is_copied` says that Java counts the route's nodes on a copy of it, as `counts_on_copy`
-// explains.
-fn Writer.write_route(edit self, route: Route, around: Surroundings, is_copied: Bool = false) {
+fn Writer.write_route(edit self, route: Route, around: Surroundings) {
   proved require @out.is_between_names()
   claim @out.said == old @out.said + route.mentions()
 
   match route {
     :root => @out.add("/")
     :context => @out.add(".")
-    :union(branches) => @write_union(branches, around.in_union(branches), is_copied)
+    :union(branches) => @write_union(branches, around.in_union(branches))
     :fallback(first, second, _) => {
-      @write_route(first, around.in_fallback(), is_copied)
+      @write_route(first, around.in_fallback())
       @out.add(" | ")
-      @write_route(second, around.in_fallback(), is_copied)
+      @write_route(second, around.in_fallback())
     }
-    :walk(start, steps) => @write_walk(
-      start,
-      steps,
-      around,
-      closes_first: is_copied and is_spoiled_by_copy(start, steps),
-      is_start_copied: is_copied and steps.all(step => stays_near(step)),
-    )
-    :group(inner, conditions) => @write_group(inner, conditions, around, is_copied)
+    :walk(start, steps) => @write_walk(start, steps, around)
+    :group(inner, conditions) => @write_group(inner, conditions, around)
   }
 }
 
-fn Writer.write_union(edit self, branches: [Route], around: Surroundings, is_copied: Bool) {
+fn Writer.write_union(edit self, branches: [Route], around: Surroundings) {
   proved require @out.is_between_names()
   claim @out.said == old @out.said + branches.flat_map(branch => branch.mentions())
 
@@ -130,30 +122,19 @@ fn Writer.write_union(edit self, branches: [Route], around: Surroundings, is_cop
     invariant index > 0 or @out.is_between_names()
 
     if index > 0 { @out.add(" | ") }
-    @write_route(branch, around, is_copied)
+    @write_route(branch, around)
   }
 }
 
-fn Writer.write_in_parentheses(
-  edit self,
-  route: Route,
-  around: Surroundings,
-  is_copied: Bool = false,
-) {
+fn Writer.write_in_parentheses(edit self, route: Route, around: Surroundings) {
   claim @out.said == old @out.said + route.mentions()
 
   @out.add("(")
-  @write_route(route, around.in_parentheses(), is_copied)
+  @write_route(route, around.in_parentheses())
   @out.add(")")
 }
 
-fn Writer.write_group(
-  edit self,
-  inner: Route,
-  conditions: [Condition],
-  around: Surroundings,
-  is_copied: Bool,
-) {
+fn Writer.write_group(edit self, inner: Route, conditions: [Condition], around: Surroundings) {
   claim @out.said == old @out.said + inner.mentions() + mentions_in(conditions)
 
   if inner is :context {
@@ -163,43 +144,29 @@ fn Writer.write_group(
   }
 
   for index, condition in conditions {
-    if miscounts_last(condition, index) { @out.add("(") }
+    if counts_rejected_nodes(condition, index) { @out.add("(") }
   }
 
-  if inner is :walk(start, steps) and loses_last(start, steps, conditions, around) {
-    @out.add("(")
-    @write_walk(start, steps, around, closes_first: true, is_start_copied: false)
-    @out.add(")")
-  } else {
-    @write_in_parentheses(inner, around, is_copied or counts_on_copy(inner, conditions, around))
-  }
-
+  @write_in_parentheses(inner, around.in_group(inner, conditions))
   for index, condition in conditions {
     invariant @out.said == old @out.said + inner.mentions() + mentions_in(conditions[..index])
 
-    if miscounts_last(condition, index) { @out.add(")") }
+    if counts_rejected_nodes(condition, index) { @out.add(")") }
     @write_condition(condition, around, in_full: index == 0 and is_cut_short(inner, condition))
   }
 }
 
-// With `closes_first`, it puts parentheses around the start, or around the first step from `.`.
-fn Writer.write_walk(
-  edit self,
-  start: Route,
-  steps: [Step],
-  around: Surroundings,
-  closes_first: Bool,
-  is_start_copied: Bool,
-) {
+fn Writer.write_walk(edit self, start: Route, steps: [Step], around: Surroundings) {
   proved require @out.is_between_names()
   claim @out.said == old @out.said + start.mentions() + steps.flat_map(step => step.mentions())
 
+  closes_first = loses_later_nodes(start, steps, around)
   if closes_first { @out.add("(") }
   if loses_first_condition(start, steps) { @out.add("./") }
   match start {
     :root | :context => {}
-    :union(_) | :fallback(_, _, _) => @write_in_parentheses(start, around, is_start_copied)
-    :walk(_, _) | :group(_, _) => @write_route(start, around, is_start_copied)
+    :union(_) | :fallback(_, _, _) => @write_in_parentheses(start, around.in_start(steps))
+    :walk(_, _) | :group(_, _) => @write_route(start, around.in_start(steps))
   }
 
   if closes_first and start is not :context { @out.add(")") }
