@@ -139,7 +139,9 @@ fn finds_one(step: Step) -> Bool {
 // sides get that, since each has to run if it runs alone. Elsewhere it's a listed fault, and rule 9
 // in NOTES.md says that those aren't written around.
 fn throws_in_fallback(condition: Condition, around: Surroundings) -> Bool {
-  around.is_in_fallback and around.is_inspected and derails_inspection(condition.check)
+  around.has(:in_fallback)
+    and not around.has(:past_inspection)
+    and derails_inspection(condition.check)
 }
 
 // As it compiles a path, Java inspects the first few conditions for a position. If it meets a

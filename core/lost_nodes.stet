@@ -11,30 +11,23 @@ part of writer
 //   don't need the cure, as in `a | ((self::node()[not(a)])/ancestor::b/c)[last()]`, but rule 9 in
 //   NOTES.md says that a query's text stays the same from one version to the next.
 fn loses_later_nodes(start: Route, steps: [Step], around: Surroundings) -> Bool {
-  (around.counting.is_on_copy and is_spoiled_by_copy(start, steps))
-    or (around.counting.is_direct and goes_backward_from_gate(start, steps, around))
+  (around.has(:counted_on_copy) and is_spoiled_by_copy(start, steps))
+    or (around.has(:counted_directly) and goes_backward_from_gate(start, steps, around))
 }
 
-// How the overall last()s around a route count its nodes. By default, none does.
-type Counting {
-  is_direct: Bool = false,  // The route is all that's in the parentheses of `(route)[last()]`.
-  is_on_copy: Bool = false,
-}
-
-// A copy of a route also copies what's in its group, its branches, and its start if the steps after
-// that stay near. These three follow it there.
-fn counting_in_group(inner: Route, conditions: [Condition], around: Surroundings) -> Counting {
+// These three say how the parts of a route are counted. A copy of a route also copies what's in its
+// group, its branches, and its start if the steps after that stay near.
+fn Surroundings.in_group(self, inner: Route, conditions: [Condition]) -> Surroundings {
   last_count = conditions.count(condition => uses_last(condition.check))
-  Counting {
-    is_direct: last_count > 0,
-    is_on_copy: around.counting.is_on_copy or counts_on_copy(inner, last_count, around),
-  }
+  is_on_copy = @has(:counted_on_copy) or counts_on_copy(inner, last_count, self)
+  @set(:counted_directly, last_count > 0).set(:counted_on_copy, is_on_copy)
 }
 
-fn Counting.in_branch(self) -> Counting { Counting { is_on_copy: @is_on_copy } }
+fn Surroundings.in_branch(self) -> Surroundings { @set(:counted_directly, false) }
 
-fn Counting.in_start(self, steps: [Step]) -> Counting {
-  Counting { is_on_copy: @is_on_copy and steps.all(step => stays_near(step)) }
+fn Surroundings.in_start(self, steps: [Step]) -> Surroundings {
+  is_on_copy = @has(:counted_on_copy) and steps.all(step => stays_near(step))
+  @set(:counted_directly, false).set(:counted_on_copy, is_on_copy)
 }
 
 // For the last() of `(path)[last()]`, Java keeps the path's nodes in a list, unless all of that is
@@ -45,8 +38,8 @@ fn counts_on_copy(inner: Route, last_count: Int, around: Surroundings) -> Bool {
 
     // Java makes a copy for `a[(@id/ancestor::*)[last()]]` too. But that's a listed fault, and rule
     // 9 in NOTES.md says that those aren't written around.
-    1 if around.is_in_condition and not around.is_in_gate => not ends_backward(inner)
-    1 => around.is_in_parentheses or around.is_in_condition
+    1 if around.has(:in_condition) and not around.has(:in_gate) => not ends_backward(inner)
+    1 => around.has(:in_parentheses) or around.has(:in_condition)
     else => true  // `counts_rejected_nodes` puts all but the final one in parentheses.
   }
 }
@@ -65,8 +58,8 @@ fn is_spoiled_by_copy(start: Route, steps: [Step]) -> Bool {
 // Whether a path has a backward step, and starts with a gate or with a near step inside one.
 fn goes_backward_from_gate(start: Route, steps: [Step], around: Surroundings) -> Bool {
   is_from_gate = match (start, steps) {
-    (:context, [first, ..]) => first.role is :gate or (around.is_in_gate and stays_near(first))
-    (:group(:context, _), _) => around.is_in_gate
+    (:context, [first, ..]) => first.role is :gate or (around.has(:in_gate) and stays_near(first))
+    (:group(:context, _), _) => around.has(:in_gate)
     else => false
   }
 

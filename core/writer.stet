@@ -79,9 +79,13 @@ fn Writer.write_operation(edit self, operator: Operator, operands: [Expr], aroun
       else => false
     }
 
-    if is_wrapped { @out.add("(") }
-    @write_expr(operand, around)
-    if is_wrapped { @out.add(")") }
+    if is_wrapped {
+      @out.add("(")
+      @write_expr(operand, around)
+      @out.add(")")
+    } else {
+      @write_expr(operand, around)
+    }
   }
 }
 
@@ -156,47 +160,60 @@ fn Writer.write_group(edit self, inner: Route, conditions: [Condition], around: 
   }
 }
 
+// A path's head is what comes before its first slash, which is its start or a step from `.`. Two of
+// Java's faults are cured there.
 fn Writer.write_walk(edit self, start: Route, steps: [Step], around: Surroundings) {
   proved require @out.is_between_names()
   claim @out.said == old @out.said + start.mentions() + steps.flat_map(step => step.mentions())
 
-  closes_first = loses_later_nodes(start, steps, around)
-  if closes_first { @out.add("(") }
+  is_wrapped = loses_later_nodes(start, steps, around)
+  if is_wrapped { @out.add("(") }
   if loses_first_condition(start, steps) { @out.add("./") }
-  match start {
-    :root | :context => {}
-    :union(_) | :fallback(_, _, _) => @write_in_parentheses(start, around.in_start(steps))
-    :walk(_, _) | :group(_, _) => @write_route(start, around.in_start(steps))
+
+  at_first = around.at_first_step(start, steps)
+  if start is :context and not starts_with_double_slash(steps) {
+    @write_step(steps[0], at_first)
+    if is_wrapped { @out.add(")") }
+    @write_steps(steps[1..], at_first.after_step(steps[0]))
+  } else {
+    @write_start(start, around.in_start(steps))
+    if is_wrapped { @out.add(")") }
+    @write_steps(steps, at_first)
   }
+}
 
-  if closes_first and start is not :context { @out.add(")") }
+fn Writer.write_start(edit self, start: Route, around: Surroundings) {
+  proved require @out.is_between_names()
+  claim @out.said == old @out.said + start.mentions()
 
-  var is_at_start = start is :context, is_deep = false
-  var at_step = around.at_first_step(start, steps)
+  match start {
+    :root => {}  // The slash before the first step stands for it.
+    :union(_) | :fallback(_, _, _) => @write_in_parentheses(start, around)
+    :context | :walk(_, _) | :group(_, _) => @write_route(start, around)
+  }
+}
+
+// Writes each step with the slashes before it.
+fn Writer.write_steps(edit self, steps: [Step], at_first: Surroundings) {
+  claim @out.said == old @out.said + steps.flat_map(step => step.mentions())
+
+  var around = at_first, is_deep = false
   for index, step in steps {
-    invariant not is_at_start or @out.is_between_names()
-    invariant @out.said
-      == old @out.said + start.mentions() + steps[..index].flat_map(done => done.mentions())
+    invariant @out.said == old @out.said + steps[..index].flat_map(done => done.mentions())
 
     if steps.get(index + 1) is some(next) and is_only_slashes(step, next) {
       is_deep = true  // Two in a row find the same nodes as one.
       continue
     }
 
-    if is_deep or is_double_slash(step) {
-      @out.add(if is_at_start { ".//" } else { "//" })
-    } else if not is_at_start {
-      @out.add("/")
-    }
-
-    @write_step(step, at_step)
-    if closes_first and is_at_start { @out.add(")") }
-    (is_at_start, is_deep) = (false, false)
-    at_step = at_step.after_step(step)
+    if is_deep or is_double_slash(step) { @out.add("//") } else { @out.add("/") }
+    @write_step(step, around)
+    (around, is_deep) = (around.after_step(step), false)
   }
 }
 
-fn Writer.write_step(edit self, step: Step, around: Surroundings) {
+// It's inline because a call for each step makes a long path slower to write.
+inline fn Writer.write_step(edit self, step: Step, around: Surroundings) {
   proved require @out.is_between_names()
   claim @out.said == old @out.said + step.mentions()
 
@@ -220,6 +237,10 @@ fn Writer.write_step(edit self, step: Step, around: Surroundings) {
 fn is_bare(step: Step) -> Bool { step.node_test is :any_node and step.conditions.is_empty() }
 
 fn is_dot(step: Step) -> Bool { step.axis is :self and is_bare(step) }
+
+fn starts_with_double_slash(steps: [Step]) -> Bool {
+  is_double_slash(steps[0]) or (steps is [first, next, ..] and is_only_slashes(first, next))
+}
 
 // `//` stands for `/descendant-or-self::node()/`. That stays long before a dot, since libxml2
 // leaves the current node out of `.//.`.
