@@ -6,7 +6,7 @@
 pub module
 
 part api/node_tests, api/nodes, api/positions, api/strings, api/numbers, api/booleans
-part api/matches, api/match_options
+part api/matches, api/match_options, api/claim_terms
 
 import ./core/falling_back
 import ./core/folding

@@ -12,15 +12,15 @@ pub type Nodes {
 
   // If the last call was `or_else`, the union of its sides. That finds something just when the
   // route does, and has no gates, so another `or_else` needn't double the expression.
-  sides: Route? = none,
+  without_gates: Route? = none,
 }
   claim @route.is_sound()
 
   // No part of it asks for an attribute's children, and `place` knows if it ends on an attribute.
   claim @route.reach().at_most(@place.reach())
   claim @leaf == @place.leaf()
-  claim if @sides is some(sides) { sides.is_sound() and sides.reach() is not :inside }
-  claim if @sides is some(sides) { falling_back.finds_together(sides, @route) }
+  claim if @without_gates is some(union) { union.is_sound() and union.reach() is not :inside }
+  claim if @without_gates is some(union) { falling_back.finds_together(union, @route) }
 
 fn nodes_at(take route: Route, place: Place) -> Nodes {
   proved require route.is_sound() and route.reach().at_most(place.reach())
@@ -82,13 +82,14 @@ pub fn Nodes.or_else(take self, other: Nodes) -> Nodes {
   }
 
   tried = @as_tried()
-  sides = tried.with_union(other.as_tried())
-  route: Route = :fallback(@route, falling_back.gated(other.route, tried), scopes.compare(sides))
+  without_gates = tried.with_union(other.as_tried())
+  parallelism = scopes.parallelism_of(without_gates)
+  route: Route = :fallback(@route, falling_back.gated(other.route, tried), parallelism)
   place = leaves.after_fallback(@place, other.place)
-  Nodes { route, place, leaf: place.leaf(), sides }
+  Nodes { route, place, leaf: place.leaf(), without_gates }
 }
 
-fn Nodes.as_tried(self) -> Route { @sides else @route }
+fn Nodes.as_tried(self) -> Route { @without_gates else @route }
 
 // Follows a path that starts at `here()`, from each of these nodes. If that path has an :overall
 // position, it counts the nodes that were found from one of them.
@@ -156,13 +157,4 @@ pub fn Nodes.build(self) -> Query {
   claim output.says(result, @route.mentions()) and result.result_type is :nodes
 
   writer.write(:nodes(@route), :nodes)
-}
-
-// For claims: whether a path was given this string, or a name in this namespace.
-pub spec fn Nodes.has_string(self, text: Text) -> Bool { @route.mentions().has(:string(text)) }
-pub spec fn Nodes.has_namespace(self, uri: Text) -> Bool { @route.mentions().has(:namespace(uri)) }
-
-// For claims: the nodes that a path finds from one node of a document.
-internal spec fn Nodes.finds(self, document: tree.Document, from: Int) -> [Int] {
-  @route.finds(document, from)
 }

@@ -40,12 +40,8 @@ fn counts_rejected_nodes(condition: Condition, index: Int) -> Bool {
 // filter it's a listed fault, and rule 9 in NOTES.md says that those aren't written around.
 pub fn misreads_further_condition(route: Route) -> Bool {
   route is :walk(_, [.., last])
-    and goes_backward(last)
+    and last.axis.is_backward()
     and last.conditions.any(condition => uses_last(condition.check))
-}
-
-fn goes_backward(step: Step) -> Bool {
-  step.axis is :ancestor | :ancestor_or_self | :preceding | :preceding_sibling
 }
 
 // A path's own conditions don't count, since they're about that path's nodes.

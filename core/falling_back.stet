@@ -20,7 +20,8 @@ pub fn gated(route: Route, tried: Route) -> Route {
     // After a leading slash, the current node would be lost before the gate could use it.
     :root => :walk(:context, [gate(tried), up_to_root()])
     :union(branches) => :union(each_gated(branches, tried))
-    :fallback(first, second, sides) => :fallback(gated(first, tried), gated(second, tried), sides)
+    :fallback(first, second, parallelism) =>
+      :fallback(gated(first, tried), gated(second, tried), parallelism)
     :walk(start, steps) => gated(start, tried).with_steps(steps)
     :group(inner, conditions) => :group(gated(inner, tried), conditions)
   }

@@ -29,11 +29,11 @@ pub fn join(take base: Route, route: Route) -> Route fails Problem {
 
       joined
     }
-    :fallback(first, second, sides) => {
+    :fallback(first, second, parallelism) => {
       // From several places, nodes that are counted together could come from both sides.
-      stays_apart = sides is :parallel or is_at_most_one_node(base)
+      stays_apart = parallelism is :parallel or is_at_most_one_node(base)
       (left, right) = (join(copy base, first), join(base, second))
-      if stays_apart { :fallback(left, right, sides) } else { left.with_union(right) }
+      if stays_apart { :fallback(left, right, parallelism) } else { left.with_union(right) }
     }
     :walk(start, steps) => {
       var joined = join(base, start)

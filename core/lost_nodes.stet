@@ -52,7 +52,7 @@ fn is_spoiled_by_copy(start: Route, steps: [Step]) -> Bool {
   has_other_step = start is :group(:context, _) or (start is :context and steps.size > 1)
   has_other_step
     and steps.count(step => not stays_near(step)) == 1
-    and steps.any(step => goes_backward(step) and step.role is :own)
+    and steps.any(step => step.axis.is_backward() and step.role is :own)
 }
 
 // Whether a path has a backward step, and starts with a gate or with a near step inside one.
@@ -63,9 +63,9 @@ fn goes_backward_from_gate(start: Route, steps: [Step], around: Surroundings) ->
     else => false
   }
 
-  is_from_gate and steps.any(step => goes_backward(step))
+  is_from_gate and steps.any(step => step.axis.is_backward())
 }
 
-fn ends_backward(route: Route) -> Bool { route is :walk(_, [.., last]) and goes_backward(last) }
+fn ends_backward(route: Route) -> Bool { route is :walk(_, [.., last]) and last.axis.is_backward() }
 
 fn stays_near(step: Step) -> Bool { step.axis is :self | :attribute }

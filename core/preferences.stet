@@ -21,8 +21,8 @@ fn Route.without_preferences(self) -> Route {
     :root => :root
     :context => :context
     :union(branches) => :union(branches.map(branch => branch.without_preferences()))
-    :fallback(first, second, sides) =>
-      :fallback(first.without_preferences(), second.without_preferences(), sides)
+    :fallback(first, second, parallelism) =>
+      :fallback(first.without_preferences(), second.without_preferences(), parallelism)
     :walk(start, steps) => :walk(start.without_preferences(), steps_without_preferences(steps))
     :group(inner, conditions) =>
       :group(inner.without_preferences(), conditions_without_preferences(conditions))

@@ -4,7 +4,8 @@
 
 import ./problem { Problem }
 import ./tree {
-  Condition, Expr, NodeTest, Reach, Route, Scope, Sides, Step, ends_with, operation, same_mentions,
+  Condition, Expr, NodeTest, Parallelism, Reach, Route, Scope, Step, ends_with, operation,
+  same_mentions,
 }
 
 // Whether an expression depends on position() or last(). Those in a path's own conditions don't
@@ -79,10 +80,10 @@ fn on_last_step(
   match take route {
     :group(inner, conditions) if inner is :fallback(_, _, _) and not has_position(conditions) =>
       on_last_step(inner, all_shared(conditions) + plain, scope, position)
-    :fallback(first, second, sides) => :fallback(
+    :fallback(first, second, parallelism) => :fallback(
       on_last_step(first, plain, scope, shared(position)),
       on_last_step(second, plain, scope, shared(position)),
-      sides,
+      parallelism,
     )
     other => {
       var ending = as_ending(other) else fail :inexpressible(scope)
@@ -108,15 +109,15 @@ fn all_shared(conditions: [Condition]) -> List<Condition> {
   done
 }
 
-// Compares the sides of some fallbacks, which are given as a union.
-pub fn compare(sides: Route) -> Sides {
+// Whether the sides of a row of fallbacks, which are given as a union, are all parallel.
+pub fn parallelism_of(sides: Route) -> Parallelism {
   proved require sides.is_sound()
 
-  :union(branches) = sides else return :different
-  first = as_ending(branches[0]) else return :different
+  :union(branches) = sides else return :not_parallel
+  first = as_ending(branches[0]) else return :not_parallel
   are_parallel =
     branches[1..].all(branch => as_ending(branch) is some(next) and next.is_beside(first))
-  if are_parallel { :parallel } else { :different }
+  if are_parallel { :parallel } else { :not_parallel }
 }
 
 // Whether a route is one step from the current node, along which XPath counts in document order.
@@ -125,15 +126,15 @@ pub fn counts_in_document_order(route: Route) -> Bool {
   proved require route.is_sound()
   claim if result { route.is_one_forward_step() }
 
-  if route is :fallback(first, second, sides) {
-    return sides is :parallel
+  if route is :fallback(first, second, parallelism) {
+    return parallelism is :parallel
       and counts_in_document_order(first)
       and counts_in_document_order(second)
   }
 
   ending = as_ending(route) else return false
   stays_here(ending.before)
-    and ending.step.axis is not :ancestor | :ancestor_or_self | :preceding | :preceding_sibling
+    and not ending.step.axis.is_backward()
     and can_count(ending.step, :along_axis)
 }
 

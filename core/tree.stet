@@ -21,6 +21,11 @@ pub table Axis       | spelling: Str {
   self               | "self"
 }
 
+// Along these, the nearest node is the last in the document.
+pub fn Axis.is_backward(self) -> Bool {
+  self is :ancestor | :ancestor_or_self | :preceding | :preceding_sibling
+}
+
 // The kinds of node that have no children and no attributes.
 pub type Leaf = attribute | namespace | text | comment | processing_instruction
 
@@ -173,11 +178,11 @@ pub type Route =
 
   // A union whose second side is behind a gate, so each side can count its own positions. Unless
   // its sides are parallel, it's read from just one place.
-  | fallback(Route, Route, Sides)
+  | fallback(Route, Route, Parallelism)
 
 // Parallel sides differ only in their last step's test and conditions. So wherever they're read
 // from, a node that the last step starts at can't lead to both.
-pub type Sides = parallel | different
+pub type Parallelism = parallel | not_parallel
 
 pub fn Route.has_branches(self) -> Bool { self is :union(_) | :fallback(_, _, _) }
 
