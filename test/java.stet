@@ -2,7 +2,7 @@
 
 import exec
 import io
-import ./support/comparison { Comparison }
+import ./support/batch { Batch }
 import ./support/examples { add_examples }
 
 fn main() -> u8 {
@@ -14,7 +14,7 @@ fn main() -> u8 {
   }
 
   // By default, Java refuses an expression with more than 10 groups or 100 operators.
-  var long = Comparison()
+  var long = Batch()
   long.add_fragile_queries()
   long.add_fallbacks()
   long.add_lasts()
@@ -26,7 +26,7 @@ fn main() -> u8 {
     test/support/Evaluate.java tmp/java_long_cases.txt
     """)
 
-  var others = Comparison()
+  var others = Batch()
   others.add_matches()
   add_examples(edit others)
   others.save("tmp/java_cases.txt")

@@ -3,7 +3,7 @@
 
 import exec
 import random
-import ./support/comparison { Case, Comparison }
+import ./support/batch { Case, Batch }
 import ./support/document { pick, random_document }
 import ./support/examples { add_examples, add_whole_texts }
 import ./support/random_recipe { random_recipe }
@@ -12,41 +12,41 @@ const document_count = 100
 const queries_per_document = 600
 
 fn main() -> u8 {
-  var comparison = Comparison()
-  add_random_queries(edit comparison)
-  if not has_enough(comparison.cases) { return 1 }
-  comparison.add_fragile_queries()
-  comparison.add_matches()
-  comparison.add_fallbacks()
-  comparison.add_lasts()
-  comparison.add_names()
-  comparison.add_comparing_sides()
-  add_examples(edit comparison)
+  var batch = Batch()
+  add_random_queries(edit batch)
+  if not has_enough(batch.cases) { return 1 }
+  batch.add_fragile_queries()
+  batch.add_matches()
+  batch.add_fallbacks()
+  batch.add_lasts()
+  batch.add_names()
+  batch.add_comparing_sides()
+  add_examples(edit batch)
 
-  comparison.save("tmp/libxml_cases.txt")
+  batch.save("tmp/libxml_cases.txt")
   output = exec.output("python3 test/support/libxml.py tmp/libxml_cases.txt")
   if output == "skipped\n" { return 0 }
 
-  var whole_texts = Comparison()
+  var whole_texts = Batch()
   add_whole_texts(edit whole_texts)
   whole_texts.save("tmp/libxml_whole_texts.txt")
   unexpanded = exec.output("python3 test/support/libxml.py tmp/libxml_whole_texts.txt --unexpanded")
 
-  results = [comparison.agrees_with(output.lines()), whole_texts.agrees_with(unexpanded.lines())]
+  results = [batch.agrees_with(output.lines()), whole_texts.agrees_with(unexpanded.lines())]
   if results.all(agrees => agrees) { 0 } else { 1 }
 }
 
-fn add_random_queries(edit comparison: Comparison) {
+fn add_random_queries(edit batch: Batch) {
   var rng = random.new(1)
   for _ in 0..document_count {
     document = random_document(edit rng)
     starts = document.nodes_where(kind => kind is not :namespace)
-    comparison.open(document)
+    batch.open(document)
     for _ in 0..queries_per_document {
       recipe = random_recipe(edit rng)
       query = recipe.build() catch _ { continue }
       if depends_on_engine(query.expression) { continue }
-      comparison.add_recipe(document, recipe, query, pick(edit rng, starts))
+      batch.add_recipe(document, recipe, query, pick(edit rng, starts))
     }
   }
 }

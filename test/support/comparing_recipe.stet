@@ -6,7 +6,7 @@ import xpath { Axis, Scope }
 import ./document { pick }
 import ./fallback_recipe { anywhere }
 import ./fragile_recipe { simple_check, simple_test }
-import ./recipe { Amount, Check, Comparison, Recipe, Selector }
+import ./recipe { Amount, Check, NumberTest, Recipe, Selector }
 
 pub fn comparing_recipe(edit rng: Rng) -> Recipe {
   var path: Selector = :or_else(side(edit rng, 1), side(edit rng, 1))
@@ -53,7 +53,7 @@ fn side(edit rng: Rng, depth: Int) -> Selector {
 fn call_on_comparison(edit rng: Rng, has_scope: Bool) -> Check {
   counted: Amount = if has_scope { :position } else { :count(:step(:here, :child, :any_name)) }
   comparison: Check = if has_scope or rng.chance(0.5) {
-    :compare(pick(edit rng, Comparison.all), counted, :constant(2))
+    :compare(pick(edit rng, NumberTest.all), counted, :constant(2))
   } else {
     :any_equals(:step(:here, :attribute, simple_test(edit rng)), :string(:constant("1")))
   }

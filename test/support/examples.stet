@@ -1,141 +1,141 @@
 // Queries on small documents, with answers that were worked out by hand. Each engine runs them all.
 
 import xpath { attribute, child, here, position, root, text_node }
-import ./comparison { Comparison }
+import ./batch { Batch }
 
-pub fn add_examples(edit comparison: Comparison) {
+pub fn add_examples(edit batch: Batch) {
   rule_or_last = child("hr").union(child("p").last(:per_parent))
-  comparison.add_example("<r><p/><hr/><p/></r>", rule_or_last.first(:overall), [3])
+  batch.add_example("<r><p/><hr/><p/></r>", rule_or_last.first(:overall), [3])
 
   (rows, cells) = (root().descendant("tr"), child("th").union(child("td")))
   with_ids = `<t><tr><td>x</td></tr><tr id="1"><td>y</td></tr><tr id="2"/></t>`
-  comparison.add_example(with_ids, rows.filter(cells.exists().and(attribute("id").exists())), [5])
+  batch.add_example(with_ids, rows.filter(cells.exists().and(attribute("id").exists())), [5])
 
   with_keys =
     `<t><tr k="z"><td>x</td></tr><tr k="y"><td>y</td></tr><tr><th>It's "done"</th></tr></t>`
-  comparison.add_example(with_keys, rows.filter(cells.equals(attribute("k"))), [6])
-  comparison.add_example(with_keys, rows.filter(cells.equals(`It's "done"`)), [10])
+  batch.add_example(with_keys, rows.filter(cells.equals(attribute("k"))), [6])
+  batch.add_example(with_keys, rows.filter(cells.equals(`It's "done"`)), [10])
 
   if_it_has_c = here().filter(child("c").exists()).descendant("b")
-  comparison.add_example("<r><a><b/></a></r>", if_it_has_c, [])
-  comparison.add_example("<r><a><b/></a><c/></r>", if_it_has_c, [3])
+  batch.add_example("<r><a><b/></a></r>", if_it_has_c, [])
+  batch.add_example("<r><a><b/></a><c/></r>", if_it_has_c, [3])
 
   (list, items) = ("<ul><li/><li/><li/><li/></ul>", root().descendant("li"))
   first_three = items.filter_within(:overall, position().at_most(3))
-  comparison.add_example(list, items.last(:overall), [5])
-  comparison.add_example(list, first_three.last(:overall), [4])
+  batch.add_example(list, items.last(:overall), [5])
+  batch.add_example(list, first_three.last(:overall), [4])
 
   marked = child("a").union(child("b")).filter(attribute("x").exists())
-  comparison.add_example(`<r><a x=""/><b x=""/><a/></r>`, marked.last(:overall), [4])
+  batch.add_example(`<r><a x=""/><b x=""/><a/></r>`, marked.last(:overall), [4])
 
   shown = child(text_node()).union(child("span")).filter(attribute("hidden").exists().not())
-  comparison.add_example(`<p>one<span hidden="">two</span><span>three</span></p>`, shown, [2, 6])
+  batch.add_example(`<p>one<span hidden="">two</span><span>three</span></p>`, shown, [2, 6])
 
-  add_words(edit comparison)
-  add_suffixes(edit comparison)
-  add_text_nodes(edit comparison)
-  add_options(edit comparison)
-  add_cases_beyond_ascii(edit comparison)
-  add_other_nodes(edit comparison)
-  add_lists(edit comparison)
-  add_awkward_list(edit comparison)
-  add_computed_searches(edit comparison)
-  add_matches_with_positions(edit comparison)
-  add_dates(edit comparison)
-  add_headings(edit comparison)
-  add_labels(edit comparison)
-  add_three_choices(edit comparison)
-  add_rows(edit comparison)
-  add_nearest_ancestors(edit comparison)
-  add_fallbacks_with_positions(edit comparison)
-  add_inherited_attributes(edit comparison)
-  add_repeated_lasts(edit comparison)
-  add_nearest_headings(edit comparison)
-  add_all_but_the_last(edit comparison)
-  add_names(edit comparison)
-  add_entities(edit comparison)
-  add_whole_texts(edit comparison)
-  add_negated_comparisons(edit comparison)
-  add_match_on_inherited_attribute(edit comparison)
-  add_last_below_ancestors(edit comparison)
-  add_negated_comparison_in_condition(edit comparison)
-  add_negated_position(edit comparison)
-  add_name_of_fallback(edit comparison)
+  add_words(edit batch)
+  add_suffixes(edit batch)
+  add_text_nodes(edit batch)
+  add_options(edit batch)
+  add_cases_beyond_ascii(edit batch)
+  add_other_nodes(edit batch)
+  add_lists(edit batch)
+  add_awkward_list(edit batch)
+  add_computed_searches(edit batch)
+  add_matches_with_positions(edit batch)
+  add_dates(edit batch)
+  add_headings(edit batch)
+  add_labels(edit batch)
+  add_three_choices(edit batch)
+  add_rows(edit batch)
+  add_nearest_ancestors(edit batch)
+  add_fallbacks_with_positions(edit batch)
+  add_inherited_attributes(edit batch)
+  add_repeated_lasts(edit batch)
+  add_nearest_headings(edit batch)
+  add_all_but_the_last(edit batch)
+  add_names(edit batch)
+  add_entities(edit batch)
+  add_whole_texts(edit batch)
+  add_negated_comparisons(edit batch)
+  add_match_on_inherited_attribute(edit batch)
+  add_last_below_ancestors(edit batch)
+  add_negated_comparison_in_condition(edit batch)
+  add_negated_position(edit batch)
+  add_name_of_fallback(edit batch)
 }
 
-fn add_words(edit comparison: Comparison) {
+fn add_words(edit batch: Batch) {
   xml = `<r><a class="btn-primary"/><a class="big&#9;btn"/><a class="BTN"/><a/></r>`
   (links, class) = (child("a"), attribute("class"))
-  comparison.add_example(xml, links.filter(class.string().has_word("btn")), [4])
-  comparison.add_example(xml, links.filter(class.has_word("btn")), [4])
-  comparison.add_example(xml, links.filter(class.ignoring_spacing().has_word(" btn ")), [4])
-  comparison.add_example(xml, links.filter(class.ignoring_case().has_word("btn")), [4, 6])
+  batch.add_example(xml, links.filter(class.string().has_word("btn")), [4])
+  batch.add_example(xml, links.filter(class.has_word("btn")), [4])
+  batch.add_example(xml, links.filter(class.ignoring_spacing().has_word(" btn ")), [4])
+  batch.add_example(xml, links.filter(class.ignoring_case().has_word("btn")), [4, 6])
 }
 
-fn add_suffixes(edit comparison: Comparison) {
+fn add_suffixes(edit batch: Batch) {
   xml = `<r><a href="a.pdf"/><a href="a.pdf.html"/><a href="B.PDF"/><a href="pdf"/><a/></r>`
   (links, href) = (child("a"), attribute("href"))
-  comparison.add_example(xml, links.filter(href.string().ends_with(".pdf")), [2])
-  comparison.add_example(xml, links.filter(href.string().ends_with("")), [2, 4, 6, 8, 10])
-  comparison.add_example(xml, links.filter(href.ends_with(".pdf")), [2])
-  comparison.add_example(xml, links.filter(href.ignoring_case().ends_with(".pdf")), [2, 6])
-  comparison.add_example(xml, links.filter(href.ends_with("")), [2, 4, 6, 8])
+  batch.add_example(xml, links.filter(href.string().ends_with(".pdf")), [2])
+  batch.add_example(xml, links.filter(href.string().ends_with("")), [2, 4, 6, 8, 10])
+  batch.add_example(xml, links.filter(href.ends_with(".pdf")), [2])
+  batch.add_example(xml, links.filter(href.ignoring_case().ends_with(".pdf")), [2, 6])
+  batch.add_example(xml, links.filter(href.ends_with("")), [2, 4, 6, 8])
 }
 
-fn add_text_nodes(edit comparison: Comparison) {
+fn add_text_nodes(edit batch: Batch) {
   (xml, texts) = ("<p>Total: <b>3</b> items left 😀</p>", child(text_node()))
-  comparison.add_check(xml, texts.contains("items"), true)
-  comparison.add_check(xml, texts.ends_with("t 😀"), true)
-  comparison.add_check(xml, texts.string().contains("items"), false)
-  comparison.add_check(xml, texts.contains("Total: items"), false)
-  comparison.add_check(xml, texts.ignoring_spacing().contains("Total: items"), false)
+  batch.add_check(xml, texts.contains("items"), true)
+  batch.add_check(xml, texts.ends_with("t 😀"), true)
+  batch.add_check(xml, texts.string().contains("items"), false)
+  batch.add_check(xml, texts.contains("Total: items"), false)
+  batch.add_check(xml, texts.ignoring_spacing().contains("Total: items"), false)
 }
 
-fn add_options(edit comparison: Comparison) {
+fn add_options(edit batch: Batch) {
   xml = "<r><b> Sign&#160; in&#10;</b><b>SIGN IN</b><b> SIGN  IN</b><b>Signin</b></r>"
   buttons = child("b")
-  comparison.add_example(xml, buttons.filter(here().equals("Sign in")), [])
-  comparison.add_example(xml, buttons.filter(here().ignoring_spacing().equals("Sign in")), [2])
-  comparison.add_example(xml, buttons.filter(here().ignoring_case().equals("Sign in")), [4])
+  batch.add_example(xml, buttons.filter(here().equals("Sign in")), [])
+  batch.add_example(xml, buttons.filter(here().ignoring_spacing().equals("Sign in")), [2])
+  batch.add_example(xml, buttons.filter(here().ignoring_case().equals("Sign in")), [4])
 
   with_both = here().ignoring_case().ignoring_spacing()
-  comparison.add_example(xml, buttons.filter(with_both.equals("Sign in")), [2, 4, 6])
+  batch.add_example(xml, buttons.filter(with_both.equals("Sign in")), [2, 4, 6])
 }
 
-fn add_cases_beyond_ascii(edit comparison: Comparison) {
+fn add_cases_beyond_ascii(edit batch: Batch) {
   xml = `<r><t>L'ÉTÉ "ΟΔΟΣ"</t><t>STRASSE</t></r>`
   (texts, in_any_case) = (child("t"), here().ignoring_case())
-  comparison.add_example(xml, texts.filter(in_any_case.equals(`l'été "οδος"`)), [2])
-  comparison.add_example(xml, texts.filter(in_any_case.equals(`l'ete "οδος"`)), [])
-  comparison.add_example(xml, texts.filter(in_any_case.equals("straße")), [])
+  batch.add_example(xml, texts.filter(in_any_case.equals(`l'été "οδος"`)), [2])
+  batch.add_example(xml, texts.filter(in_any_case.equals(`l'ete "οδος"`)), [])
+  batch.add_example(xml, texts.filter(in_any_case.equals("straße")), [])
 }
 
-fn add_other_nodes(edit comparison: Comparison) {
+fn add_other_nodes(edit batch: Batch) {
   xml = `<r xmlns:n="urn:n"><!--a note--><?run it now?></r>`
-  comparison.add_check(xml, child(xpath.comment()).has_word("note"), true)
-  comparison.add_check(xml, child(xpath.processing_instruction()).starts_with("it"), true)
-  comparison.add_check(xml, here().step(:namespace, xpath.any_name()).ends_with(":n"), true)
-  comparison.add_check(xml, root().contains("note"), false)
-  comparison.add_check(xml, root().is_one_of([""]), true)
+  batch.add_check(xml, child(xpath.comment()).has_word("note"), true)
+  batch.add_check(xml, child(xpath.processing_instruction()).starts_with("it"), true)
+  batch.add_check(xml, here().step(:namespace, xpath.any_name()).ends_with(":n"), true)
+  batch.add_check(xml, root().contains("note"), false)
+  batch.add_check(xml, root().is_one_of([""]), true)
 }
 
-fn add_lists(edit comparison: Comparison) {
+fn add_lists(edit batch: Batch) {
   xml =
     `<r><i v="a"/><i v="b"/><i v="a|b"/><i v="a,b"/><i v=""/><i/><i v="s999"/><i v="s1000"/></r>`
   (items, value) = (child("i"), attribute("v"))
   thousand = List.filled_by(1000, index => "s{index}")
-  comparison.add_example(xml, items.filter(value.string().is_one_of(["a", "b"])), [2, 4])
-  comparison.add_example(xml, items.filter(value.string().is_one_of(["a|b", ""])), [6, 10, 12])
-  comparison.add_example(xml, items.filter(value.string().is_one_of(thousand)), [13])
-  comparison.add_example(xml, items.filter(value.is_one_of(["a", "b"])), [2, 4])
-  comparison.add_example(xml, items.filter(value.is_one_of(["a|b", ""])), [6, 10])
-  comparison.add_example(xml, items.filter(value.is_one_of([])), [])
-  comparison.add_example(xml, items.filter(value.is_one_of(thousand)), [13])
+  batch.add_example(xml, items.filter(value.string().is_one_of(["a", "b"])), [2, 4])
+  batch.add_example(xml, items.filter(value.string().is_one_of(["a|b", ""])), [6, 10, 12])
+  batch.add_example(xml, items.filter(value.string().is_one_of(thousand)), [13])
+  batch.add_example(xml, items.filter(value.is_one_of(["a", "b"])), [2, 4])
+  batch.add_example(xml, items.filter(value.is_one_of(["a|b", ""])), [6, 10])
+  batch.add_example(xml, items.filter(value.is_one_of([])), [])
+  batch.add_example(xml, items.filter(value.is_one_of(thousand)), [13])
 }
 
 // 1,000 values that have either quotation mark by turns, and between them every character up to
 // U+D7FF that XML allows.
-fn add_awkward_list(edit comparison: Comparison) {
+fn add_awkward_list(edit batch: Batch) {
   var values = List.filled_by(1000, index => "{if index % 2 == 0 { "'" } else { `"` }}k {index}")
   for code in 0x20..=0xd7ff {
     char = Char.of(u32(code)) else panic("the surrogates come later")
@@ -145,218 +145,218 @@ fn add_awkward_list(edit comparison: Comparison) {
   xml = `<r><i>'k 0</i><i>"K 1</i><i> 'k  0</i><i> "K 1</i><i>'k 1</i><i/></r>`
   (items, case, spacing) =
     (child("i"), here().ignoring_case(), child(text_node()).ignoring_spacing())
-  comparison.add_example(xml, items.filter(here().is_one_of(values)), [2])
-  comparison.add_example(xml, items.filter(case.is_one_of(values)), [2, 4])
-  comparison.add_example(xml, items.filter(spacing.is_one_of(values)), [2, 6])
-  comparison.add_example(xml, items.filter(spacing.ignoring_case().is_one_of(values)), [2, 4, 6, 8])
+  batch.add_example(xml, items.filter(here().is_one_of(values)), [2])
+  batch.add_example(xml, items.filter(case.is_one_of(values)), [2, 4])
+  batch.add_example(xml, items.filter(spacing.is_one_of(values)), [2, 6])
+  batch.add_example(xml, items.filter(spacing.ignoring_case().is_one_of(values)), [2, 4, 6, 8])
 }
 
-fn add_computed_searches(edit comparison: Comparison) {
+fn add_computed_searches(edit batch: Batch) {
   xml = `<r><t h="x y" k="y"/><t h="x y" k="x y"/><t h="x y" k=""/><t h="xy" k="y"/></r>`
   (whole, key) = (attribute("h").string(), attribute("k").string())
-  comparison.add_example(xml, child("t").filter(whole.ends_with(key)), [2, 5, 8, 11])
-  comparison.add_example(xml, child("t").filter(whole.has_word(key)), [2])
+  batch.add_example(xml, child("t").filter(whole.ends_with(key)), [2, 5, 8, 11])
+  batch.add_example(xml, child("t").filter(whole.has_word(key)), [2])
 }
 
-fn add_matches_with_positions(edit comparison: Comparison) {
+fn add_matches_with_positions(edit batch: Batch) {
   xml = `<r><ul><li>a</li><li class="on x">b</li><li class="on">c</li></ul>`
     + `<ul><li class="on">d</li></ul></r>`
   (items, is_on) = (root().descendant("li"), attribute("class").has_word("on"))
-  comparison.add_example(xml, items.filter(is_on).first(:per_parent), [5, 12])
-  comparison.add_example(xml, items.first(:per_parent).filter(is_on), [12])
-  comparison.add_check(xml, items.first(:per_parent).ends_with("d"), true)
-  comparison.add_check(xml, items.first(:overall).ends_with("d"), false)
+  batch.add_example(xml, items.filter(is_on).first(:per_parent), [5, 12])
+  batch.add_example(xml, items.first(:per_parent).filter(is_on), [12])
+  batch.add_check(xml, items.first(:per_parent).ends_with("d"), true)
+  batch.add_check(xml, items.first(:overall).ends_with("d"), false)
 
   farthest = here().step(:preceding_sibling, "li").last(:along_axis)
-  comparison.add_example(xml, items.filter(farthest.contains("a")), [5, 8])
+  batch.add_example(xml, items.filter(farthest.contains("a")), [5, 8])
 }
 
-fn add_dates(edit comparison: Comparison) {
+fn add_dates(edit batch: Batch) {
   xml = "<r><e><published>1</published><updated>2</updated></e>"
     + "<e><published>3</published></e><e/></r>"
   date = child("updated").or_else(child("published"))
-  comparison.add_answer(xml, date.build(), 2, :nodes([5]))
-  comparison.add_answer(xml, date.string().build(), 2, :string("2"))
-  comparison.add_answer(xml, date.build(), 7, :nodes([8]))
-  comparison.add_answer(xml, date.build(), 10, :nodes([]))
-  comparison.add_example(xml, root().descendant("e").then(date), [5, 8])
+  batch.add_answer(xml, date.build(), 2, :nodes([5]))
+  batch.add_answer(xml, date.string().build(), 2, :string("2"))
+  batch.add_answer(xml, date.build(), 7, :nodes([8]))
+  batch.add_answer(xml, date.build(), 10, :nodes([]))
+  batch.add_example(xml, root().descendant("e").then(date), [5, 8])
 }
 
-fn add_headings(edit comparison: Comparison) {
+fn add_headings(edit batch: Batch) {
   headings = root().descendant("h1").or_else(root().descendant("h2"))
-  comparison.add_example("<r><h2>a</h2><h2>b</h2></r>", headings, [2, 4])
-  comparison.add_example("<r><h2>a</h2><h1/><h2>b</h2></r>", headings, [4])
+  batch.add_example("<r><h2>a</h2><h2>b</h2></r>", headings, [2, 4])
+  batch.add_example("<r><h2>a</h2><h1/><h2>b</h2></r>", headings, [4])
 
   xml = "<r><title/><e><h1/></e><e/></r>"
   own_or_shared = child("h1").or_else(root().descendant("title"))
-  comparison.add_answer(xml, own_or_shared.build(), 3, :nodes([4]))
-  comparison.add_answer(xml, own_or_shared.build(), 5, :nodes([2]))
+  batch.add_answer(xml, own_or_shared.build(), 3, :nodes([4]))
+  batch.add_answer(xml, own_or_shared.build(), 5, :nodes([2]))
 }
 
-fn add_labels(edit comparison: Comparison) {
+fn add_labels(edit batch: Batch) {
   xml = `<r><img alt="a" title="b"/><img title="b"/><img alt="" title="b"/><img/></r>`
   (images, label) = (root().descendant("img"), attribute("alt").or_else(attribute("title")))
-  comparison.add_example(xml, images.filter(label.equals("b")), [5])
-  comparison.add_example(xml, images.filter(label.ignoring_case().equals("B")), [5])
-  comparison.add_example(xml, images.filter(label.exists()), [2, 5, 7])
+  batch.add_example(xml, images.filter(label.equals("b")), [5])
+  batch.add_example(xml, images.filter(label.ignoring_case().equals("B")), [5])
+  batch.add_example(xml, images.filter(label.exists()), [2, 5, 7])
 }
 
-fn add_three_choices(edit comparison: Comparison) {
+fn add_three_choices(edit batch: Batch) {
   xml = "<r><e><c>1</c><b>2</b><a>3</a></e><e><c>4</c><b>5</b></e><e><c>6</c></e></r>"
   (entries, a, b, c) = (root().descendant("e"), child("a"), child("b"), child("c"))
-  comparison.add_example(xml, entries.then(a.or_else(b).or_else(c)), [7, 12, 15])
-  comparison.add_example(xml, entries.then(a.or_else(b.or_else(c))), [7, 12, 15])
+  batch.add_example(xml, entries.then(a.or_else(b).or_else(c)), [7, 12, 15])
+  batch.add_example(xml, entries.then(a.or_else(b.or_else(c))), [7, 12, 15])
 
   // README.md says that Java's default limits allow this many.
   var nine = child("x1")
   for name in ["x2", "x3", "x4", "x5", "x6", "a", "b", "c"] { nine = nine.or_else(child(name)) }
-  comparison.add_example(xml, entries.then(nine), [7, 12, 15])
+  batch.add_example(xml, entries.then(nine), [7, 12, 15])
 }
 
-fn add_rows(edit comparison: Comparison) {
+fn add_rows(edit batch: Batch) {
   xml = "<r><table><tr><td>h</td></tr><tbody><tr><td>a</td><td>b</td></tr></tbody></table>"
     + "<table><tr><td>c</td></tr></table></r>"
   (tables, rows) = (root().descendant("table"), child("tbody").child("tr").or_else(child("tr")))
   for cells in [tables.then(rows).child("td"), tables.then(rows.child("td"))] {
-    comparison.add_example(xml, cells, [8, 10, 14])
-    comparison.add_answer(xml, cells.count().build(), 1, :number(3.0))
+    batch.add_example(xml, cells, [8, 10, 14])
+    batch.add_answer(xml, cells.count().build(), 1, :number(3.0))
   }
 }
 
-fn add_nearest_ancestors(edit comparison: Comparison) {
+fn add_nearest_ancestors(edit batch: Batch) {
   (xml, above) = (`<r><a><b id="1"><c/></b></a></r>`, here().step(:ancestor, xpath.any_name()))
   parent = child("z").or_else(above.last(:overall))
-  comparison.add_example(xml, root().descendant("c").filter(parent.name().equals("b")), [5])
+  batch.add_example(xml, root().descendant("c").filter(parent.name().equals("b")), [5])
 
   (id, inner) = (attribute("id"), child("c"))
   owner = id.then(above).last(:overall)
-  comparison.add_answer(xml, owner.or_else(inner).build(), 3, :nodes([3]))
+  batch.add_answer(xml, owner.or_else(inner).build(), 3, :nodes([3]))
 
   parent_if_marked = here().filter(id.exists()).then(above).last(:overall)
-  comparison.add_answer(xml, parent_if_marked.or_else(inner).build(), 3, :nodes([2]))
+  batch.add_answer(xml, parent_if_marked.or_else(inner).build(), 3, :nodes([2]))
 }
 
-fn add_fallbacks_with_positions(edit comparison: Comparison) {
+fn add_fallbacks_with_positions(edit batch: Batch) {
   xml = "<r><e><b/><b/><a/></e><e><b/><b/></e></r>"
   (entries, either) = (child("e"), child("a").or_else(child("b")))
-  comparison.add_example(xml, entries.then(either).first(:overall), [5])
-  comparison.add_example(xml, entries.then(either).first(:per_parent), [5, 7])
-  comparison.add_example(xml, entries.then(either.last(:overall)), [5, 8])
+  batch.add_example(xml, entries.then(either).first(:overall), [5])
+  batch.add_example(xml, entries.then(either).first(:per_parent), [5, 7])
+  batch.add_example(xml, entries.then(either.last(:overall)), [5, 8])
 
   // The first entry has no second `a`, but its `a` was still chosen.
-  comparison.add_example(xml, entries.then(either.nth(2, :per_parent)), [8])
+  batch.add_example(xml, entries.then(either.nth(2, :per_parent)), [8])
 }
 
-fn add_inherited_attributes(edit comparison: Comparison) {
+fn add_inherited_attributes(edit batch: Batch) {
   xml = `<r lang="en"><d lang="fr"><p k="x">1</p></d><p k="y">2</p></r>`
   paragraphs = root().descendant("p")
   inherited = here().step(:ancestor, xpath.any_name()).attribute("lang").last(:overall)
-  comparison.add_example(xml, paragraphs.filter(inherited.equals("fr")), [5])
-  comparison.add_example(xml, paragraphs.filter(inherited.starts_with("f")), [5])
-  comparison.add_example(xml, paragraphs.filter(inherited.equals("en")), [8])
+  batch.add_example(xml, paragraphs.filter(inherited.equals("fr")), [5])
+  batch.add_example(xml, paragraphs.filter(inherited.starts_with("f")), [5])
+  batch.add_example(xml, paragraphs.filter(inherited.equals("en")), [8])
 
   or_key = inherited.or_else(attribute("k"))
-  comparison.add_answer(xml, or_key.build(), 5, :nodes([4]))
-  comparison.add_answer(xml, or_key.build(), 8, :nodes([2]))
+  batch.add_answer(xml, or_key.build(), 5, :nodes([4]))
+  batch.add_answer(xml, or_key.build(), 8, :nodes([2]))
 }
 
-fn add_repeated_lasts(edit comparison: Comparison) {
+fn add_repeated_lasts(edit batch: Batch) {
   xml = "<r><a/><b/><p/></r>"
   nearest = here().filter(xpath.boolean(true)).step(:preceding, xpath.any_name()).last(:overall)
-  comparison.add_answer(xml, nearest.last(:overall).build(), 4, :nodes([3]))
-  comparison.add_answer(xml, nearest.union(child("z")).first(:overall).build(), 4, :nodes([3]))
+  batch.add_answer(xml, nearest.last(:overall).build(), 4, :nodes([3]))
+  batch.add_answer(xml, nearest.union(child("z")).first(:overall).build(), 4, :nodes([3]))
 }
 
-fn add_nearest_headings(edit comparison: Comparison) {
+fn add_nearest_headings(edit batch: Batch) {
   (h1, h2) = (here().step(:preceding_sibling, "h1"), here().step(:preceding_sibling, "h2"))
   (paragraphs, heading) = (root().descendant("p"), h1.or_else(h2).last(:overall))
 
   xml = `<r><h2>a</h2><p k="x">1</p><h2>b</h2><p k="y">2</p><h2>c</h2><p k="z">3</p></r>`
-  comparison.add_example(xml, paragraphs.filter(heading.equals("c")), [14])
-  comparison.add_answer(xml, heading.or_else(attribute("k")).build(), 14, :nodes([12]))
+  batch.add_example(xml, paragraphs.filter(heading.equals("c")), [14])
+  batch.add_answer(xml, heading.or_else(attribute("k")).build(), 14, :nodes([12]))
 
   with_both = "<r><h2>a</h2><p>1</p><h1>b</h1><h2>c</h2><p>2</p></r>"
-  comparison.add_example(with_both, paragraphs.filter(heading.equals("b")), [10])
-  comparison.add_example(with_both, paragraphs.filter(heading.equals("c")), [])
+  batch.add_example(with_both, paragraphs.filter(heading.equals("b")), [10])
+  batch.add_example(with_both, paragraphs.filter(heading.equals("c")), [])
 }
 
-fn add_all_but_the_last(edit comparison: Comparison) {
+fn add_all_but_the_last(edit batch: Batch) {
   around =
     here().step(:ancestor_or_self, "s").or_else(here().step(:ancestor_or_self, xpath.any_name()))
   outer = around.filter_within(:overall, position().differs_from(xpath.last_position()))
   parents = outer.or_else(here()).parent()
-  comparison.add_answer("<r><d><d><p/></d></d></r>", parents.build(), 4, :nodes([0, 1, 2]))
+  batch.add_answer("<r><d><d><p/></d></d></r>", parents.build(), 4, :nodes([0, 1, 2]))
 }
 
-fn add_names(edit comparison: Comparison) {
+fn add_names(edit batch: Batch) {
   xml = "<r><s><a><x/></a></s><a><y/></a></r>"
   inside = root().descendant("a").child(xpath.any_name())
-  comparison.add_answer(xml, inside.name().build(), 1, :string("x"))
-  comparison.add_answer(xml, inside.local_name().build(), 1, :string("x"))
+  batch.add_answer(xml, inside.name().build(), 1, :string("x"))
+  batch.add_answer(xml, inside.local_name().build(), 1, :string("x"))
 
   missing = root().descendant("z").child(xpath.any_name())
-  comparison.add_answer(xml, missing.name().build(), 1, :string(""))
+  batch.add_answer(xml, missing.name().build(), 1, :string(""))
 
   with_uris = `<r><s><a><x xmlns="urn:x"/></a></s><a><y xmlns="urn:y"/></a></r>`
-  comparison.add_answer(with_uris, inside.namespace_uri().build(), 1, :string("urn:x"))
+  batch.add_answer(with_uris, inside.namespace_uri().build(), 1, :string("urn:x"))
 
   first_element = xpath.descendant(xpath.any_name())
-  comparison.add_answer("<r>text<a/></r>", first_element.name().build(), 1, :string("a"))
+  batch.add_answer("<r>text<a/></r>", first_element.name().build(), 1, :string("a"))
 }
 
 // Its document type is node 1.
 const with_entity = `<!DOCTYPE r [<!ENTITY co "Acme">]><r><t>&co; Ltd</t><u>a<![CDATA[b]]>c</u></r>`
 
-fn add_entities(edit comparison: Comparison) {
+fn add_entities(edit batch: Batch) {
   companies = root().descendant("t").filter(here().equals("Acme Ltd"))
-  comparison.add_answer(with_entity, companies.build(), 0, :nodes([3]))
+  batch.add_answer(with_entity, companies.build(), 0, :nodes([3]))
 
   with_letters = root().descendant("u").filter(child(text_node()).contains("abc"))
-  comparison.add_answer(with_entity, with_letters.build(), 0, :nodes([5]))
+  batch.add_answer(with_entity, with_letters.build(), 0, :nodes([5]))
 }
 
 // README.md says that libxml2 gets these right even if nothing was expanded or merged.
-pub fn add_whole_texts(edit comparison: Comparison) {
+pub fn add_whole_texts(edit batch: Batch) {
   for (text, count) in [("Acme Ltd", 1.0), ("abc", 1.0), (" Ltd", 0.0), ("a", 0.0)] {
     found = root().descendant(xpath.any_name()).filter(here().string().equals(text))
-    comparison.add_answer(with_entity, found.count().build(), 0, :number(count))
+    batch.add_answer(with_entity, found.count().build(), 0, :number(count))
   }
 }
 
-fn add_negated_comparisons(edit comparison: Comparison) {
+fn add_negated_comparisons(edit batch: Batch) {
   either = child("a").or_else(child("b").filter(attribute("k").equals("x").not()))
-  comparison.add_example(`<r><b k="y"/><b k="x"/><b/></r>`, either, [2, 6])
-  comparison.add_example(`<r><b k="y"/><a/></r>`, either, [4])
+  batch.add_example(`<r><b k="y"/><b k="x"/><b/></r>`, either, [2, 6])
+  batch.add_example(`<r><b k="y"/><a/></r>`, either, [4])
 }
 
-fn add_match_on_inherited_attribute(edit comparison: Comparison) {
+fn add_match_on_inherited_attribute(edit batch: Batch) {
   xml = `<r lang="en"><d lang="FR"><p>1</p><p lang="de">2</p></d><p>3</p></r>`
   inherited = here().step(:ancestor, xpath.any_name()).attribute("lang").last(:overall)
   is_listed = attribute("lang").or_else(inherited).ignoring_case().is_one_of(["fr", "it"])
-  comparison.add_example(xml, root().descendant("p").filter(is_listed), [5])
+  batch.add_example(xml, root().descendant("p").filter(is_listed), [5])
 }
 
-fn add_last_below_ancestors(edit comparison: Comparison) {
+fn add_last_below_ancestors(edit batch: Batch) {
   xml = "<r><b><c>1</c><b><c>2</c><p/></b></b></r>"
   last = here().step(:ancestor, "b").child("c").last(:overall)
-  comparison.add_answer(xml, child("a").or_else(last).build(), 8, :nodes([6]))
-  comparison.add_example(xml, root().descendant("p").filter(last.exists()), [8])
+  batch.add_answer(xml, child("a").or_else(last).build(), 8, :nodes([6]))
+  batch.add_example(xml, root().descendant("p").filter(last.exists()), [8])
 }
 
-fn add_negated_comparison_in_condition(edit comparison: Comparison) {
+fn add_negated_comparison_in_condition(edit batch: Batch) {
   xml = `<r><e><b k="x"/></e><e><b k="y"/></e><e><a/></e></r>`
   either = child("a").or_else(child("b").filter(attribute("k").equals("x").not()))
   entries = root().descendant("e").filter(either.exists())
-  comparison.add_example(xml, entries.union(child("z")), [5, 8])
+  batch.add_example(xml, entries.union(child("z")), [5, 8])
 }
 
-fn add_negated_position(edit comparison: Comparison) {
+fn add_negated_position(edit batch: Batch) {
   later = child("b").filter_within(:per_parent, position().equals(1).not())
-  comparison.add_example("<r><b>1</b><b>2</b><b>3</b></r>", child("a").or_else(later), [4, 6])
+  batch.add_example("<r><b>1</b><b>2</b><b>3</b></r>", child("a").or_else(later), [4, 6])
 }
 
-fn add_name_of_fallback(edit comparison: Comparison) {
+fn add_name_of_fallback(edit batch: Batch) {
   all = root().descendant("a")
   name = all.child("z").or_else(all.child(xpath.any_name())).name()
-  comparison.add_answer("<r><s><a><x/></a></s><a><y/></a></r>", name.build(), 1, :string("x"))
+  batch.add_answer("<r><s><a><x/></a></s><a><y/></a></r>", name.build(), 1, :string("x"))
 }

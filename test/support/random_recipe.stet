@@ -118,7 +118,7 @@ fn random_check(edit rng: Rng, depth: Int, has_scope: Bool) -> Check {
     9..=12 => {
       left = random_amount(edit rng, depth, has_scope)
       right = random_amount(edit rng, rng.below(2), has_scope)
-      comparison = if rng.chance(0.3) { :equals } else { pick(edit rng, recipe.Comparison.all) }
+      comparison = if rng.chance(0.3) { :equals } else { pick(edit rng, recipe.NumberTest.all) }
       if rng.chance(0.5) {
         :compare(comparison, left, right)
       } else {

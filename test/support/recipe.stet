@@ -34,7 +34,7 @@ pub type Check =
   | any_differs(Selector, Operand)
   | compare_words(WordsTest, Words, Words)
   | matches(Searched, List<Ignored>, Search)
-  | compare(Comparison, Amount, Amount)
+  | compare(NumberTest, Amount, Amount)
   | has_language(Words)
   | opposite(Check)
   | both(Check, Check)
@@ -42,7 +42,7 @@ pub type Check =
 
 pub type Operand = nodes(Selector) | string(Words) | number(Amount)
 pub type WordsTest = equals | differs_from | contains | starts_with | ends_with | has_word
-pub type Comparison = equals | differs_from | less_than | at_most | greater_than | at_least
+pub type NumberTest = equals | differs_from | less_than | at_most | greater_than | at_least
 
 // A match with plain search strings. In `compare_words`, even a constant counts as computed.
 pub type Searched = string(Words) | nodes(Selector)

@@ -17,32 +17,26 @@ import ./values { Value }
 pub data Case { xml: Text, context: Int, expression: Text, expected: Text }
 
 // `input` has the lines that libxml.py describes.
-pub type Comparison { pub readonly cases: List<Case> = [], input: Text = "", xml: Text = "" }
+pub type Batch { pub readonly cases: List<Case> = [], input: Text = "", xml: Text = "" }
 
-pub fn Comparison.new() -> Comparison { Comparison {} }
+pub fn Batch.new() -> Batch { Batch {} }
 
 // Later queries are run on this document.
-pub fn Comparison.open(edit self, document: Document) {
+pub fn Batch.open(edit self, document: Document) {
   @open_xml(document.xml, document.nodes_where(kind => kind is not :namespace))
 }
 
-fn Comparison.open_xml(edit self, xml: Str, numbers: [Int]) {
+fn Batch.open_xml(edit self, xml: Str, numbers: [Int]) {
   @xml = xml
   @input.add("document\t{xml}\t{numbers.map(node => "{node}").join(" ")}\n")
 }
 
 // The model says what the answer is.
-pub fn Comparison.add_recipe(
-  edit self,
-  document: Document,
-  recipe: Recipe,
-  query: Query,
-  context: Int,
-) {
+pub fn Batch.add_recipe(edit self, document: Document, recipe: Recipe, query: Query, context: Int) {
   @add(query, context, model.work_out(document, recipe, context))
 }
 
-pub fn Comparison.add_fragile_queries(edit self) {
+pub fn Batch.add_fragile_queries(edit self) {
   var rng = random.new(2)
   for _ in 0..50 {
     document = random_document(edit rng)
@@ -56,16 +50,16 @@ pub fn Comparison.add_fragile_queries(edit self) {
   }
 }
 
-pub fn Comparison.add_fallbacks(edit self) { @add_drawn(fallback_recipe, seed: 4) }
+pub fn Batch.add_fallbacks(edit self) { @add_drawn(fallback_recipe, seed: 4) }
 
-pub fn Comparison.add_lasts(edit self) { @add_drawn(last_recipe, seed: 5) }
+pub fn Batch.add_lasts(edit self) { @add_drawn(last_recipe, seed: 5) }
 
-pub fn Comparison.add_names(edit self) { @add_drawn(name_recipe, seed: 6) }
+pub fn Batch.add_names(edit self) { @add_drawn(name_recipe, seed: 6) }
 
-pub fn Comparison.add_comparing_sides(edit self) { @add_drawn(comparing_recipe, seed: 7) }
+pub fn Batch.add_comparing_sides(edit self) { @add_drawn(comparing_recipe, seed: 7) }
 
 // It draws 25,000 chains of calls, and keeps those that aren't refused.
-fn Comparison.add_drawn(edit self, draw: fn(edit random.Rng) -> Recipe, seed: Int) {
+fn Batch.add_drawn(edit self, draw: fn(edit random.Rng) -> Recipe, seed: Int) {
   var rng = random.new(seed)
   for _ in 0..50 {
     document = random_document(edit rng)
@@ -79,7 +73,7 @@ fn Comparison.add_drawn(edit self, draw: fn(edit random.Rng) -> Recipe, seed: In
   }
 }
 
-pub fn Comparison.add_matches(edit self) {
+pub fn Batch.add_matches(edit self) {
   var rng = random.new(3)
   for _ in 0..100 {
     document = text_document(edit rng)
@@ -93,20 +87,20 @@ pub fn Comparison.add_matches(edit self) {
 }
 
 // The path is run on the top element, which is node 1. Attributes and text are numbered too.
-pub fn Comparison.add_example(edit self, xml: Str, path: Nodes, expected: List<Int>) {
+pub fn Batch.add_example(edit self, xml: Str, path: Nodes, expected: List<Int>) {
   @add_answer(xml, path.build(), 1, :nodes(expected))
 }
 
-pub fn Comparison.add_check(edit self, xml: Str, check: Boolean, expected: Bool) {
+pub fn Batch.add_check(edit self, xml: Str, check: Boolean, expected: Bool) {
   @add_answer(xml, check.build(), 1, :boolean(expected))
 }
 
-pub fn Comparison.add_answer(edit self, xml: Str, query: Query, context: Int, expected: Value) {
+pub fn Batch.add_answer(edit self, xml: Str, query: Query, context: Int, expected: Value) {
   @open_xml(xml, List.filled_by(xml.size, node => node))  // There are fewer nodes than bytes.
   @add(query, context, expected)
 }
 
-fn Comparison.add(edit self, query: Query, context: Int, expected: Value) {
+fn Batch.add(edit self, query: Query, context: Int, expected: Value) {
   bindings = query.namespaces.map((prefix, uri) => "{prefix}={uri}").join(" ")
   @input.add("query\t{context}\t{query.expression.percent_encode()}\t{bindings}\n")
   @cases.push(Case {
@@ -117,13 +111,13 @@ fn Comparison.add(edit self, query: Query, context: Int, expected: Value) {
   })
 }
 
-pub fn Comparison.save(self, path: Path) {
+pub fn Batch.save(self, path: Path) {
   io.make_folders("tmp")
   io.save(path, @input)
 }
 
 // Prints the shortest few queries that the engine got wrong.
-pub fn Comparison.agrees_with(self, answers: [Str]) -> Bool {
+pub fn Batch.agrees_with(self, answers: [Str]) -> Bool {
   var wrong = List<(Case, Text)>()
   for index, case in @cases {
     if answers[index] != case.expected { wrong.push((case, answers[index])) }
