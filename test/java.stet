@@ -15,7 +15,7 @@ fn main() -> u8 {
 
   // By default, Java refuses an expression with more than 10 groups or 100 operators.
   var long = Batch()
-  long.add_fragile_queries()
+  long.add_mixed_forms()
   long.add_fallbacks()
   long.add_lasts()
   long.add_names()

@@ -4,9 +4,10 @@
 import exec
 import random
 import ./support/batch { Case, Batch }
-import ./support/document { pick, random_document }
+import ./support/document { random_document }
+import ./support/drawing/choices { pick }
 import ./support/examples { add_examples, add_whole_texts }
-import ./support/random_recipe { random_recipe }
+import ./support/drawing/general { general_recipe }
 
 const document_count = 100
 const queries_per_document = 600
@@ -15,7 +16,7 @@ fn main() -> u8 {
   var batch = Batch()
   add_random_queries(edit batch)
   if not has_enough(batch.cases) { return 1 }
-  batch.add_fragile_queries()
+  batch.add_mixed_forms()
   batch.add_matches()
   batch.add_fallbacks()
   batch.add_lasts()
@@ -43,7 +44,7 @@ fn add_random_queries(edit batch: Batch) {
     starts = document.nodes_where(kind => kind is not :namespace)
     batch.open(document)
     for _ in 0..queries_per_document {
-      recipe = random_recipe(edit rng)
+      recipe = general_recipe(edit rng)
       query = recipe.build() catch _ { continue }
       if depends_on_engine(query.expression) { continue }
       batch.add_recipe(document, recipe, query, pick(edit rng, starts))

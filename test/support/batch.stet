@@ -3,14 +3,15 @@
 import io
 import random
 import xpath { Boolean, Nodes, Query }
-import ./comparing_recipe { comparing_recipe }
-import ./document { Document, pick, random_document }
-import ./fallback_recipe { fallback_recipe }
-import ./fragile_recipe { fragile_recipe }
-import ./last_recipe { last_recipe }
-import ./match_recipe { match_recipe, text_document }
+import ./drawing/comparisons_in_calls { comparison_in_call_recipe }
+import ./document { Document, random_document }
+import ./drawing/choices { pick }
+import ./drawing/fallbacks { fallback_recipe }
+import ./drawing/mixed_forms { mixed_forms_recipe }
+import ./drawing/backward_lasts { backward_last_recipe }
+import ./drawing/matches { match_recipe, text_document }
 import ./model
-import ./name_recipe { name_recipe }
+import ./drawing/node_names { node_name_recipe }
 import ./recipe { Recipe }
 import ./values { Value }
 
@@ -36,14 +37,14 @@ pub fn Batch.add_recipe(edit self, document: Document, recipe: Recipe, query: Qu
   @add(query, context, model.work_out(document, recipe, context))
 }
 
-pub fn Batch.add_fragile_queries(edit self) {
+pub fn Batch.add_mixed_forms(edit self) {
   var rng = random.new(2)
   for _ in 0..50 {
     document = random_document(edit rng)
     starts = document.nodes_where(kind => kind is :element)
     @open(document)
     for _ in 0..500 {
-      recipe = fragile_recipe(edit rng)
+      recipe = mixed_forms_recipe(edit rng)
       query = recipe.build() catch :inexpressible(_) | :not_relative { continue }
       @add_recipe(document, recipe, query, if rng.chance(0.5) { 1 } else { pick(edit rng, starts) })
     }
@@ -52,11 +53,11 @@ pub fn Batch.add_fragile_queries(edit self) {
 
 pub fn Batch.add_fallbacks(edit self) { @add_drawn(fallback_recipe, seed: 4) }
 
-pub fn Batch.add_lasts(edit self) { @add_drawn(last_recipe, seed: 5) }
+pub fn Batch.add_lasts(edit self) { @add_drawn(backward_last_recipe, seed: 5) }
 
-pub fn Batch.add_names(edit self) { @add_drawn(name_recipe, seed: 6) }
+pub fn Batch.add_names(edit self) { @add_drawn(node_name_recipe, seed: 6) }
 
-pub fn Batch.add_comparing_sides(edit self) { @add_drawn(comparing_recipe, seed: 7) }
+pub fn Batch.add_comparing_sides(edit self) { @add_drawn(comparison_in_call_recipe, seed: 7) }
 
 // It draws 25,000 chains of calls, and keeps those that aren't refused.
 fn Batch.add_drawn(edit self, draw: fn(edit random.Rng) -> Recipe, seed: Int) {

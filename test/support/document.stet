@@ -2,6 +2,7 @@
 
 import random { Rng }
 import xpath { Axis }
+import ./drawing/choices { pick }
 
 pub type Kind = root | element | namespace | attribute | text | comment | instruction
 
@@ -23,8 +24,6 @@ pub const uris: List<Text> = ["", "", "", "urn:p", "urn:q"]
 pub const xml_uri = "http://www.w3.org/XML/1998/namespace"
 pub const languages: List<Text> = ["en", "EN-gb", "eng"]
 pub const values: List<Text> = ["1", "2", " -1.5  ", "it's", `"`, `'"`, `é "'] | //*['`]
-
-pub fn pick<T: Copy>(edit rng: Rng, choices: [T]) -> T { choices[rng.below(choices.size)] }
 
 // A prefix and its URI. The default namespace has an empty prefix.
 type Binding = (Text, Text)

@@ -3,12 +3,13 @@
 
 import random { Rng }
 import xpath { Axis, Scope }
-import ./document { names, pick }
-import ./fallback_recipe { anywhere }
-import ./fragile_recipe { simple_check }
-import ./recipe { Check, Property, Recipe, Selector, Wanted, Words }
+import ../document { names }
+import ../recipe { Check, Property, Recipe, Selector, Wanted, Words }
+import ./choices { pick }
+import ./parts { simple_check }
+import ./places { anywhere }
 
-pub fn name_recipe(edit rng: Rng) -> Recipe {
+pub fn node_name_recipe(edit rng: Rng) -> Recipe {
   property: Property = pick(edit rng, [:name, :local_name, :namespace_uri])
   name: Words = :of_nodes(property, random_path(edit rng, 1))
   if rng.chance(0.4) { return :string(name) }

@@ -2,11 +2,12 @@
 
 import random { Rng }
 import xpath { Axis, Scope }
-import ./document { languages, names, pick, uris, values, xml_uri }
-import ./match_recipe { random_plain_match }
-import ./recipe { Amount, Check, Operand, Recipe, Selector, Wanted, Words }
+import ../document { languages, names, uris, values, xml_uri }
+import ../recipe { Amount, Check, Operand, Recipe, Selector, Wanted, Words }
+import ./choices { pick }
+import ./parts { random_plain_match }
 
-pub fn random_recipe(edit rng: Rng) -> Recipe {
+pub fn general_recipe(edit rng: Rng) -> Recipe {
   depth = rng.between(1, 3)
   match rng.below(8) {
     0 => :string(random_words(edit rng, depth, false))

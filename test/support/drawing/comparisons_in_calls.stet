@@ -3,12 +3,12 @@
 
 import random { Rng }
 import xpath { Axis, Scope }
-import ./document { pick }
-import ./fallback_recipe { anywhere }
-import ./fragile_recipe { simple_check, simple_test }
-import ./recipe { Amount, Check, NumberTest, Recipe, Selector }
+import ../recipe { Amount, Check, NumberTest, Recipe, Selector }
+import ./choices { pick }
+import ./parts { simple_check, simple_test }
+import ./places { anywhere }
 
-pub fn comparing_recipe(edit rng: Rng) -> Recipe {
+pub fn comparison_in_call_recipe(edit rng: Rng) -> Recipe {
   var path: Selector = :or_else(side(edit rng, 1), side(edit rng, 1))
   match rng.below(8) {
     0 => path = :or_else(path, side(edit rng, 0))

@@ -3,12 +3,12 @@
 
 import random { Rng }
 import xpath { Axis }
-import ./document { pick }
-import ./fallback_recipe { anywhere }
-import ./fragile_recipe { from_last, simple_check, simple_test }
-import ./recipe { Check, Recipe, Selector, Wanted }
+import ../recipe { Check, Recipe, Selector, Wanted }
+import ./choices { pick }
+import ./parts { from_last, simple_check, simple_test }
+import ./places { anywhere }
 
-pub fn last_recipe(edit rng: Rng) -> Recipe {
+pub fn backward_last_recipe(edit rng: Rng) -> Recipe {
   var path = backward_path(edit rng)
   path = match rng.below(10) {
     // Inside a condition, Java still loses the last of this, unless it's counted twice.

@@ -2,8 +2,10 @@
 // changed a little, so that it matches or nearly does.
 
 import random { Rng }
-import ./document { Document, Node, pick }
-import ./recipe { Check, Ignored, Recipe, Search, Searched, Selector, Words }
+import ../document { Document, Node }
+import ../recipe { Check, Recipe, Selector, Words }
+import ./choices { pick }
+import ./parts { random_plain_match }
 
 // The characters in a row are easily taken for each other.
 const lookalikes: List<Text> = [
@@ -99,23 +101,6 @@ fn random_match(edit rng: Rng, document: Document) -> Check {
 
   computed: Words = pick(edit rng, [:of_nodes(:string, attribute("k")), :constant(strings[0])])
   :compare_words(pick(edit rng, [:ends_with, :has_word]), text, computed)
-}
-
-// Any of the matches, with any options, for some of these strings.
-pub fn random_plain_match(edit rng: Rng, searched: Searched, strings: [Text]) -> Check {
-  var ignored = Ignored.all.filter(_ => rng.chance(0.5))
-  rng.shuffle(edit ignored)
-  text = pick(edit rng, strings)
-  search: Search = pick(edit rng, [
-    :equals(text),
-    :contains(text),
-    :starts_with(text),
-    :ends_with(text),
-    :has_word(text),
-    :is_one_of(strings.filter(_ => rng.chance(0.7))),
-  ])
-
-  :matches(searched, ignored, search)
 }
 
 fn attribute(name: Str) -> Selector { :step(:here, :attribute, :named("", name)) }

@@ -1,16 +1,17 @@
-// Random chains around the forms that an engine would misread if they were written plainly. The
+// Random chains that have five of the forms that are written longer, often inside one another. The
 // other parts are simple, so that they stay clear of what README.md says an engine still gets
 // wrong.
 
 import random { Rng }
 import xpath { Axis, Scope }
-import ./document { names, pick, values }
-import ./match_recipe { random_plain_match }
-import ./recipe { Amount, Check, Operand, Recipe, Selector, Wanted }
+import ../document { values }
+import ../recipe { Check, Operand, Recipe, Selector }
+import ./choices { pick }
+import ./parts { from_last, random_plain_match, simple_check, simple_test }
 
 type Form = first_of_union | union_operand | filtered_here | last_after_condition | match_after_last
 
-pub fn fragile_recipe(edit rng: Rng) -> Recipe {
+pub fn mixed_forms_recipe(edit rng: Rng) -> Recipe {
   var path = random_form(edit rng, 1)
   for _ in 0..rng.below(3) { path = surround(edit rng, path) }
   match rng.below(10) {
@@ -155,28 +156,4 @@ fn simple_path(edit rng: Rng) -> Selector {
   axis: Axis = pick(edit rng, [:child, :child, :child, :descendant, :following_sibling])
   step: Selector = :step(:here, axis, simple_test(edit rng))
   if rng.chance(0.15) { :filter(step, simple_check(edit rng)) } else { step }
-}
-
-pub fn simple_test(edit rng: Rng) -> Wanted {
-  name = pick(edit rng, names)
-  pick(edit rng, [:any_name, :named("", name), :local(name)])
-}
-
-pub fn simple_check(edit rng: Rng) -> Check {
-  exists: Check = :exists(:step(:here, pick(edit rng, [:child, :attribute]), simple_test(edit rng)))
-  if rng.chance(0.3) { :opposite(exists) } else { exists }
-}
-
-// A condition that depends on how many nodes there are.
-pub fn from_last(edit rng: Rng) -> Check {
-  next_to_last: Amount = :calculate(:minus, :last, :constant(1))
-  is_last: Check = :compare(:equals, :position, :last)
-  pick(edit rng, [
-    is_last,
-    is_last,
-    :compare(:equals, :position, next_to_last),
-    :compare(:less_than, :position, :last),
-    :compare(:greater_than, :last, :constant(2)),
-    :both(:exists(:step(:here, :attribute, :any_name)), is_last),
-  ])
 }
