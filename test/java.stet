@@ -15,11 +15,7 @@ fn main() -> u8 {
 
   // By default, Java refuses an expression with more than 10 groups or 100 operators.
   var long = Batch()
-  long.add_mixed_forms()
-  long.add_fallbacks()
-  long.add_lasts()
-  long.add_names()
-  long.add_comparing_sides()
+  long.add_families()
   long.save("tmp/java_long_cases.txt")
   without_limits = exec.output("""
     java -Djdk.xml.xpathExprGrpLimit=0 -Djdk.xml.xpathExprOpLimit=0

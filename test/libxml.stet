@@ -6,22 +6,18 @@ import random
 import ./support/batch { Case, Batch }
 import ./support/document { random_document }
 import ./support/drawing/choices { pick }
+import ./support/drawing/families { Family }
 import ./support/examples { add_examples, add_whole_texts }
-import ./support/drawing/general { general_recipe }
 
 const document_count = 100
 const queries_per_document = 600
 
 fn main() -> u8 {
   var batch = Batch()
-  add_random_queries(edit batch)
+  add_general_queries(edit batch)
   if not has_enough(batch.cases) { return 1 }
-  batch.add_mixed_forms()
+  batch.add_families()
   batch.add_matches()
-  batch.add_fallbacks()
-  batch.add_lasts()
-  batch.add_names()
-  batch.add_comparing_sides()
   add_examples(edit batch)
 
   batch.save("tmp/libxml_cases.txt")
@@ -37,14 +33,14 @@ fn main() -> u8 {
   if results.all(agrees => agrees) { 0 } else { 1 }
 }
 
-fn add_random_queries(edit batch: Batch) {
-  var rng = random.new(1)
+fn add_general_queries(edit batch: Batch) {
+  var rng = random.new(Family.general.seed)
   for _ in 0..document_count {
     document = random_document(edit rng)
     starts = document.nodes_where(kind => kind is not :namespace)
     batch.open(document)
     for _ in 0..queries_per_document {
-      recipe = general_recipe(edit rng)
+      recipe = Family.general.draw(edit rng)
       query = recipe.build() catch _ { continue }
       if depends_on_engine(query.expression) { continue }
       batch.add_recipe(document, recipe, query, pick(edit rng, starts))

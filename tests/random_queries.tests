@@ -3,17 +3,12 @@
 
 import random
 import xpath { ResultType }
-import /test/support/drawing/comparisons_in_calls { comparison_in_call_recipe }
 import /test/support/document { random_document }
-import /test/support/engine
-import /test/support/drawing/fallbacks { fallback_recipe }
-import /test/support/drawing/mixed_forms { mixed_forms_recipe }
-import /test/support/drawing/backward_lasts { backward_last_recipe }
+import /test/support/drawing/families { Family }
 import /test/support/drawing/matches { match_recipe, text_document }
+import /test/support/engine
 import /test/support/misreading { misreadings }
 import /test/support/model
-import /test/support/drawing/node_names { node_name_recipe }
-import /test/support/drawing/general { general_recipe }
 import /test/support/reader
 import /test/support/refusals { Reason, reason_for }
 import /test/support/values { Value }
@@ -31,16 +26,8 @@ test "an expression is XPath 1.0, and yields what its chain of calls describes" 
   set_time_limit(120s)
   var rng = random.new(each(0..100))
   document = random_document(edit rng)
-  for count in 0..650 {
-    recipe = match count {
-      0..=299 => general_recipe(edit rng)
-      300..=349 => mixed_forms_recipe(edit rng)
-      350..=499 => fallback_recipe(edit rng)
-      500..=549 => backward_last_recipe(edit rng)
-      550..=599 => node_name_recipe(edit rng)
-      else => comparison_in_call_recipe(edit rng)
-    }
-
+  for family in Family.all.flat_map(family => List.filled(family.per_document, family)) {
+    recipe = family.draw(edit rng)
     if not refusals.reasons(recipe).is_empty() { continue }
 
     query = recipe.build()
@@ -75,7 +62,8 @@ test "a chain of calls is refused just when README.md says so, and for that reas
   set_time_limit(120s)
   var rng = random.new(each(100..110)), given = Set<Reason>(), wrong = List<Text>()
   for count in 0..15_000 {
-    recipe = if count < 10_000 { general_recipe(edit rng) } else { fallback_recipe(edit rng) }
+    family: Family = if count < 10_000 { :general } else { :fallbacks }
+    recipe = family.draw(edit rng)
     reasons = refusals.reasons(recipe)
     query = recipe.build() catch problem {
       reason = reason_for(problem) else panic("the names in a recipe are valid")
@@ -93,13 +81,10 @@ test "a chain of calls is refused just when README.md says so, and for that reas
 
 test "an expression has none of the forms that libxml2 or Java misreads" {
   set_time_limit(120s)
-  draw = each(
-    general_recipe, mixed_forms_recipe, fallback_recipe, backward_last_recipe, node_name_recipe,
-    comparison_in_call_recipe,
-  )
+  family = each(Family.all)
   var rng = random.new(113), misread = List<Text>()
   for _ in 0..10_000 {
-    query = draw(edit rng).build() catch _ { continue }
+    query = family.draw(edit rng).build() catch _ { continue }
     for misreading in misreadings(reader.read(query.expression)) {
       misread.push("{misreading}: {query.expression}")
     }
@@ -141,13 +126,10 @@ fn has_needless_long_first(expression: Str) -> Bool {
 
 test "an expression uses each of XPath's abbreviations wherever it can" {
   set_time_limit(120s)
-  draw = each(
-    general_recipe, mixed_forms_recipe, fallback_recipe, backward_last_recipe, node_name_recipe,
-    comparison_in_call_recipe,
-  )
+  family = each(Family.all)
   var rng = random.new(each(110..113)), long = List<Text>()
   for _ in 0..10_000 {
-    query = draw(edit rng).build() catch _ { continue }
+    query = family.draw(edit rng).build() catch _ { continue }
     if has_long_form(query.expression) { long.push(query.expression) }
   }
 

@@ -3,15 +3,11 @@
 import io
 import random
 import xpath { Boolean, Nodes, Query }
-import ./drawing/comparisons_in_calls { comparison_in_call_recipe }
 import ./document { Document, random_document }
 import ./drawing/choices { pick }
-import ./drawing/fallbacks { fallback_recipe }
-import ./drawing/mixed_forms { mixed_forms_recipe }
-import ./drawing/backward_lasts { backward_last_recipe }
+import ./drawing/families { Family }
 import ./drawing/matches { match_recipe, text_document }
 import ./model
-import ./drawing/node_names { node_name_recipe }
 import ./recipe { Recipe }
 import ./values { Value }
 
@@ -37,38 +33,27 @@ pub fn Batch.add_recipe(edit self, document: Document, recipe: Recipe, query: Qu
   @add(query, context, model.work_out(document, recipe, context))
 }
 
-pub fn Batch.add_mixed_forms(edit self) {
-  var rng = random.new(2)
-  for _ in 0..50 {
-    document = random_document(edit rng)
-    starts = document.nodes_where(kind => kind is :element)
-    @open(document)
-    for _ in 0..500 {
-      recipe = mixed_forms_recipe(edit rng)
-      query = recipe.build() catch :inexpressible(_) | :not_relative { continue }
-      @add_recipe(document, recipe, query, if rng.chance(0.5) { 1 } else { pick(edit rng, starts) })
-    }
+// Adds each family that both engines have to get right.
+pub fn Batch.add_families(edit self) {
+  for family in Family.all {
+    if family.avoids_faults { @add_family(family) }
   }
 }
 
-pub fn Batch.add_fallbacks(edit self) { @add_drawn(fallback_recipe, seed: 4) }
-
-pub fn Batch.add_lasts(edit self) { @add_drawn(backward_last_recipe, seed: 5) }
-
-pub fn Batch.add_names(edit self) { @add_drawn(node_name_recipe, seed: 6) }
-
-pub fn Batch.add_comparing_sides(edit self) { @add_drawn(comparison_in_call_recipe, seed: 7) }
-
 // It draws 25,000 chains of calls, and keeps those that aren't refused.
-fn Batch.add_drawn(edit self, draw: fn(edit random.Rng) -> Recipe, seed: Int) {
-  var rng = random.new(seed)
+fn Batch.add_family(edit self, family: Family) {
+  var rng = random.new(family.seed)
   for _ in 0..50 {
     document = random_document(edit rng)
     starts = document.nodes_where(kind => kind is :element)
     @open(document)
     for _ in 0..500 {
-      recipe = draw(edit rng)
-      query = recipe.build() catch _ { continue }
+      recipe = family.draw(edit rng)
+      query = recipe.build() catch problem {
+        if family.may_have(problem) { continue }
+        fail problem
+      }
+
       @add_recipe(document, recipe, query, if rng.chance(0.5) { 1 } else { pick(edit rng, starts) })
     }
   }
