@@ -2,11 +2,11 @@
 // in a query. They stay clear of what README.md says an engine still gets wrong.
 
 import random { Rng }
-import xpath { Axis, Scope }
+import xpath { Axis }
 import ../document { names }
 import ../recipe { Check, Property, Recipe, Selector, Wanted, Words }
 import ./choices { pick }
-import ./parts { simple_check }
+import ./parts { narrowed, simple_check }
 import ./places { anywhere }
 
 pub fn node_name_recipe(edit rng: Rng) -> Recipe {
@@ -39,19 +39,12 @@ fn random_path(edit rng: Rng, depth: Int) -> Selector {
     // Java ignores the condition in `descendant-or-self::node()[c]/b`.
     can_narrow = axis is not :descendant_or_self or wanted is not :any_node
     path = :step(path, axis, wanted)
-    if can_narrow and rng.chance(0.3) { path = narrowed(edit rng, path) }
+    if can_narrow and rng.chance(0.3) {
+      path = narrowed(edit rng, path, simple_check, :at_least, is_final: true)
+    }
   }
 
   path
-}
-
-fn narrowed(edit rng: Rng, take path: Selector) -> Selector {
-  scope = pick(edit rng, Scope.all)
-  match rng.below(4) {
-    0 => :filter(path, simple_check(edit rng))
-    1 => :within(path, scope, :compare(:at_least, :position, :constant(2)))
-    else => :pick(path, scope, pick(edit rng, [:first, :nth(2), :last]))
-  }
 }
 
 fn random_wanted(edit rng: Rng, axis: Axis) -> Wanted {

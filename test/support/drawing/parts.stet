@@ -4,7 +4,7 @@
 import random { Rng }
 import xpath { Axis, Scope }
 import ../document { names }
-import ../recipe { Amount, Check, Ignored, Search, Searched, Selector, Wanted }
+import ../recipe { Amount, Check, Ignored, NumberTest, Search, Searched, Selector, Wanted }
 import ./choices { pick }
 
 pub fn simple_test(edit rng: Rng) -> Wanted {
@@ -68,16 +68,29 @@ pub fn random_step(edit rng: Rng, take from: Selector, axis: Axis) -> Selector {
   :step(from, axis, wanted)
 }
 
-pub fn narrowed(edit rng: Rng, take path: Selector) -> Selector {
+// Adds a condition from `draw_check`, a `bound` of 2 on the position, or a pick of one node.
+// `is_final` says that no other condition will follow.
+pub fn narrowed(
+  edit rng: Rng,
+  take path: Selector,
+  draw_check: fn(edit Rng) -> Check = has_child_or_attribute,
+  bound: NumberTest = :at_most,
+  is_final: Bool = false,
+) -> Selector {
   scope = pick(edit rng, Scope.all)
   match rng.below(4) {
-    0 => :filter(path, :exists(random_step(edit rng, :here, pick(edit rng, [:child, :attribute]))))
-    1 => :within(path, scope, :compare(:at_most, :position, :constant(2)))
+    0 => :filter(path, draw_check(edit rng))
+    1 => :within(path, scope, :compare(bound, :position, :constant(2)))
+    2 | 3 if is_final => :pick(path, scope, pick(edit rng, [:first, :nth(2), :last]))
 
     // Along a backward axis, Java miscounts the last if another condition follows.
     2 if scope is not :along_axis => :pick(path, scope, :last)
     else => :pick(path, scope, pick(edit rng, [:first, :nth(2)]))
   }
+}
+
+pub fn has_child_or_attribute(edit rng: Rng) -> Check {
+  :exists(random_step(edit rng, :here, pick(edit rng, [:child, :attribute])))
 }
 
 // Its sides mostly end on this axis. They're short, so that each is often the one that's chosen.

@@ -23,6 +23,9 @@ pub fn anywhere(edit rng: Rng, take given: Selector, axis: Axis) -> Recipe {
 fn surround(edit rng: Rng, take path: Selector, axis: Axis) -> Selector {
   match rng.below(12) {
     0..=3 => narrowed(edit rng, path)
+
+    // Very rarely, this makes `descendant-or-self::node()[c]/b`, which is a listed fault of Java's.
+    // The families' seeds draw none that shows it, but a change to what's drawn may.
     4 if rng.chance(0.3) => :then(:step(:here, :descendant_or_self, :any_node), path)
     4..=6 => :then(start(edit rng), path)
     7 => random_step(edit rng, path, random_axis(edit rng))
