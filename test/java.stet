@@ -3,7 +3,7 @@
 import exec
 import io
 import ./support/batch { Batch }
-import ./support/examples { add_examples }
+import ./support/examples/all { add_examples }
 
 fn main() -> u8 {
   // Running a source file needs the compiler too.

@@ -7,6 +7,7 @@ import ./document { Document, random_document }
 import ./drawing/choices { pick }
 import ./drawing/families { Family }
 import ./drawing/matches { match_recipe, text_document }
+import ./labels { Labeled }
 import ./model
 import ./recipe { Recipe }
 import ./values { Value }
@@ -77,8 +78,20 @@ pub fn Batch.add_example(edit self, xml: Str, path: Nodes, expected: List<Int>) 
   @add_answer(xml, path.build(), 1, :nodes(expected))
 }
 
+// These add an example that was worked out by hand. Its document has the labels that labels.stet
+// describes, and it's run on the node that `from` names, or else on the top element.
+pub fn Batch.add_nodes(edit self, xml: Str, path: Nodes, labels: [Str], from: Str? = none) {
+  document = Labeled(xml)
+  @add_labeled(document, path.build(), from, :nodes(labels.map(label => document.number(label))))
+}
+
 pub fn Batch.add_check(edit self, xml: Str, check: Boolean, expected: Bool) {
-  @add_answer(xml, check.build(), 1, :boolean(expected))
+  @add_labeled(Labeled(xml), check.build(), none, :boolean(expected))
+}
+
+fn Batch.add_labeled(edit self, document: Labeled, query: Query, from: Str?, expected: Value) {
+  context = if from is some(label) { document.number(label) } else { 1 }
+  @add_answer(document.xml, query, context, expected)
 }
 
 pub fn Batch.add_answer(edit self, xml: Str, query: Query, context: Int, expected: Value) {

@@ -1,7 +1,8 @@
 // Queries on small documents, with answers that were worked out by hand. Each engine runs them all.
 
 import xpath { attribute, child, here, position, root, text_node }
-import ./batch { Batch }
+import ../batch { Batch }
+import ./matches
 
 pub fn add_examples(edit batch: Batch) {
   rule_or_last = child("hr").union(child("p").last(:per_parent))
@@ -31,16 +32,7 @@ pub fn add_examples(edit batch: Batch) {
   shown = child(text_node()).union(child("span")).filter(attribute("hidden").exists().not())
   batch.add_example(`<p>one<span hidden="">two</span><span>three</span></p>`, shown, [2, 6])
 
-  add_words(edit batch)
-  add_suffixes(edit batch)
-  add_text_nodes(edit batch)
-  add_options(edit batch)
-  add_cases_beyond_ascii(edit batch)
-  add_other_nodes(edit batch)
-  add_lists(edit batch)
-  add_awkward_list(edit batch)
-  add_computed_searches(edit batch)
-  add_matches_with_positions(edit batch)
+  matches.add_all(edit batch)
   add_dates(edit batch)
   add_headings(edit batch)
   add_labels(edit batch)
@@ -61,114 +53,6 @@ pub fn add_examples(edit batch: Batch) {
   add_negated_comparison_in_condition(edit batch)
   add_negated_position(edit batch)
   add_name_of_fallback(edit batch)
-}
-
-fn add_words(edit batch: Batch) {
-  xml = `<r><a class="btn-primary"/><a class="big&#9;btn"/><a class="BTN"/><a/></r>`
-  (links, class) = (child("a"), attribute("class"))
-  batch.add_example(xml, links.filter(class.string().has_word("btn")), [4])
-  batch.add_example(xml, links.filter(class.has_word("btn")), [4])
-  batch.add_example(xml, links.filter(class.ignoring_spacing().has_word(" btn ")), [4])
-  batch.add_example(xml, links.filter(class.ignoring_case().has_word("btn")), [4, 6])
-}
-
-fn add_suffixes(edit batch: Batch) {
-  xml = `<r><a href="a.pdf"/><a href="a.pdf.html"/><a href="B.PDF"/><a href="pdf"/><a/></r>`
-  (links, href) = (child("a"), attribute("href"))
-  batch.add_example(xml, links.filter(href.string().ends_with(".pdf")), [2])
-  batch.add_example(xml, links.filter(href.string().ends_with("")), [2, 4, 6, 8, 10])
-  batch.add_example(xml, links.filter(href.ends_with(".pdf")), [2])
-  batch.add_example(xml, links.filter(href.ignoring_case().ends_with(".pdf")), [2, 6])
-  batch.add_example(xml, links.filter(href.ends_with("")), [2, 4, 6, 8])
-}
-
-fn add_text_nodes(edit batch: Batch) {
-  (xml, texts) = ("<p>Total: <b>3</b> items left 😀</p>", child(text_node()))
-  batch.add_check(xml, texts.contains("items"), true)
-  batch.add_check(xml, texts.ends_with("t 😀"), true)
-  batch.add_check(xml, texts.string().contains("items"), false)
-  batch.add_check(xml, texts.contains("Total: items"), false)
-  batch.add_check(xml, texts.ignoring_spacing().contains("Total: items"), false)
-}
-
-fn add_options(edit batch: Batch) {
-  xml = "<r><b> Sign&#160; in&#10;</b><b>SIGN IN</b><b> SIGN  IN</b><b>Signin</b></r>"
-  buttons = child("b")
-  batch.add_example(xml, buttons.filter(here().equals("Sign in")), [])
-  batch.add_example(xml, buttons.filter(here().ignoring_spacing().equals("Sign in")), [2])
-  batch.add_example(xml, buttons.filter(here().ignoring_case().equals("Sign in")), [4])
-
-  with_both = here().ignoring_case().ignoring_spacing()
-  batch.add_example(xml, buttons.filter(with_both.equals("Sign in")), [2, 4, 6])
-}
-
-fn add_cases_beyond_ascii(edit batch: Batch) {
-  xml = `<r><t>L'ÉTÉ "ΟΔΟΣ"</t><t>STRASSE</t></r>`
-  (texts, in_any_case) = (child("t"), here().ignoring_case())
-  batch.add_example(xml, texts.filter(in_any_case.equals(`l'été "οδος"`)), [2])
-  batch.add_example(xml, texts.filter(in_any_case.equals(`l'ete "οδος"`)), [])
-  batch.add_example(xml, texts.filter(in_any_case.equals("straße")), [])
-}
-
-fn add_other_nodes(edit batch: Batch) {
-  xml = `<r xmlns:n="urn:n"><!--a note--><?run it now?></r>`
-  batch.add_check(xml, child(xpath.comment()).has_word("note"), true)
-  batch.add_check(xml, child(xpath.processing_instruction()).starts_with("it"), true)
-  batch.add_check(xml, here().step(:namespace, xpath.any_name()).ends_with(":n"), true)
-  batch.add_check(xml, root().contains("note"), false)
-  batch.add_check(xml, root().is_one_of([""]), true)
-}
-
-fn add_lists(edit batch: Batch) {
-  xml =
-    `<r><i v="a"/><i v="b"/><i v="a|b"/><i v="a,b"/><i v=""/><i/><i v="s999"/><i v="s1000"/></r>`
-  (items, value) = (child("i"), attribute("v"))
-  thousand = List.filled_by(1000, index => "s{index}")
-  batch.add_example(xml, items.filter(value.string().is_one_of(["a", "b"])), [2, 4])
-  batch.add_example(xml, items.filter(value.string().is_one_of(["a|b", ""])), [6, 10, 12])
-  batch.add_example(xml, items.filter(value.string().is_one_of(thousand)), [13])
-  batch.add_example(xml, items.filter(value.is_one_of(["a", "b"])), [2, 4])
-  batch.add_example(xml, items.filter(value.is_one_of(["a|b", ""])), [6, 10])
-  batch.add_example(xml, items.filter(value.is_one_of([])), [])
-  batch.add_example(xml, items.filter(value.is_one_of(thousand)), [13])
-}
-
-// 1,000 values that have either quotation mark by turns, and between them every character up to
-// U+D7FF that XML allows.
-fn add_awkward_list(edit batch: Batch) {
-  var values = List.filled_by(1000, index => "{if index % 2 == 0 { "'" } else { `"` }}k {index}")
-  for code in 0x20..=0xd7ff {
-    char = Char.of(u32(code)) else panic("the surrogates come later")
-    if char is not '\'' | '"' { values[2 + code % 998].push_char(char) }
-  }
-
-  xml = `<r><i>'k 0</i><i>"K 1</i><i> 'k  0</i><i> "K 1</i><i>'k 1</i><i/></r>`
-  (items, case, spacing) =
-    (child("i"), here().ignoring_case(), child(text_node()).ignoring_spacing())
-  batch.add_example(xml, items.filter(here().is_one_of(values)), [2])
-  batch.add_example(xml, items.filter(case.is_one_of(values)), [2, 4])
-  batch.add_example(xml, items.filter(spacing.is_one_of(values)), [2, 6])
-  batch.add_example(xml, items.filter(spacing.ignoring_case().is_one_of(values)), [2, 4, 6, 8])
-}
-
-fn add_computed_searches(edit batch: Batch) {
-  xml = `<r><t h="x y" k="y"/><t h="x y" k="x y"/><t h="x y" k=""/><t h="xy" k="y"/></r>`
-  (whole, key) = (attribute("h").string(), attribute("k").string())
-  batch.add_example(xml, child("t").filter(whole.ends_with(key)), [2, 5, 8, 11])
-  batch.add_example(xml, child("t").filter(whole.has_word(key)), [2])
-}
-
-fn add_matches_with_positions(edit batch: Batch) {
-  xml = `<r><ul><li>a</li><li class="on x">b</li><li class="on">c</li></ul>`
-    + `<ul><li class="on">d</li></ul></r>`
-  (items, is_on) = (root().descendant("li"), attribute("class").has_word("on"))
-  batch.add_example(xml, items.filter(is_on).first(:per_parent), [5, 12])
-  batch.add_example(xml, items.first(:per_parent).filter(is_on), [12])
-  batch.add_check(xml, items.first(:per_parent).ends_with("d"), true)
-  batch.add_check(xml, items.first(:overall).ends_with("d"), false)
-
-  farthest = here().step(:preceding_sibling, "li").last(:along_axis)
-  batch.add_example(xml, items.filter(farthest.contains("a")), [5, 8])
 }
 
 fn add_dates(edit batch: Batch) {
