@@ -7,7 +7,8 @@ import ./support/batch { Case, Batch }
 import ./support/document { random_document }
 import ./support/drawing/choices { pick }
 import ./support/drawing/families { Family }
-import ./support/examples/all { add_examples, add_whole_texts }
+import ./support/examples/all { add_examples }
+import ./support/examples/parsing { add_whole_texts }
 
 const document_count = 100
 const queries_per_document = 600

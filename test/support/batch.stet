@@ -2,7 +2,7 @@
 
 import io
 import random
-import xpath { Boolean, Nodes, Query }
+import xpath { Boolean, Nodes, Number, Query, String }
 import ./document { Document, random_document }
 import ./drawing/choices { pick }
 import ./drawing/families { Family }
@@ -83,6 +83,14 @@ pub fn Batch.add_example(edit self, xml: Str, path: Nodes, expected: List<Int>) 
 pub fn Batch.add_nodes(edit self, xml: Str, path: Nodes, labels: [Str], from: Str? = none) {
   document = Labeled(xml)
   @add_labeled(document, path.build(), from, :nodes(labels.map(label => document.number(label))))
+}
+
+pub fn Batch.add_string(edit self, xml: Str, string: String, expected: Str, from: Str? = none) {
+  @add_labeled(Labeled(xml), string.build(), from, :string(expected))
+}
+
+pub fn Batch.add_number(edit self, xml: Str, number: Number, expected: F64, from: Str? = none) {
+  @add_labeled(Labeled(xml), number.build(), from, :number(expected))
 }
 
 pub fn Batch.add_check(edit self, xml: Str, check: Boolean, expected: Bool) {

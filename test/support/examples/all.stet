@@ -2,7 +2,9 @@
 
 import xpath { attribute, child, here, position, root, text_node }
 import ../batch { Batch }
+import ./fallbacks
 import ./matches
+import ./parsing
 
 pub fn add_examples(edit batch: Batch) {
   rule_or_last = child("hr").union(child("p").last(:per_parent))
@@ -33,78 +35,19 @@ pub fn add_examples(edit batch: Batch) {
   batch.add_example(`<p>one<span hidden="">two</span><span>three</span></p>`, shown, [2, 6])
 
   matches.add_all(edit batch)
-  add_dates(edit batch)
-  add_headings(edit batch)
-  add_labels(edit batch)
-  add_three_choices(edit batch)
-  add_rows(edit batch)
+  fallbacks.add_all(edit batch)
+  parsing.add_all(edit batch)
   add_nearest_ancestors(edit batch)
-  add_fallbacks_with_positions(edit batch)
   add_inherited_attributes(edit batch)
   add_repeated_lasts(edit batch)
   add_nearest_headings(edit batch)
   add_all_but_the_last(edit batch)
   add_names(edit batch)
-  add_entities(edit batch)
-  add_whole_texts(edit batch)
   add_negated_comparisons(edit batch)
   add_match_on_inherited_attribute(edit batch)
   add_last_below_ancestors(edit batch)
   add_negated_comparison_in_condition(edit batch)
   add_negated_position(edit batch)
-  add_name_of_fallback(edit batch)
-}
-
-fn add_dates(edit batch: Batch) {
-  xml = "<r><e><published>1</published><updated>2</updated></e>"
-    + "<e><published>3</published></e><e/></r>"
-  date = child("updated").or_else(child("published"))
-  batch.add_answer(xml, date.build(), 2, :nodes([5]))
-  batch.add_answer(xml, date.string().build(), 2, :string("2"))
-  batch.add_answer(xml, date.build(), 7, :nodes([8]))
-  batch.add_answer(xml, date.build(), 10, :nodes([]))
-  batch.add_example(xml, root().descendant("e").then(date), [5, 8])
-}
-
-fn add_headings(edit batch: Batch) {
-  headings = root().descendant("h1").or_else(root().descendant("h2"))
-  batch.add_example("<r><h2>a</h2><h2>b</h2></r>", headings, [2, 4])
-  batch.add_example("<r><h2>a</h2><h1/><h2>b</h2></r>", headings, [4])
-
-  xml = "<r><title/><e><h1/></e><e/></r>"
-  own_or_shared = child("h1").or_else(root().descendant("title"))
-  batch.add_answer(xml, own_or_shared.build(), 3, :nodes([4]))
-  batch.add_answer(xml, own_or_shared.build(), 5, :nodes([2]))
-}
-
-fn add_labels(edit batch: Batch) {
-  xml = `<r><img alt="a" title="b"/><img title="b"/><img alt="" title="b"/><img/></r>`
-  (images, label) = (root().descendant("img"), attribute("alt").or_else(attribute("title")))
-  batch.add_example(xml, images.filter(label.equals("b")), [5])
-  batch.add_example(xml, images.filter(label.ignoring_case().equals("B")), [5])
-  batch.add_example(xml, images.filter(label.exists()), [2, 5, 7])
-}
-
-fn add_three_choices(edit batch: Batch) {
-  xml = "<r><e><c>1</c><b>2</b><a>3</a></e><e><c>4</c><b>5</b></e><e><c>6</c></e></r>"
-  (entries, a, b, c) = (root().descendant("e"), child("a"), child("b"), child("c"))
-  batch.add_example(xml, entries.then(a.or_else(b).or_else(c)), [7, 12, 15])
-  batch.add_example(xml, entries.then(a.or_else(b.or_else(c))), [7, 12, 15])
-
-  // README.md says that Java's default limits allow this many.
-  var nine = child("x1")
-  for name in ["x2", "x3", "x4", "x5", "x6", "a", "b", "c"] { nine = nine.or_else(child(name)) }
-  batch.add_example(xml, entries.then(nine), [7, 12, 15])
-}
-
-fn add_rows(edit batch: Batch) {
-  xml = "<r><table><tr><td>h</td></tr><tbody><tr><td>a</td><td>b</td></tr></tbody></table>"
-    + "<table><tr><td>c</td></tr></table></r>"
-  (tables, rows) = (root().descendant("table"), child("tbody").child("tr").or_else(child("tr")))
-  for cells in [tables.then(rows).child("td"), tables.then(rows.child("td"))] {
-    batch.add_example(xml, cells, [8, 10, 14])
-    batch.add_answer(xml, cells.count().build(), 1, :number(3.0))
-  }
 }
 
 fn add_nearest_ancestors(edit batch: Batch) {
@@ -118,17 +61,6 @@ fn add_nearest_ancestors(edit batch: Batch) {
 
   parent_if_marked = here().filter(id.exists()).then(above).last(:overall)
   batch.add_answer(xml, parent_if_marked.or_else(inner).build(), 3, :nodes([2]))
-}
-
-fn add_fallbacks_with_positions(edit batch: Batch) {
-  xml = "<r><e><b/><b/><a/></e><e><b/><b/></e></r>"
-  (entries, either) = (child("e"), child("a").or_else(child("b")))
-  batch.add_example(xml, entries.then(either).first(:overall), [5])
-  batch.add_example(xml, entries.then(either).first(:per_parent), [5, 7])
-  batch.add_example(xml, entries.then(either.last(:overall)), [5, 8])
-
-  // The first entry has no second `a`, but its `a` was still chosen.
-  batch.add_example(xml, entries.then(either.nth(2, :per_parent)), [8])
 }
 
 fn add_inherited_attributes(edit batch: Batch) {
@@ -188,25 +120,6 @@ fn add_names(edit batch: Batch) {
   batch.add_answer("<r>text<a/></r>", first_element.name().build(), 1, :string("a"))
 }
 
-// Its document type is node 1.
-const with_entity = `<!DOCTYPE r [<!ENTITY co "Acme">]><r><t>&co; Ltd</t><u>a<![CDATA[b]]>c</u></r>`
-
-fn add_entities(edit batch: Batch) {
-  companies = root().descendant("t").filter(here().equals("Acme Ltd"))
-  batch.add_answer(with_entity, companies.build(), 0, :nodes([3]))
-
-  with_letters = root().descendant("u").filter(child(text_node()).contains("abc"))
-  batch.add_answer(with_entity, with_letters.build(), 0, :nodes([5]))
-}
-
-// README.md says that libxml2 gets these right even if nothing was expanded or merged.
-pub fn add_whole_texts(edit batch: Batch) {
-  for (text, count) in [("Acme Ltd", 1.0), ("abc", 1.0), (" Ltd", 0.0), ("a", 0.0)] {
-    found = root().descendant(xpath.any_name()).filter(here().string().equals(text))
-    batch.add_answer(with_entity, found.count().build(), 0, :number(count))
-  }
-}
-
 fn add_negated_comparisons(edit batch: Batch) {
   either = child("a").or_else(child("b").filter(attribute("k").equals("x").not()))
   batch.add_example(`<r><b k="y"/><b k="x"/><b/></r>`, either, [2, 6])
@@ -237,10 +150,4 @@ fn add_negated_comparison_in_condition(edit batch: Batch) {
 fn add_negated_position(edit batch: Batch) {
   later = child("b").filter_within(:per_parent, position().equals(1).not())
   batch.add_example("<r><b>1</b><b>2</b><b>3</b></r>", child("a").or_else(later), [4, 6])
-}
-
-fn add_name_of_fallback(edit batch: Batch) {
-  all = root().descendant("a")
-  name = all.child("z").or_else(all.child(xpath.any_name())).name()
-  batch.add_answer("<r><s><a><x/></a></s><a><y/></a></r>", name.build(), 1, :string("x"))
 }
