@@ -73,11 +73,6 @@ pub fn Batch.add_matches(edit self) {
   }
 }
 
-// The path is run on the top element, which is node 1. Attributes and text are numbered too.
-pub fn Batch.add_example(edit self, xml: Str, path: Nodes, expected: List<Int>) {
-  @add_answer(xml, path.build(), 1, :nodes(expected))
-}
-
 // These add an example that was worked out by hand. Its document has the labels that labels.stet
 // describes, and it's run on the node that `from` names, or else on the top element.
 pub fn Batch.add_nodes(edit self, xml: Str, path: Nodes, labels: [Str], from: Str? = none) {
@@ -99,11 +94,9 @@ pub fn Batch.add_check(edit self, xml: Str, check: Boolean, expected: Bool) {
 
 fn Batch.add_labeled(edit self, document: Labeled, query: Query, from: Str?, expected: Value) {
   context = if from is some(label) { document.number(label) } else { 1 }
-  @add_answer(document.xml, query, context, expected)
-}
 
-pub fn Batch.add_answer(edit self, xml: Str, query: Query, context: Int, expected: Value) {
-  @open_xml(xml, List.filled_by(xml.size, node => node))  // There are fewer nodes than bytes.
+  // There are fewer nodes than bytes.
+  @open_xml(document.xml, List.filled_by(document.xml.size, node => node))
   @add(query, context, expected)
 }
 
