@@ -1,6 +1,9 @@
 // The forms that are written longer for libxml2 and Java, and those like them that stay short.
+// test/support/examples/longer_forms.stet has what they find.
 
-import xpath { Nodes, any_name, any_node, attribute, child, here, last_position, position, root }
+import xpath {
+  Nodes, any_name, any_node, attribute, child, descendant, here, last_position, position, root,
+}
 
 fn text_of(path: Nodes) -> Text { path.build().expression }
 
@@ -114,6 +117,39 @@ test "other backward paths stay short" {
   expect text_of(child("p").filter(path.exists())) == "p[{text}]"
 }
 
+test "the last overall of a backward step is kept apart from a gate" {
+  (a, above) = (child("a"), here().step(:ancestor, "b"))
+  expect text_of(a.or_else(above.last(:overall)))
+    == "a | ((self::node()[not(a)])/ancestor::b)[last()]"
+
+  expect text_of(a.or_else(above.first(:overall))) == "a | (self::node()[not(a)]/ancestor::b)[1]"
+
+  from_id = attribute("id").then(above).last(:overall)
+  expect text_of(from_id.or_else(a.filter(from_id.exists())))
+    == "(@id/ancestor::b)[last()]"
+      + " | self::node()[not(((@id)/ancestor::b)[last()])]/a[(@id/ancestor::b)[last()]]"
+}
+
+test "a gate is closed off even where the same path stays short in a condition" {
+  last = here().step(:ancestor, "b").child("c").last(:overall)
+  expect text_of(child("a").or_else(last)) == "a | ((self::node()[not(a)])/ancestor::b/c)[last()]"
+  expect text_of(root().descendant("p").filter(last.exists())) == "//p[(ancestor::b/c)[last()]]"
+}
+
+test "where Java would lose a fallback's last overall, a gate before a backward step is closed off" {
+  (h1, h2) = (here().step(:ancestor, "h1"), here().step(:ancestor, "h2"))
+  heading = h1.or_else(h2).last(:overall)
+  expect text_of(child("p").filter(heading.exists()))
+    == "p[(ancestor::h1 | (self::node()[not(ancestor::h1)])/ancestor::h2)[last()]]"
+
+  expect text_of(heading) == "(ancestor::h1 | self::node()[not(ancestor::h1)]/ancestor::h2)[last()]"
+  expect text_of(child("p").filter(h1.union(h2).last(:overall).exists()))
+    == "p[(ancestor::h1 | ancestor::h2)[last()]]"
+
+  expect text_of(child("p").filter(h1.or_else(root()).last(:overall).exists()))
+    == "p[(ancestor::h1 | self::node()[not(ancestor::h1)]/ancestor-or-self::node()[not(..)])[last()]]"
+}
+
 test "a backward step that counts from the last goes in parentheses before a match" {
   (above, below) = (here().step(:ancestor, "a"), child("a"))
   expect above.last(:along_axis).contains("x").build().expression
@@ -161,6 +197,56 @@ test "any other name stays short" {
   )
 
   expect path.name().build().expression == "name({text_of(path)})"
+}
+
+test "the name of a fallback stays short" {
+  all = root().descendant("a")
+  expect all.child("z").or_else(all.child(any_name())).name().build().expression
+    == "name(//a/z | /self::node()[not(//a/z)]//a/*)"
+}
+
+test "a comparison inside a call is kept from Java's inspection, on either side" {
+  (a, is_other) = (child("a"), attribute("k").equals("x").not())
+  (b, deep) = (child("b").filter(is_other), descendant("b").filter(is_other))
+  expect text_of(a.or_else(b)) == "a | self::node()[not(a)]/b[not(@k = 'x') or false()]"
+  expect text_of(deep.or_else(a))
+    == ".//b[not(@k = 'x') or false()] | self::node()[not(.//b[not(@k = 'x') or false()])]/a"
+
+  // These sides aren't parallel, so `then` makes a union of them.
+  anywhere = here().step(:descendant_or_self, any_node())
+  expect text_of(anywhere.then(b.or_else(a.child("c"))))
+    == ".//b[not(@k = 'x') or false()] | .//self::node()[not(b[not(@k = 'x')])]/a/c"
+}
+
+test "so is one in a fallback that's in a condition, in a branch of a plain union" {
+  either = child("a").or_else(child("b").filter(attribute("k").equals("x").not()))
+  expect text_of(root().descendant("e").filter(either.exists()).union(child("z")))
+    == "//e[a | self::node()[not(a)]/b[not(@k = 'x') or false()]] | z"
+}
+
+test "so is a comparison of the position" {
+  later = child("b").filter_within(:per_parent, position().equals(1).not())
+  expect text_of(child("a").or_else(later))
+    == "a | self::node()[not(a)]/b[not(position() = 1) or false()]"
+}
+
+test "other comparisons stay short" {
+  (a, is_x) = (child("a"), attribute("k").equals("x"))
+  (b, deep) = (child("b").filter(is_x.not()), descendant("b").filter(is_x.not()))
+  expect text_of(a.or_else(child("b").filter(is_x))) == "a | self::node()[not(a)]/b[@k = 'x']"
+  expect text_of(b.or_else(a)) == "b[not(@k = 'x')] | self::node()[not(b[not(@k = 'x')])]/a"
+  expect text_of(a.or_else(a.then(b))) == "a | self::node()[not(a)]/a/b[not(@k = 'x')]"
+  expect text_of(a.or_else(a).filter(is_x.not())) == "(a | self::node()[not(a)]/a)[not(@k = 'x')]"
+  expect text_of(a.or_else(a).union(deep)) == "a | self::node()[not(a)]/a | .//b[not(@k = 'x')]"
+  expect text_of(a.union(deep)) == "a | .//b[not(@k = 'x')]"
+}
+
+test "a fallback is written around the engines' faults, as a union is" {
+  (a, b) = (child("a"), child("b"))
+  expect text_of(a.or_else(descendant("b"))) == "a | ./self::node()[not(a)]//b"
+  expect a.or_else(b).equals("x").build().expression == "(a | self::node()[not(a)]/b)/. = 'x'"
+  expect text_of(a.or_else(b.last(:per_parent)).first(:overall))
+    == "(a | self::node()[not(a)]/b[last()])[position() = 1]"
 }
 
 test "a comparison is written the same, however the document will be parsed" {
