@@ -3,7 +3,7 @@
 There's no open question about the spec.
 
 ## Rules that must always hold
-The answers in these rules are promised for a document whose entities are expanded, and whose CDATA is merged into the text around it. On an engine, the exception to all of them is a query that meets a fault or a limit that README.md lists.
+The answers in these rules are promised for a document whose entities are expanded, and whose CDATA is merged into the text around it. On an engine, the exception to all of them is a query that meets a fault or a limit that docs/engines.md or docs/rules.md lists.
 
 1. Without an option, my search string is matched letter for letter, whatever quotation marks it has. With or without one, nothing that I pass as a string or a name can change the rest of the expression.
 2. The expression is XPath 1.0, and selects just what my chain of calls describes, however it was abbreviated or distributed.
@@ -12,9 +12,9 @@ The answers in these rules are promised for a document whose entities are expand
 5. Every prefix in the expression comes with a binding to the namespace that I meant, and there are no other bindings.
 6. A path that asks for an attribute's children is refused, whatever it's in a union with.
 7. I can't use text, a number or a truth value where nodes are needed, and a number is never mistaken for a position.
-8. There's one expression for all engines, however the document is parsed. The forms that README.md says are written longer yield the standard's answer on libxml2 2.9 and Java 17, wherever they stand.
-9. A query's text and bindings stay the same from one version to the next, and only those forms are written longer. So a listed fault isn't written around, even where a cure is known, as for `a[(@id/ancestor::*)[last()]]`.
-10. A match is true just when comparing the two texts by README.md's rules says so, on both engines, whatever characters the search strings and the document hold, emoji included. On nodes, it's true if any one node's own text matches. An option affects only the match that it's asked for.
+8. There's one expression for all engines, however the document is parsed. The forms that docs/engines.md says are written longer yield the standard's answer on libxml2 2.9 and Java 17, wherever they stand.
+9. A query's text and bindings stay the same from one version to the next, unless its form is added to those that are written longer. So a listed fault isn't written around, even where a cure is known, as for `a[(@id/ancestor::*)[last()]]`.
+10. A match is true just when comparing the two texts by the rules in docs/rules.md says so, on both engines, whatever characters the search strings and the document hold, emoji included. On nodes, it's true if any one node's own text matches. An option affects only the match that it's asked for.
 11. A list of 1,000 values runs on both engines with their default limits, with any options, so long as no single value holds both kinds of quotation mark.
 12. From one `or_else`, or several in a row however they're grouped, I get all the nodes of the first selection that has any, whatever their text. All are read from the same place, and from one place I never get a mixture.
 13. A fallback whose sides each run alone runs too, within Java's limits on size.

@@ -58,7 +58,7 @@ test "a match is true just when comparing the texts says so" {
   }
 }
 
-test "a chain of calls is refused just when README.md says so, and for that reason" {
+test "a chain of calls is refused just when docs/rules.md says so, and for that reason" {
   set_time_limit(120s)
   var rng = random.new(each(100..110)), given = Set<Reason>(), wrong = List<Text>()
   for count in 0..15_000 {

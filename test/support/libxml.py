@@ -6,7 +6,7 @@
 An expression is percent-encoded, since its strings may hold tabs and line breaks.
 For each query, this prints what it yields, as Value.describe does.
 The numbers stand for the document's nodes, in order, apart from its namespace nodes.
-Documents are parsed as README.md says, unless --unexpanded follows the file's name.
+Documents are parsed as docs/engines.md says, unless --unexpanded follows the file's name.
 """
 import math
 import os

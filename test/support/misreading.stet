@@ -55,7 +55,7 @@ fn misreadings_in(around: Around, term: Term) -> List<Misreading> {
       and term is :filter(inner, [condition, ..])
       and calls_last(condition)
       and walks_backward_lazily(inner)
-      and not (around is :condition and ends_backward(inner)) {  // README.md lists that one.
+      and not (around is :condition and ends_backward(inner)) {  // docs/engines.md lists that one.
     found.push(:last_lost)
   }
 

@@ -1,5 +1,5 @@
-// Says why a chain of calls should be refused, by the rules under "What's refused" in README.md.
-// Like the model, it looks only at the calls, and uses none of the package's code.
+// Says why a chain of calls should be refused, by the rules under "What's refused" in
+// docs/rules.md. Like the model, it looks only at the calls, and uses none of the package's code.
 
 import xpath { Axis, Leaf, Problem, Scope }
 import ./model { as_read }

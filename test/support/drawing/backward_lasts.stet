@@ -1,5 +1,5 @@
 // Random chains that count from the last overall of a path with a backward step, in any place in a
-// query. They stay clear of what README.md says an engine still gets wrong.
+// query. They stay clear of what docs/engines.md says an engine still gets wrong.
 
 import random { Rng }
 import xpath { Axis }

@@ -1,5 +1,5 @@
 // Random chains that have five of the forms that are written longer, often inside one another. The
-// other parts are simple, so that they stay clear of what README.md says an engine still gets
+// other parts are simple, so that they stay clear of what docs/engines.md says an engine still gets
 // wrong.
 
 import random { Rng }

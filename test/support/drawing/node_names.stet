@@ -1,5 +1,5 @@
 // Random chains that ask for the name, the local name or the namespace URI of a path, in any place
-// in a query. They stay clear of what README.md says an engine still gets wrong.
+// in a query. They stay clear of what docs/engines.md says an engine still gets wrong.
 
 import random { Rng }
 import xpath { Axis }

@@ -1,5 +1,5 @@
-// The small parts that several kinds of recipe are made of. They stay clear of what README.md says
-// an engine still gets wrong.
+// The small parts that several kinds of recipe are made of. They stay clear of what docs/engines.md
+// says an engine still gets wrong.
 
 import random { Rng }
 import xpath { Axis, Scope }

@@ -50,7 +50,7 @@ fn a_row_gives_the_first_side_that_finds_anything(edit batch: Batch) {
   batch.add_nodes(xml, entries.then(a.or_else(b).or_else(c)), ["a", "b", "c"])
   batch.add_nodes(xml, entries.then(a.or_else(b.or_else(c))), ["a", "b", "c"])
 
-  // README.md says that Java's default limits allow this many.
+  // docs/rules.md says that Java's default limits allow this many.
   var nine = child("x1")
   for name in ["x2", "x3", "x4", "x5", "x6", "a", "b", "c"] { nine = nine.or_else(child(name)) }
   batch.add_nodes(xml, entries.then(nine), ["a", "b", "c"])

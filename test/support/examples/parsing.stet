@@ -20,7 +20,7 @@ fn entities_are_expanded_and_cdata_is_merged(edit batch: Batch) {
   batch.add_nodes(xml, with_letters, ["cdata"], from: "/")
 }
 
-// README.md says that libxml2 gets these right even if nothing was expanded or merged.
+// docs/engines.md says that libxml2 gets these right even if nothing was expanded or merged.
 pub fn add_whole_texts(edit batch: Batch) {
   for (text, count) in [("Acme Ltd", 1.0), ("abc", 1.0), (" Ltd", 0.0), ("a", 0.0)] {
     found = root().descendant(xpath.any_name()).filter(here().string().equals(text))
